@@ -1,0 +1,22 @@
+// Steps that the scenes share. A scene runs the real server on a simulated network, disk and clock,
+// which starts on 2027-03-01.
+import json
+import server/scenarios { Reply, TestClient, anonymous, as_user }
+
+pub const chief_settings: List<Text> = ["CHIEF_NAME=chief", "CHIEF_PASSWORD=chief's password"]
+
+pub fn log_in(name: Str) -> TestClient {
+  login = json.object().put("name", name).put("password", "{name}'s password").finish()
+  as_user(name).with_login(anonymous().post("/login", login))
+}
+
+pub fn put_category(analyst: TestClient, code: Str, kind: Str, parent: Str) -> Reply {
+  form = json.object().put("name", code.upper_ascii()).put("kind", kind).put("parent", parent)
+  analyst.put("/draft/categories/{code}", form.finish())
+}
+
+// Returns the code of a 409.
+pub fn conflict(reply: Reply) -> Text {
+  expect reply.status() == 409
+  reply.text_at("error")
+}
