@@ -1,21 +1,112 @@
-// Logging in and out. Nobody signs up by themselves.
+// People and their passwords. Nobody signs up by themselves: the chief invites them, and they
+// choose their own password, so that a name in the access log means that person.
+import error
+import json { Json }
+import server/account { Password }
+import server/auth
 import server/http { Anyone, NoLimit, Request, Response, SignedIn }
 import server/members
+import server/password_reset
 import server/verbs { Verbs }
+import ./access { Chief, Role }
 import ./state { database }
 
 pub fn add_routes(edit router: http.Router<Text>) {
+  router.read("GET /people", list)
+  router.write("POST /people", invite)
+  router.write("DELETE /people/:id", dismiss)
   router.write("POST /logout", log_out)
 
-  // These hash a password, so they get a longer time limit.
-  router.with(members.slow, group => { group.write("POST /login", log_in) })
+  // These hash a password, so they get a longer time limit. server/members limits how often
+  // they're called.
+  router.with(members.slow, group => {
+    group.write("POST /join", join)
+    group.write("POST /login", log_in)
+    group.write("POST /password", change_password)
+  })
 }
 
-// server/members limits how often this is called.
+type Standing = invited | active | dismissed
+data Person is Json { id: Text, name: Text, role: Role, standing: Standing }
+data People is Json { people: List<Person> }
+
+fn person(member: members.Member) -> Person {
+  standing: Standing = if member.disabled {
+    :dismissed
+  } else if member.invited {
+    :invited
+  } else {
+    :active
+  }
+
+  Person { id: member.id, name: member.name, role: access.role_of(member.role), standing }
+}
+
+fn list(_: Chief) -> People {
+  People { people: database.members().list().items.map(person) }
+}
+
+data Invitation is Json { name: Text, role: Role }
+
+// The response has the code for the chief to hand over. This is the only time that it's shown.
+fn invite(chief: Chief, request: Request, form: Invitation) -> Response {
+  // A chief comes only from the server's settings, so that a stolen session can't make another.
+  if form.role is :chief {
+    fail error.bad_request("a chief can't be invited", code: "bad_role")
+  }
+
+  code = auth.new_token()
+  response = database.write(request, chief.caller, (_, tx) => {
+    permission = members.allowed_by_app()
+    member = password_reset.invite_by_hand(edit tx, form.name, code, permission, database)
+    members.set_role(edit tx, member.id, form.role.rank, permission, database)
+    http.json_of(201, Person {
+      id: member.id,
+      name: member.name,
+      role: form.role,
+      standing: :invited,
+    })
+  })
+
+  response.with_token("code", code)
+}
+
+// The account is kept, so that its name can't pass to someone else.
+fn dismiss(chief: Chief, request: Request, id: Str) -> Response {
+  database.write(request, chief.caller, (_, tx) => {
+    _ = error.found(tx.members.get(id))
+    if id == tx.user_id {
+      fail error.conflict("you can't dismiss yourself", code: "yourself")
+    }
+
+    members.disable(edit tx, id, members.allowed_by_app(), database)
+    http.empty(204)
+  })
+}
+
+data Acceptance is Json { code: Text, password: Password }
+
+fn join(_: Anyone<NoLimit>, request: Request, form: Acceptance) -> Response {
+  password_reset.finish(request, form.code, form.password, database, (_, _) => http.empty(204))
+}
+
 fn log_in(_: Anyone<NoLimit>, request: Request) -> Response {
   members.log_in_by_name(request, database)
 }
 
 fn log_out(caller: SignedIn<Text>, request: Request) -> Response {
   members.log_out(request, caller, database)
+}
+
+data PasswordChange is Json { old_password: Password, new_password: Password }
+
+fn change_password(caller: SignedIn<Text>, request: Request, form: PasswordChange) -> Response {
+  members.new_password(
+    request,
+    caller,
+    form.old_password,
+    form.new_password,
+    database,
+    (_, member) => { http.json_of(200, person(member)) },
+  )
 }

@@ -10,6 +10,16 @@ pub fn log_in(name: Str) -> TestClient {
   as_user(name).with_login(anonymous().post("/login", login))
 }
 
+pub data Colleague { id: Text, client: TestClient }
+
+// The chief invites someone, who accepts and logs in.
+pub fn hire(chief: TestClient, name: Str, role: Str) -> Colleague {
+  invited = chief.post("/people", json.object().put("name", name).put("role", role).finish())
+  form = json.object().put("code", invited.text_at("code")).put("password", "{name}'s password")
+  expect anonymous().post("/join", form.finish()).status() == 204
+  Colleague { id: invited.text_at("id"), client: log_in(name) }
+}
+
 pub fn put_category(analyst: TestClient, code: Str, kind: Str, parent: Str) -> Reply {
   form = json.object().put("name", code.upper_ascii()).put("kind", kind).put("parent", parent)
   analyst.put("/draft/categories/{code}", form.finish())

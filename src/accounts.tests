@@ -1,0 +1,67 @@
+import server/scenarios { anonymous, start, kill }
+import ./main
+import ./office { chief_settings, conflict, hire, put_category }
+
+with scenarios
+
+fn with_server(scene: fn()) { scenarios.run(main.main, settings: chief_settings, scene) }
+
+test "an analyst may draft, an official may not, and only the chief invites" {
+  with_server(() => {
+    chief = office.log_in("chief")
+    (ann, minister) = (hire(chief, "ann", "analyst"), hire(chief, "minister", "official"))
+    expect put_category(ann.client, "food", "group", "all").status() == 204
+    expect put_category(minister.client, "fuel", "group", "all").status() == 403
+    expect ann.client.post("/people", `{"name":"bo","role":"analyst"}`).status() == 403
+    expect chief.post("/people", `{"name":"bo","role":"chief"}`).status() == 400
+    expect chief.post("/people", `{"name":"ann","role":"official"}`).status() == 409
+    expect chief.get("/people").int_at("people.size") == 3
+  })
+}
+
+test "an invitation works once, and not after a dismissal" {
+  with_server(() => {
+    chief = office.log_in("chief")
+    accept = `{"code":"CODE","password":"a long password"}`
+    first = chief.post("/people", `{"name":"ann","role":"analyst"}`)
+    expect anonymous().post("/join", accept.replace("CODE", first.text_at("code"))).status() == 204
+    again = accept.replace("CODE", first.text_at("code")).replace("long", "longer")
+    expect anonymous().post("/join", again).status() == 403
+
+    second = chief.post("/people", `{"name":"bo","role":"analyst"}`)
+    expect chief.delete("/people/{second.text_at("id")}").status() == 204
+    expect anonymous().post("/join", accept.replace("CODE", second.text_at("code"))).status() == 403
+  })
+}
+
+test "a dismissed analyst is locked out at once" {
+  with_server(() => {
+    chief = office.log_in("chief")
+    ann = hire(chief, "ann", "analyst")
+    expect chief.delete("/people/{ann.id}").status() == 204
+    expect put_category(ann.client, "food", "group", "all").status() == 401
+    expect chief.delete("/people/nobody").status() == 404
+  })
+}
+
+test "a new chief can dismiss the old one, but nobody can dismiss themselves" {
+  with_server(() => {
+    first = office.log_in("chief")
+    id = first.get("/people").text_at("people.0.id")
+    expect conflict(first.delete("/people/{id}")) == "yourself"
+
+    kill()
+    start(["CHIEF_NAME=next", "CHIEF_PASSWORD=next's password"])
+    expect office.log_in("next").delete("/people/{id}").status() == 204
+    expect first.get("/people").status() == 401
+  })
+}
+
+test "a password can be changed" {
+  with_server(() => {
+    change = `{"old_password":"chief's password","new_password":"a better password"}`
+    expect office.log_in("chief").post("/password", change).status() == 200
+    login = anonymous().post("/login", `{"name":"chief","password":"a better password"}`)
+    expect login.status() == 200
+  })
+}
