@@ -1,0 +1,154 @@
+// The index itself. Within a year, a category's level is the weighted mean of how far each of its
+// items has moved since last December. That December is the *link*: the new weights start from the
+// level at which the old ones ended.
+import ./categories { Code }
+
+pub type Points = Decimal(6)
+
+// Levels are published just as they're held, so that anyone can reproduce a rate from them.
+pub type Level = Points where 0.01 <= it <= 1_000_000_000
+
+pub type Amount = Decimal(4)
+
+// Only the ratios between an item's prices matter, and those between a year's weights.
+pub type Price = Amount where 0 < it <= 1_000_000_000_000
+pub type Weight = Amount where 0 < it <= 1_000_000_000_000
+
+pub const base_level: Level = 100
+
+// `prices` starts with the link December's, so January's is `prices[1]`.
+pub data Item { code: Code, weight: Weight, prices: List<Price> }
+
+// A category's items in one year, of which the first `months` have prices.
+pub data Basket { items: List<Item>, months: Int }
+  where 1 <= months <= 12
+    and items.size > 0
+    and every item in items { item.prices.size == months + 1 }
+
+// A price has moved so far that its index wouldn't be a Level.
+pub data OutOfRange { item: Code }
+
+spec fn nearest(numerator: Int, denominator: Int) -> Int {
+  if denominator > 0 { (2 * numerator + denominator) / (2 * denominator) } else { 0 }
+}
+
+spec fn price_in(item: Item, month: Int) -> Int {
+  if 0 <= month < item.prices.size { item.prices[month].units } else { 0 }
+}
+
+// Where the index would be, in millionths of a point, if every item had moved as this one has.
+spec fn moved(link: Level, item: Item, month: Int) -> Int {
+  nearest(link.units * price_in(item, month), price_in(item, 0))
+}
+
+spec fn mean(link: Level, items: [Item], month: Int) -> Int {
+  nearest(
+    items.sum(item => item.weight.units * moved(link, item, month)),
+    items.sum(item => item.weight.units),
+  )
+}
+
+fn divide(numerator: i128, denominator: i128) -> i128 {
+  require numerator >= 0, denominator > 0
+  claim result == nearest(numerator, denominator)
+
+  (2 * numerator + denominator) / (2 * denominator)
+}
+
+fn Item.level(self, link: Level, month: Int) -> Level {
+  require 0 <= month < @prices.size
+  claim if succeeds { result.units == moved(link, self, month) }
+
+  units = divide(i128(link.units) * @prices[month].units, @prices[0].units)
+  fitted = Int.of(units) else fail OutOfRange { item: @code }
+  Level.of(Points.units(fitted)) else fail OutOfRange { item: @code }
+}
+
+pub fn Basket.level(self, link: Level, month: Int) -> Level {
+  require 0 <= month <= @months
+  claim if succeeds { result.units == mean(link, @items, month) }
+
+  var weighted: i128 = 0, total_weight: i128 = 0
+  for at, item in @items {
+    invariant weighted == @items[..at].sum(it => it.weight.units * moved(link, it, month))
+    invariant total_weight == @items[..at].sum(it => it.weight.units)
+
+    weighted += i128(item.weight.units) * item.level(link, month).units
+    total_weight += item.weight.units
+  }
+
+  Points.units(Int(divide(weighted, total_weight)))
+}
+
+spec fn prices_stand_still(basket: Basket, month: Int) -> Bool {
+  every item in basket.items { price_in(item, month) == price_in(item, month - 1) }
+}
+
+proof fn starts_at_the_link(link: Level, basket: Basket) {
+  claim mean(link, basket.items, 0) == link.units
+
+  prove every item in basket.items { moved(link, item, 0) == link.units }
+
+  sum_scaled(
+    basket.items,
+    link.units,
+    item => item.weight.units,
+    item => item.weight.units * moved(link, item, 0),
+  )
+}
+
+proof fn only_prices_move_it(link: Level, basket: Basket, month: Int) {
+  claim if prices_stand_still(basket, month) {
+    mean(link, basket.items, month) == mean(link, basket.items, month - 1)
+  }
+
+  if prices_stand_still(basket, month) {
+    sum_same(
+      basket.items,
+      item => item.weight.units * moved(link, item, month),
+      item => item.weight.units * moved(link, item, month - 1),
+    )
+  }
+}
+
+// Joins a year to a series that ends in the December before it. A category that wasn't in last
+// year's basket has no level for that December, and starts from 100 there.
+pub fn add_year(edit levels: List<Level?>, basket: Basket) {
+  require levels.size > 0
+  spec december = old levels.size - 1
+
+  // The past is left alone.
+  claim every at in 0..=december {
+    if (old levels)[at] is not none { levels[at] == (old levels)[at] }
+  }
+
+  claim if succeeds {
+    levels.size == old levels.size + basket.months
+      and levels[december] is some(link)
+      and every month in 1..=basket.months {
+        levels[december + month] is some(level) and level.units == mean(link, basket.items, month)
+      }
+  }
+
+  // Whatever the weights are, and whatever last year's were, only prices move the index.
+  claim if succeeds {
+    every month in 1..=basket.months {
+      if prices_stand_still(basket, month) {
+        levels[december + month] == levels[december + month - 1]
+      }
+    }
+  }
+
+  link = levels[levels.size - 1] else base_level
+  levels[levels.size - 1] = link
+  for month in 1..basket.months + 1 { levels.push(basket.level(link, month)) }
+
+  proof starts_at_the_link(link, basket)
+  prove every month in 1..=basket.months {
+    if prices_stand_still(basket, month) {
+      mean(link, basket.items, month) == mean(link, basket.items, month - 1)
+    }
+  } by {
+    only_prices_move_it(link, basket, month)
+  }
+}
