@@ -1,0 +1,56 @@
+// One category's levels, and the rates and averages that come from them.
+import time { YearMonth }
+import ./chain { Level, Points }
+import ./rates { Percent }
+
+// There's a level for each month from `base` on, or none while the category is out of the basket.
+pub data Series { base: YearMonth, levels: List<Level?> }
+
+pub fn Series.month_at(self, at: Int) -> YearMonth {
+  @base.plus_months(at) else panic("a series stays within the calendar")
+}
+
+pub fn Series.last_month(self) -> YearMonth { @month_at(@levels.size - 1) }
+
+pub fn Series.level(self, month: YearMonth) -> Level? { try @levels.get(@base.months_until(month)) }
+
+// The levels from one month through another, or none if any is missing. A category that returns to
+// the basket starts again from 100, so nothing is measured across a gap.
+fn Series.run(self, from: YearMonth, to: YearMonth) -> List<Level>? {
+  claim if result is some(levels) { levels.size > 0 }
+
+  (first, last) = (@base.months_until(from), @base.months_until(to))
+  if not 0 <= first <= last < @levels.size { return none }
+  var levels = List<Level>()
+  for at in first..last + 1 { levels.push(try @levels[at]) }
+  levels
+}
+
+pub fn Series.change(self, from: YearMonth, to: YearMonth) -> Percent? {
+  levels = try @run(from, to)
+  rates.change(levels[0], levels[levels.size - 1])
+}
+
+pub fn Series.monthly_change(self, month: YearMonth) -> Percent? {
+  @change(try month.plus_months(-1), month)
+}
+
+pub fn Series.annual_change(self, month: YearMonth) -> Percent? {
+  @change(try month.plus_months(-12), month)
+}
+
+pub fn Series.average(self, from: YearMonth, to: YearMonth) -> Level? {
+  levels = try @run(from, to)
+  total = levels.sum(level => i128(level.units))
+  Points.units(Int((2 * total + levels.size) / (2 * levels.size)))
+}
+
+// A year has no average until it has all twelve months.
+pub fn Series.year_average(self, year: time.Year) -> Level? {
+  @average(YearMonth { year, month: 1 }, YearMonth { year, month: 12 })
+}
+
+pub fn Series.year_average_change(self, year: time.Year) -> Percent? {
+  earlier = try @year_average(try time.Year.of(year - 1))
+  rates.change(earlier, try @year_average(year))
+}
