@@ -25,3 +25,8 @@ pub data Category { name: Name, kind: Kind, ancestors: List<Code> }
 pub const root = Category { name: "All items", kind: :group, ancestors: [] }
 
 pub fn Category.parent(self) -> Code? { @ancestors.last() }
+
+// Looks up a category that's known to be in the tree.
+pub fn find(tree: Map<Code, Category>, code: Code) -> read Category {
+  tree.get(code) else panic("a tree has every weighted item, and all that are above it")
+}

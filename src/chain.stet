@@ -80,6 +80,29 @@ pub fn Basket.level(self, link: Level, month: Int) -> Level {
   Points.units(Int(divide(weighted, total_weight)))
 }
 
+// Splits a month's level among the items. It rounds the running total and not each share, so that
+// the shares add up exactly.
+pub fn Basket.shares(self, link: Level, month: Int) -> List<Points> {
+  require 0 <= month <= @months
+  claim if succeeds {
+    result.size == @items.size and result.sum(share => share.units) == mean(link, @items, month)
+  }
+
+  total_weight = @items.sum(item => i128(item.weight.units))
+  var shares = List<Points>(), weighted: i128 = 0, shared = 0
+  for at, item in @items {
+    invariant weighted == @items[..at].sum(it => it.weight.units * moved(link, it, month))
+    invariant shared == nearest(weighted, total_weight)
+    invariant shares.size == at and shares.sum(share => share.units) == shared
+    weighted += i128(item.weight.units) * item.level(link, month).units
+    reached = Int(divide(weighted, total_weight))
+    shares.push(Points.units(reached - shared))
+    shared = reached
+  }
+
+  shares
+}
+
 spec fn prices_stand_still(basket: Basket, month: Int) -> Bool {
   every item in basket.items { price_in(item, month) == price_in(item, month - 1) }
 }
