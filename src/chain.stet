@@ -94,6 +94,7 @@ pub fn Basket.shares(self, link: Level, month: Int) -> List<Points> {
     invariant weighted == @items[..at].sum(it => it.weight.units * moved(link, it, month))
     invariant shared == nearest(weighted, total_weight)
     invariant shares.size == at and shares.sum(share => share.units) == shared
+
     weighted += i128(item.weight.units) * item.level(link, month).units
     reached = Int(divide(weighted, total_weight))
     shares.push(Points.units(reached - shared))

@@ -39,6 +39,10 @@ test "a price that takes the index out of range is refused" {
 }
 
 test "the shares of a level add up, though each is a third" {
-  basket = Basket { items: [item("a", 1, [1, 1]), item("b", 1, [1, 1]), item("c", 1, [1, 1])], months: 1 }
+  basket = Basket {
+    items: [item("a", 1, [1, 1]), item("b", 1, [1, 1]), item("c", 1, [1, 1])],
+    months: 1,
+  }
+
   expect basket.shares(100, 1) == [33.333333, 33.333334, 33.333333]
 }

@@ -1,19 +1,32 @@
 // What the analysts are working on. None of it is public.
 import error
+import time { YearMonth }
 import server/store
 import ./categories { Category, Code, Kind, Name, headline }
+import ./chain { Price, Weight }
 
 pub const max_categories = 1_000
 pub const max_depth = 8
 
-pub type Draft { pub readonly categories: store.Table<Code, Category> = store.Table() }
+// This bounds how much a draft can hold.
+pub type Year = Int where 1900 <= it <= 2199
+
+pub type Draft {
+  pub readonly categories: store.Table<Code, Category> = store.Table(),
+  pub readonly weights: store.Table<Int, Map<Code, Weight>> = store.Table(),  // by year
+  pub readonly prices: store.Table<YearMonth, Map<Code, Price>> = store.Table(),
+}
+
 pub Draft is store.Tables
 
 pub fn Draft.new() -> Draft { Draft {} }
 
 pub fn Draft.is_unchanged(self, before: Draft) -> Bool {
-  Draft { categories: tree } = self  // A new table won't compile until it's listed here.
+  // A new table won't compile until it's listed here.
+  Draft { categories: tree, weights, prices } = self
   tree.all_changes(before.categories, (_, _, _) => false)
+    and weights.all_changes(before.weights, (_, _, _) => false)
+    and prices.all_changes(before.prices, (_, _, _) => false)
 }
 
 pub fn Draft.category(self, code: Code) -> Category? {
@@ -50,4 +63,68 @@ pub fn Draft.set_category(edit self, code: Code, name: Name, kind: Kind, parent:
   }
 
   @categories.put(code, Category { name, kind, ancestors })
+}
+
+fn Draft.is_in_use(self, code: Code) -> Bool {
+  for row in @categories.all() {
+    if row.value().ancestors.has(code) { return true }
+  }
+
+  for row in @weights.all() {
+    if row.value().has(code) { return true }
+  }
+
+  for row in @prices.all() {
+    if row.value().has(code) { return true }
+  }
+
+  false
+}
+
+pub fn Draft.remove_category(edit self, code: Code) {
+  if code == headline {
+    fail error.conflict("the headline can't be changed", code: "headline")
+  }
+
+  if not @categories.has(code) { fail error.not_found() }
+  if @is_in_use(code) {
+    fail error.conflict("it has children, weights or prices", code: "in_use")
+  }
+
+  @categories.remove(code)
+}
+
+fn Draft.require_item(self, code: Code, field: Str) {
+  if @categories.get(code)?.kind != some(:item) {
+    refusal = error.conflict("only an item can have a price or a weight", code: "not_an_item")
+    fail error.with_field(refusal, "{field}.{code}")
+  }
+}
+
+// Replaces a year's weights. An item that has none is out of that year's basket.
+pub fn Draft.set_weights(edit self, year: Year, weights: Map<Code, Weight>) {
+  if weights.is_empty() {
+    fail error.bad_request("a year needs a weight", code: "no_weights")
+  }
+
+  for code, _ in weights { @require_item(code, "weights") }
+  @weights.put(year, weights)
+}
+
+pub fn Draft.remove_weights(edit self, year: Year) {
+  if not @weights.has(year) { fail error.not_found() }
+  @weights.remove(year)
+}
+
+// Changes only the prices that are listed, so that several analysts can share a month. A none
+// removes one.
+pub fn Draft.change_prices(edit self, month: YearMonth, changes: Map<Code, Price?>) {
+  if Year.of(month.year) is none { fail error.not_found("months run from 1900 to 2199") }
+  var prices = @prices.get(month) else Map<Code, Price>()
+  for code, change in changes {
+    @require_item(code, "prices")
+    if change is some(price) { prices[code] = price } else { _ = prices.swap_remove(code) }
+  }
+
+  if prices.is_empty() { @prices.remove(month) } else { @prices.put(month, prices) }
 }

@@ -1,6 +1,7 @@
+import tasks
 import server/scenarios { anonymous }
 import ./main
-import ./office { chief_settings, conflict, log_in, put_category }
+import ./office { add_tree, chief_settings, conflict, log_in, put_category }
 
 with scenarios
 
@@ -32,5 +33,78 @@ test "the tree has at most eight levels below the headline" {
     }
 
     expect conflict(put_category(chief, "deep", "item", "g8")) == "too_deep"
+  })
+}
+
+test "a year's weights are replaced as a whole, and only items have them" {
+  with_server(() => {
+    chief = log_in("chief")
+    add_tree(chief)
+    office.set_weights(chief, 2026, `{"bread":1,"rent":3}`)
+    office.set_weights(chief, 2026, `{"milk":2.5}`)
+
+    refused = chief.put("/draft/weights/2026", `{"weights":{"rent":1,"food":1}}`)
+    expect conflict(refused) == "not_an_item" and refused.text_at("field") == "weights.food"
+    for weights in [
+      `{}`,
+      `{"rent":0}`,
+      `{"rent":-1}`,
+      `{"rent":0.00001}`,
+      `{"rent":1e13}`,
+      `{"rent":1,"rent":2}`,
+    ] {
+      expect chief.put("/draft/weights/2026", "\{\"weights\":{weights}}").status() == 400
+    }
+
+    expect chief.get("/draft/weights/2026").json_at("weights") == `{"milk":2.5000}`
+    expect chief.delete("/draft/weights/2026").status() == 204
+    expect chief.get("/draft/weights/2026").status() == 404
+  })
+}
+
+test "prices are changed one by one, and a refused batch changes none" {
+  with_server(() => {
+    chief = log_in("chief")
+    add_tree(chief)
+    office.set_prices(chief, "2026-01", `{"bread":2,"milk":1}`)
+    office.set_prices(chief, "2026-01", `{"milk":null,"rent":800}`)
+
+    expect conflict(chief.patch("/draft/prices/2026-01", `{"prices":{"bread":3,"tea":1}}`))
+      == "not_an_item"
+    expect chief.patch("/draft/prices/2026-01", `{"prices":{"bread":0}}`).status() == 400
+    expect chief.patch("/draft/prices/2200-01", `{"prices":{"bread":1}}`).status() == 404
+    expect chief.get("/draft/prices/2026-01").json_at("prices")
+      == `{"bread":2.0000,"rent":800.0000}`
+    expect chief.get("/draft").json_at("months_with_prices") == `["2026-01"]`
+  })
+}
+
+test "analysts who enter one month's prices at once lose none of them" {
+  with_server(() => {
+    chief = log_in("chief")
+    add_tree(chief)
+    items = ["bread", "milk", "rent"]
+    simulate(only: [], () => {
+      _ = tasks.map_index(3, at => office.set_prices(chief, "2026-01", "\{\"{items[at]}\":1}"))
+    })
+
+    saved = chief.get("/draft/prices/2026-01")
+    expect items.all(code => saved.contains(code))
+  })
+}
+
+test "a category can be removed only while nothing uses it" {
+  with_server(() => {
+    chief = log_in("chief")
+    add_tree(chief)
+    office.set_weights(chief, 2026, `{"bread":1}`)
+    office.set_prices(chief, "2026-01", `{"milk":1}`)
+    for code in ["food", "bread", "milk"] {
+      expect conflict(chief.delete("/draft/categories/{code}")) == "in_use"
+    }
+
+    expect chief.delete("/draft/categories/rent").status() == 204
+    expect chief.delete("/draft/categories/rent").status() == 404
+    expect chief.get("/draft").int_at("categories.size") == 3
   })
 }

@@ -25,6 +25,22 @@ pub fn put_category(analyst: TestClient, code: Str, kind: Str, parent: Str) -> R
   analyst.put("/draft/categories/{code}", form.finish())
 }
 
+pub fn set_weights(analyst: TestClient, year: Int, weights: Str) {
+  expect analyst.put("/draft/weights/{year}", "\{\"weights\":{weights}}").status() == 204
+}
+
+pub fn set_prices(analyst: TestClient, month: Str, prices: Str) {
+  expect analyst.patch("/draft/prices/{month}", "\{\"prices\":{prices}}").status() == 204
+}
+
+// Bread and milk are food, and rent stands by itself.
+pub fn add_tree(analyst: TestClient) {
+  expect put_category(analyst, "food", "group", "all").status() == 204
+  for (code, parent) in [("bread", "food"), ("milk", "food"), ("rent", "all")] {
+    expect put_category(analyst, code, "item", parent).status() == 204
+  }
+}
+
 // Returns the code of a 409.
 pub fn conflict(reply: Reply) -> Text {
   expect reply.status() == 409
