@@ -72,25 +72,21 @@ pub fn Weighting.compile(self, prices: Prices, last: YearMonth) -> Map<Code, Ser
   all
 }
 
-// Explains the headline's change from one month to a later one, or returns none if the series
-// doesn't reach back that far. A period that crosses a December is cut there, and each piece is
-// measured with its own year's weights (Ribe's method).
-pub fn Weighting.explain(
-  self,
-  prices: Prices,
-  headline: Series,
-  from: YearMonth,
-  to: YearMonth,
-) -> List<Breakdown>? {
-  require from < to
+// Explains the headline's change over its last `months`, or returns nothing if it's younger than
+// that. A period that crosses a December is cut there, and each piece is measured with its own
+// year's weights (Ribe's method).
+pub fn Weighting.explain(self, prices: Prices, headline: Series, months: Int) -> List<Breakdown> {
+  require months > 0
 
-  (start, end) = (try headline.level(from), try headline.level(to))
+  if months >= headline.levels.size { return [] }
+  (from, to) = (headline.month_at(headline.levels.size - 1 - months), headline.last_month())
+  (start, end) = (level_in(headline, from), level_in(headline, to))
   var moves = List<Move>()
   for year in from.year..=to.year {
     first = if year == from.year { from.month } else { 0 }
     if first == 12 { continue }
     basket = @basket(prices, year, to)
-    link = headline.level(december_before(year)) else panic("the headline has no gaps")
+    link = level_in(headline, december_before(year))
     (before, after) = (basket.shares(link, first), basket.shares(link, basket.months))
     for at, item in basket.items {
       moves.push(Move { code: item.code, points: after[at] - before[at] })
@@ -102,4 +98,8 @@ pub fn Weighting.explain(
   }
 
   contributions.break_down(@tree, start, moves)
+}
+
+fn level_in(headline: Series, month: YearMonth) -> Level {
+  headline.level(month) else panic("the headline has no gaps")
 }

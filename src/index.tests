@@ -1,44 +1,6 @@
 import random
-import ./chain { Amount }
 import ./rates { Percent }
-
-const items: List<Code> = ["bread", "milk", "rent"]
-
-fn month_at(at: Int) -> YearMonth {
-  december_before(2025).plus_months(at) else panic("that's in the calendar")
-}
-
-// Bread and milk are food. Each row has a number for each of `items`, and a weight of 0 leaves its
-// item out of that year.
-fn weighting_of(rows: [[Int; 3]]) -> Weighting {
-  var tree = Map<Code, Category>(), years = List<Map<Code, Weight>>()
-  tree["all"] = categories.root
-  tree["food"] = Category { name: "Food", kind: :group, ancestors: ["all"] }
-  tree["bread"] = Category { name: "Bread", kind: :item, ancestors: ["all", "food"] }
-  tree["milk"] = Category { name: "Milk", kind: :item, ancestors: ["all", "food"] }
-  tree["rent"] = Category { name: "Rent", kind: :item, ancestors: ["all"] }
-  for row in rows {
-    var weights = Map<Code, Weight>()
-    for at, code in items {
-      if row[at] > 0 { weights[code] = Amount(row[at]) }
-    }
-
-    years.push(weights)
-  }
-
-  Weighting { first_year: 2025, years, tree }
-}
-
-fn prices_of(rows: [[Int; 3]]) -> Prices {
-  var prices = Map<YearMonth, Map<Code, Price>>()
-  for month, row in rows {
-    for at, code in items {
-      prices.get_or_insert(month_at(month), Map())[code] = Amount(row[at])
-    }
-  }
-
-  prices
-}
+import ./sample { month_at, prices_of, weighting_of }
 
 test "new weights take over at December without a jump" {
   prices = prices_of(
@@ -119,10 +81,9 @@ test "levels and contributions match a plain model" (months: Months, seed: u64) 
   (weighting, prices, last) =
     (weighting_of(model.weights), prices_of(model.prices), month_at(months))
   all = weighting.compile(prices, last)
-  monthly =
-    weighting.explain(prices, all["all"], month_at(months - 1), last) else panic("there's a month")
-  annual = weighting.explain(prices, all["all"], month_at(months - 12), last)
-  expect (annual is not none) == (months >= 12)
+  monthly = weighting.explain(prices, all["all"], 1)
+  annual = weighting.explain(prices, all["all"], 12)
+  expect annual.is_empty() == (months < 12)
 
   parts: List<(Code, List<Int>)> = [
     ("all", [0, 1, 2]),
@@ -139,8 +100,8 @@ test "levels and contributions match a plain model" (months: Months, seed: u64) 
     // Rounding to two places accounts for 0.005 of this.
     expect (F64(shown_for(monthly, code)) - model.monthly_contribution(part, months)).abs()
       < 0.00502
-    if annual is some(shown) {
-      expect (F64(shown_for(shown, code)) - model.annual_contribution(part, months)).abs() < 0.00502
+    if months >= 12 {
+      expect (F64(shown_for(annual, code)) - model.annual_contribution(part, months)).abs() < 0.00502
     }
   }
 }
