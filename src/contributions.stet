@@ -1,5 +1,6 @@
 // How much of a change in the headline is due to each category, in percentage points.
 import json { Json }
+import server/store
 import ./categories { Category, Code, headline }
 import ./chain { Level, Points }
 import ./rates { Percent }
@@ -23,6 +24,7 @@ pub type Breakdown {
   claim -(@parts.size + 1) <= 2 * @rounding_remainder.units <= @parts.size + 1
 
 pub Breakdown is Json
+pub Breakdown is store.Row
 
 // Each part is rounded by itself, and none is nudged to make the sum come out.
 pub fn Breakdown.new(code: Code, base: Level, moves: [Move]) -> Breakdown {

@@ -101,7 +101,8 @@ test "levels and contributions match a plain model" (months: Months, seed: u64) 
     expect (F64(shown_for(monthly, code)) - model.monthly_contribution(part, months)).abs()
       < 0.00502
     if months >= 12 {
-      expect (F64(shown_for(annual, code)) - model.annual_contribution(part, months)).abs() < 0.00502
+      expect (F64(shown_for(annual, code)) - model.annual_contribution(part, months)).abs()
+        < 0.00502
     }
   }
 }

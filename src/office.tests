@@ -41,6 +41,23 @@ pub fn add_tree(analyst: TestClient) {
   }
 }
 
+// In January 2026 bread rises by 10% and rent by 1.6%, so the headline rises by 3.5%.
+pub fn draft_january(analyst: TestClient) {
+  add_tree(analyst)
+  set_weights(analyst, 2026, `{"bread":1,"milk":0.5,"rent":2.5}`)
+  set_prices(analyst, "2025-12", `{"bread":2,"milk":1,"rent":800}`)
+  set_prices(analyst, "2026-01", `{"bread":2.2,"milk":1,"rent":812.8}`)
+}
+
+pub fn try_to_prepare(analyst: TestClient, month: Str) -> Reply {
+  analyst.post("/embargo", json.object().put("month", month).finish())
+}
+
+// Returns the release's path.
+pub fn prepare(analyst: TestClient, month: Str) -> Text {
+  "/embargo/{try_to_prepare(analyst, month).text_at("id")}"
+}
+
 // Returns the code of a 409.
 pub fn conflict(reply: Reply) -> Text {
   expect reply.status() == 409

@@ -41,4 +41,3 @@ pub fn prices_of(rows: [[Int; 3]]) -> Prices {
 
   prices
 }
-

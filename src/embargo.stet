@@ -1,0 +1,69 @@
+// The release that's been prepared and isn't public yet. Its figures are private to this module,
+// which logs everyone whom it shows them to.
+import error
+import time { YearMonth }
+import server/saved_state { Tx }
+import server/store
+import ./access
+import ./release { Bulletin, Release }
+
+// What's known about an embargoed release, apart from its figures.
+pub data Pending { month: YearMonth, prepared_by: Text, prepared_at: Moment }
+
+// An entry in the access log. `person` is a member's id.
+pub data Look { release: Text, month: YearMonth, person: Text, role: access.Role, at: Moment }
+
+// `pending` and `figures` are keyed by an id that's new each time a release is prepared. So what
+// the chief decides about one set of figures can't pass to the set that replaces it.
+pub type Embargo {
+  pub readonly pending: store.Table<Text, Pending> = store.Table(),
+  figures: store.Table<Text, Release> = store.Table(),
+  pub readonly log: store.Table<Int, Look, store.OnDisk> = store.Table(),
+}
+
+pub Embargo is store.Tables
+
+pub fn Embargo.new() -> Embargo { Embargo {} }
+
+// Returns the release's id. There's one at a time, since each revises the one before it.
+pub fn Embargo.hold(edit self, edit tx: Tx, take release: Release) -> Text {
+  if @pending.size() > 0 {
+    fail error.conflict("another release is under embargo", code: "already_prepared")
+  }
+
+  id = tx.new_id()
+  @pending.insert(id, Pending {
+    month: release.bulletin.month,
+    prepared_by: tx.user_id,
+    prepared_at: tx.now,
+  })
+
+  @figures.insert(id, release)
+  id
+}
+
+pub fn Embargo.withdraw(edit self, id: Str) {
+  if not @pending.has(id) { fail error.not_found() }
+  @pending.remove(id)
+  @figures.remove(id)
+}
+
+// The entry is saved in the same change, so no figure is sent unless its look is on disk.
+pub fn Embargo.look(edit self, tx: Tx, id: Str) -> Bulletin {
+  pending = error.found(@pending.get(id))
+  role = access.role_of(tx.role)
+  if role is :official { fail error.not_found() }
+  @log.insert(@log.size(), Look {
+    release: id,
+    month: pending.month,
+    person: tx.user_id,
+    role,
+    at: tx.now,
+  })
+
+  @figures.read(id, release => release.bulletin) else panic("a pending release has figures")
+}
+
+pub fn Embargo.keeps_figures_of(self, before: Embargo) -> Bool {
+  @figures.all_changes(before.figures, (_, was, now) => was is none or now is none)
+}

@@ -1,0 +1,91 @@
+// The routes that prepare a release, and handle it until it's published.
+import error
+import json { Json }
+import time { YearMonth }
+import server/http { Request, Response, SignedIn }
+import server/members { Members }
+import server/rules
+import server/verbs { Verbs }
+import ./access { Analyst, Chief, Role }
+import ./embargo { Pending }
+import ./preparing
+import ./release { Note }
+import ./state { database }
+
+pub fn add_routes(edit router: http.Router<Text>) {
+  router.read("GET /embargo", list)
+  router.write("DELETE /embargo/:id", withdraw)
+  router.write("POST /embargo/:id/look", look)
+  router.read("GET /access-log", access_log)
+
+  // This works out every month of every category.
+  router.with(http.Options { cpu: 30s, memory: 1 << 30, time_limit: 120s }, group => {
+    group.write("POST /embargo", prepare)
+  })
+}
+
+fn name_of(people: Members, id: Str) -> Text {
+  people.get(id)?.name else panic("an account is never removed")
+}
+
+data Status is Json { id: Text, month: YearMonth, prepared_by: Text, prepared_at: Moment }
+
+fn status_of(people: Members, id: Str, pending: Pending) -> Status {
+  Status {
+    id,
+    month: pending.month,
+    prepared_by: name_of(people, pending.prepared_by),
+    prepared_at: pending.prepared_at,
+  }
+}
+
+data Statuses is Json { releases: List<Status> }
+
+fn list(_: Analyst) -> Statuses {
+  rows = database.state().embargo.pending.all().to_list()
+  people = database.members()
+  Statuses { releases: rows.map(((id, pending)) => status_of(people, id, pending)) }
+}
+
+data Preparation is Json { month: YearMonth, note: Note = "" }
+
+// The figures are worked out first, from the draft at one moment, so that other writers don't wait.
+fn prepare(caller: Analyst, request: Request, form: Preparation) -> Response {
+  release = database.read(request, state => preparing.prepare(state.draft, form.month, form.note))
+  database.write(request, caller, (state, tx) => {
+    id = state.embargo.hold(edit tx, release)
+    http.json_of(201, status_of(tx.members, id, error.found(state.embargo.pending.get(id))))
+  })
+}
+
+fn withdraw(caller: Analyst, request: Request, id: Str) -> Response {
+  database.write(request, caller, (state, _) => {
+    state.embargo.withdraw(id)
+    http.empty(204)
+  })
+}
+
+// A repeated idempotency key would get the stored figures with no check and no entry in the log.
+fn look(caller: SignedIn<Text>, request: Request, id: Str) -> Response {
+  database.write(request, rules.caller(caller).ignore_idempotency_key(), (state, tx) => {
+    http.json_of(200, state.embargo.look(tx, id))
+  })
+}
+
+data Wanted is http.Query { from: Text = "" }
+data LogEntry { release: Text, month: YearMonth, person: Text, name: Text, role: Role, at: Moment }
+data LogPage is Json { looks: List<LogEntry>, next: Text? }
+
+fn access_log(_: Chief, request: Request, wanted: Wanted) -> LogPage {
+  page = database.read(request, state => {
+    state.embargo.log.all().reversed().page(wanted.from, 200, (_, entry) => entry)
+  })
+
+  people = database.members()
+  looks = page.items.map(entry => {
+    embargo.Look { release, month, person, role, at } = entry
+    LogEntry { release, month, person, name: name_of(people, person), role, at }
+  })
+
+  LogPage { looks, next: page.next }
+}

@@ -1,0 +1,81 @@
+import tasks
+import server/scenarios { anonymous, set_disk_fault }
+import ./main
+import ./office {
+  chief_settings, conflict, draft_january, hire, log_in, set_prices, try_to_prepare,
+}
+
+with scenarios
+
+fn with_server(scene: fn()) { scenarios.run(main.main, settings: chief_settings, scene) }
+
+test "a prepared release keeps its figures while the draft moves on" {
+  with_server(() => {
+    chief = log_in("chief")
+    draft_january(chief)
+    first = office.prepare(chief, "2026-01")
+    set_prices(chief, "2026-01", `{"milk":1.08}`)
+    expect chief.post("{first}/look", "").json_at("headline.monthly_change") == "3.50"
+
+    expect conflict(try_to_prepare(chief, "2026-01")) == "already_prepared"
+    expect chief.delete(first).status() == 204
+    second = office.prepare(chief, "2026-01")
+    expect chief.post("{second}/look", "").json_at("headline.monthly_change") == "4.50"
+    expect chief.post("{first}/look", "").status() == 404
+  })
+}
+
+test "a release that can't be prepared says what's wrong" {
+  with_server(() => {
+    chief = log_in("chief")
+    draft_january(chief)
+    set_prices(chief, "2026-02", `{"bread":2.2,"rent":816}`)
+    expect try_to_prepare(chief, "2026-02").text_at("field") == "prices.2026-02.milk"
+    expect try_to_prepare(chief, "2027-01").text_at("field") == "weights.2027"
+    expect conflict(try_to_prepare(chief, "2025-12")) == "missing_weights"
+    expect conflict(try_to_prepare(chief, "2126-01")) == "too_long"
+
+    set_prices(chief, "2026-02", `{"milk":999999999}`)
+    expect conflict(try_to_prepare(chief, "2026-02")) == "out_of_range"
+    expect chief.get("/embargo").int_at("releases.size") == 0
+  })
+}
+
+test "when two analysts prepare at once, only one succeeds" {
+  with_server(() => {
+    chief = log_in("chief")
+    draft_january(chief)
+    statuses =
+      simulate(only: [], () => tasks.map_index(2, _ => try_to_prepare(chief, "2026-01").status()))
+    expect statuses.sorted() == [201, 409]
+  })
+}
+
+test "every look is logged, even a repeat, and the log outlasts a withdrawal" {
+  with_server(() => {
+    chief = log_in("chief")
+    ann = hire(chief, "ann", "analyst").client
+    draft_january(ann)
+    path = office.prepare(ann, "2026-01")
+    for _ in 0..2 {
+      expect ann.with_header("idempotency-key", "k").post("{path}/look", "").status() == 200
+    }
+
+    expect anonymous().post("{path}/look", "").status() == 401
+    expect ann.delete(path).status() == 204
+    log = chief.get("/access-log")
+    expect log.int_at("looks.size") == 2 and log.text_at("looks.0.name") == "ann"
+    expect ann.get("/access-log").status() == 403
+  })
+}
+
+test "a look that can't be logged shows nothing" {
+  with_server(() => {
+    chief = log_in("chief")
+    draft_january(chief)
+    path = office.prepare(chief, "2026-01")
+    set_disk_fault(:full)
+    refused = chief.post("{path}/look", "")
+    expect refused.status() == 507 and not refused.contains("3.50")
+  })
+}

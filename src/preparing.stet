@@ -1,0 +1,61 @@
+// Turns the draft into a release, or says what the analysts have to mend first.
+import error
+import time { YearMonth }
+import ./categories { Category, Code }
+import ./chain { Weight }
+import ./draft { Draft }
+import ./index { Prices, Weighting }
+import ./release { Note, Release }
+
+pub const max_years = 100
+
+pub fn prepare(draft: Draft, month: YearMonth, note: Note) -> Release {
+  weighting = weighting_through(draft, month.year)
+  prices: Prices = draft.prices.all().from(weighting.base()).through(month).to_map()
+  release.build(weighting, prices, month, note) catch failure {
+    match failure {
+      index.MissingPrice(missing) => fail error.with_field(
+        error.conflict("a price is missing", code: "missing_price"),
+        "prices.{missing.month}.{missing.item}",
+      )
+      chain.OutOfRange(outlier) => fail error.with_field(
+        error.conflict("a price takes the index out of range", code: "out_of_range"),
+        "prices.{outlier.item}",
+      )
+    }
+  }
+}
+
+// Leaves out later years, and the categories that only they use, since those aren't public yet.
+fn weighting_through(draft: Draft, last_year: Int) -> Weighting {
+  [first_year, ..] = draft.weights.all().through(last_year).keys() else fail no_weights(last_year)
+  if last_year - first_year >= max_years {
+    fail error.conflict("an index runs for at most {max_years} years", code: "too_long")
+  }
+
+  var years = List<Map<Code, Weight>>(), tree = Map<Code, Category>()
+  for year in first_year..=last_year {
+    weights = draft.weights.get(year) else fail no_weights(year)
+    for item, _ in weights {
+      if tree.has(item) { continue }
+      for code in category_in(draft, item).ancestors + [item] {
+        tree[code] = category_in(draft, code)
+      }
+    }
+
+    years.push(weights)
+  }
+
+  Weighting { first_year, years, tree }
+}
+
+fn no_weights(year: Int) -> error.Error {
+  error.with_field(
+    error.conflict("a year has no weights", code: "missing_weights"),
+    "weights.{year}",
+  )
+}
+
+fn category_in(draft: Draft, code: Code) -> Category {
+  draft.category(code) else panic("a category can't be removed while it has a weight or a child")
+}
