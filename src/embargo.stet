@@ -1,5 +1,5 @@
 // The release that's been prepared and isn't public yet. Its figures are private to this module,
-// which logs everyone whom it shows them to.
+// which gives them out only for a logged look, or for publication.
 import error
 import time { YearMonth }
 import server/saved_state { Tx }
@@ -8,7 +8,18 @@ import ./access
 import ./release { Bulletin, Release }
 
 // What's known about an embargoed release, apart from its figures.
-pub data Pending { month: YearMonth, prepared_by: Text, prepared_at: Moment }
+pub data Pending {
+  month: YearMonth,
+  prepared_by: Text,
+  prepared_at: Moment,
+  publish_at: Moment? = none,
+}
+
+pub data PendingIndexes { due: store.Due }
+
+pub PendingIndexes is store.Indexes<Text, Pending> {
+  fn add_keys(edit self, _id: Text, pending: Pending) { @due.add(pending.publish_at) }
+}
 
 // An entry in the access log. `person` is a member's id.
 pub data Look { release: Text, month: YearMonth, person: Text, role: access.Role, at: Moment }
@@ -16,7 +27,7 @@ pub data Look { release: Text, month: YearMonth, person: Text, role: access.Role
 // `pending` and `figures` are keyed by an id that's new each time a release is prepared. So what
 // the chief decides about one set of figures can't pass to the set that replaces it.
 pub type Embargo {
-  pub readonly pending: store.Table<Text, Pending> = store.Table(),
+  pub readonly pending: store.Table<Text, Pending, store.InMemory, PendingIndexes> = store.Table(),
   figures: store.Table<Text, Release> = store.Table(),
   pub readonly log: store.Table<Int, Look, store.OnDisk> = store.Table(),
 }
@@ -42,10 +53,34 @@ pub fn Embargo.hold(edit self, edit tx: Tx, take release: Release) -> Text {
   id
 }
 
-pub fn Embargo.withdraw(edit self, id: Str) {
-  if not @pending.has(id) { fail error.not_found() }
+pub fn Embargo.withdraw(edit self, tx: Tx, id: Str) {
+  is_scheduled = error.found(@pending.get(id)).publish_at is not none
+  if is_scheduled and tx.role < access.chief_rank {
+    fail error.forbidden("only the chief can withdraw a scheduled release", code: "scheduled")
+  }
+
   @pending.remove(id)
   @figures.remove(id)
+}
+
+// A time that has passed is refused, since a slip in a date would otherwise publish at once.
+pub fn Embargo.schedule(edit self, tx: Tx, id: Str, publish_at: Moment) {
+  var pending = error.found(@pending.get(id))
+  if publish_at <= tx.now {
+    fail error.conflict("that time has passed", code: "in_the_past")
+  }
+
+  pending.publish_at = publish_at
+  @pending.put(id, pending)
+}
+
+// Hands over a release for publication, if its time has come.
+pub fn Embargo.lift(edit self, id: Str, now: Moment) -> Release? {
+  if now < try @pending.get(id)?.publish_at { return none }
+  release = @figures.get(id) else panic("a pending release has figures")
+  @pending.remove(id)
+  @figures.remove(id)
+  release
 }
 
 // The entry is saved in the same change, so no figure is sent unless its look is on disk.

@@ -3,6 +3,7 @@ import error
 import json { Json }
 import time { YearMonth }
 import server/http { Request, Response, SignedIn }
+import server/jobs
 import server/members { Members }
 import server/rules
 import server/verbs { Verbs }
@@ -10,11 +11,12 @@ import ./access { Analyst, Chief, Role }
 import ./embargo { Pending }
 import ./preparing
 import ./release { Note }
-import ./state { database }
+import ./state { State, database }
 
 pub fn add_routes(edit router: http.Router<Text>) {
   router.read("GET /embargo", list)
   router.write("DELETE /embargo/:id", withdraw)
+  router.write("PUT /embargo/:id/schedule", schedule)
   router.write("POST /embargo/:id/look", look)
   router.read("GET /access-log", access_log)
 
@@ -22,13 +24,23 @@ pub fn add_routes(edit router: http.Router<Text>) {
   router.with(http.Options { cpu: 30s, memory: 1 << 30, time_limit: 120s }, group => {
     group.write("POST /embargo", prepare)
   })
+
+  router.background(() => {
+    jobs.when_due(database, state => state.embargo.pending.times(it => it.due), State.publish)
+  })
 }
 
 fn name_of(people: Members, id: Str) -> Text {
   people.get(id)?.name else panic("an account is never removed")
 }
 
-data Status is Json { id: Text, month: YearMonth, prepared_by: Text, prepared_at: Moment }
+data Status is Json {
+  id: Text,
+  month: YearMonth,
+  prepared_by: Text,
+  prepared_at: Moment,
+  publish_at: Moment?,
+}
 
 fn status_of(people: Members, id: Str, pending: Pending) -> Status {
   Status {
@@ -36,6 +48,7 @@ fn status_of(people: Members, id: Str, pending: Pending) -> Status {
     month: pending.month,
     prepared_by: name_of(people, pending.prepared_by),
     prepared_at: pending.prepared_at,
+    publish_at: pending.publish_at,
   }
 }
 
@@ -51,16 +64,33 @@ data Preparation is Json { month: YearMonth, note: Note = "" }
 
 // The figures are worked out first, from the draft at one moment, so that other writers don't wait.
 fn prepare(caller: Analyst, request: Request, form: Preparation) -> Response {
-  release = database.read(request, state => preparing.prepare(state.draft, form.month, form.note))
+  (release, follows) = database.read(request, state => {
+    previous = state.archive.latest()
+    (preparing.prepare(state.draft, previous, form.month, form.note), state.archive.latest_number())
+  })
+
   database.write(request, caller, (state, tx) => {
+    if state.archive.latest_number() != follows {
+      fail error.conflict("a release was published meanwhile, so try again", code: "overtaken")
+    }
+
     id = state.embargo.hold(edit tx, release)
     http.json_of(201, status_of(tx.members, id, error.found(state.embargo.pending.get(id))))
   })
 }
 
 fn withdraw(caller: Analyst, request: Request, id: Str) -> Response {
-  database.write(request, caller, (state, _) => {
-    state.embargo.withdraw(id)
+  database.write(request, caller, (state, tx) => {
+    state.embargo.withdraw(tx, id)
+    http.empty(204)
+  })
+}
+
+data Schedule is Json { publish_at: Moment }
+
+fn schedule(chief: Chief, request: Request, id: Str, form: Schedule) -> Response {
+  database.write(request, chief.caller, (state, tx) => {
+    state.embargo.schedule(tx, id, form.publish_at)
     http.empty(204)
   })
 }

@@ -14,12 +14,14 @@ import ./access
 import ./accounts
 import ./draft_routes
 import ./embargo_routes
+import ./public_routes
 import ./state { database }
 
 fn add_routes(edit router: http.Router<Text>) {
   accounts.add_routes(edit router)
   draft_routes.add_routes(edit router)
   embargo_routes.add_routes(edit router)
+  public_routes.add_routes(edit router)
   router.health("/healthz", () => true)
 }
 

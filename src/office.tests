@@ -1,7 +1,7 @@
 // Steps that the scenes share. A scene runs the real server on a simulated network, disk and clock,
 // which starts on 2027-03-01.
 import json
-import server/scenarios { Reply, TestClient, anonymous, as_user }
+import server/scenarios { Reply, TestClient, anonymous, as_user, checkpoint, wait }
 
 pub const chief_settings: List<Text> = ["CHIEF_NAME=chief", "CHIEF_PASSWORD=chief's password"]
 
@@ -56,6 +56,19 @@ pub fn try_to_prepare(analyst: TestClient, month: Str) -> Reply {
 // Returns the release's path.
 pub fn prepare(analyst: TestClient, month: Str) -> Text {
   "/embargo/{try_to_prepare(analyst, month).text_at("id")}"
+}
+
+pub fn schedule(chief: TestClient, path: Str, from_now: Duration) -> Reply {
+  time = Moment.from_ms(checkpoint().at) + from_now
+  chief.put("{path}/schedule", json.object().put("publish_at", "{time}").finish())
+}
+
+// Returns the bulletin, as the public gets it.
+pub fn publish(chief: TestClient, month: Str) -> Reply {
+  expect schedule(chief, prepare(chief, month), 5s).status() == 204
+  wait(6s)
+  expect chief.get("/embargo").int_at("releases.size") == 0
+  anonymous().get("/releases/latest")
 }
 
 // Returns the code of a 409.

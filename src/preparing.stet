@@ -5,12 +5,13 @@ import ./categories { Category, Code }
 import ./chain { Weight }
 import ./draft { Draft }
 import ./index { Prices, Weighting }
-import ./release { Note, Release }
+import ./release { Bulletin, Note, Release }
 
 pub const max_years = 100
 
-pub fn prepare(draft: Draft, month: YearMonth, note: Note) -> Release {
+pub fn prepare(draft: Draft, previous: Release?, month: YearMonth, note: Note) -> Release {
   weighting = weighting_through(draft, month.year)
+  if previous is some(last) { require_sequel(last.bulletin, weighting.base(), month) }
   prices: Prices = draft.prices.all().from(weighting.base()).through(month).to_map()
   release.build(weighting, prices, month, note) catch failure {
     match failure {
@@ -23,6 +24,19 @@ pub fn prepare(draft: Draft, month: YearMonth, note: Note) -> Release {
         "prices.{outlier.item}",
       )
     }
+  }
+}
+
+// A release restates every month of the one before it, on the same base. It may add none, as a
+// correction does.
+fn require_sequel(previous: Bulletin, base: YearMonth, month: YearMonth) {
+  if month < previous.month {
+    fail error.conflict("a later month has been published", code: "month_is_past")
+  }
+
+  if base != previous.base_month {
+    first_year = previous.base_month.year + 1
+    fail error.conflict("the weights have to start in {first_year}", code: "base_is_fixed")
   }
 }
 

@@ -1,14 +1,39 @@
 // The stored data, and the rules that every change to it follows.
+import error
+import server/http
 import server/saved_state { Tx }
 import server/store
 import ./access
+import ./archive { Archive }
 import ./draft { Draft }
 import ./embargo { Embargo }
 
-pub type State { pub draft: Draft = Draft.new(), pub embargo: Embargo = Embargo.new() }
+// Figures move one way: from the draft, through the embargo, to the archive.
+pub type State {
+  pub draft: Draft = Draft.new(),
+  pub embargo: Embargo = Embargo.new(),
+  pub archive: Archive = Archive.new(),
+}
+
 pub State is store.Tables
 
 pub const database = saved_state.Database<State>.new()
+
+// The public routes' only way to the data.
+pub fn read_archive<T: Copy + Owned>(
+  request: http.Request,
+  reply: fn(Archive) -> T fails error.Error,
+) -> T {
+  database.read(request, state => reply(state.archive))
+}
+
+// Publication is a saved change, and not a test of the clock at each read. So once anyone has seen
+// a release, neither a late withdrawal nor a clock that's set back can hide it again.
+pub fn State.publish(edit self, edit tx: Tx, id: Text) {
+  tx.allow_when_full()
+  release = @embargo.lift(id, tx.now) else return
+  @archive.add(id, release, tx.now)
+}
 
 pub State is saved_state.Stored {
   keeps_members = true
@@ -16,14 +41,36 @@ pub State is saved_state.Stored {
   // This runs after every change, whichever route or job made it. If a rule is broken, nothing is
   // saved.
   fn rules(before: State, after: State, edit tx: Tx) {
-    State { draft, embargo } = after  // A new part won't compile until it's listed here.
+    State { draft, embargo, archive } = after  // A new part won't compile until it's listed here.
 
     is_analyst = tx.role >= access.analyst_rank
     tx.guard_rule("only analysts edit the draft", is_analyst or draft.is_unchanged(before.draft))
 
     tx.guard_rule("prepared figures are never edited", embargo.keeps_figures_of(before.embargo))
 
+    is_chief = tx.role >= access.chief_rank
+    same_times = embargo.pending.all_changes(before.embargo.pending, (_, was, now) => {
+      now is none or now?.publish_at == was?.publish_at
+    })
+
+    tx.guard_rule("only the chief sets the time of publication", is_chief or same_times)
+
+    on_time = archive.editions.all_new_values(
+      before.archive.editions,
+      edition => edition.id,
+      id => {
+        before.embargo.pending.get(id)?.publish_at is some(time) and time <= tx.now
+      },
+    )
+    kept_on_time = tx.keeps_rule("nothing is published before its time", on_time)
+    proved require kept_on_time
+
+    past_is_fixed = archive.only_adds_releases_to(before.archive)
+    kept_past_is_fixed = tx.keeps_rule("a published release never changes", past_is_fixed)
+    proved require kept_past_is_fixed
+
     log_is_fixed = embargo.log.all_old_rows(before.embargo.log, _ => false)
-    tx.guard_rule("the access log only grows", log_is_fixed)
+    kept_log_is_fixed = tx.keeps_rule("the access log only grows", log_is_fixed)
+    proved require kept_log_is_fixed
   }
 }

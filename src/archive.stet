@@ -1,0 +1,58 @@
+// Every release that has been published. All of this is public, and nothing else is.
+import time { YearMonth }
+import server/store
+import ./categories { Code }
+import ./index { Weighting }
+import ./release { Bulletin, History, Release }
+
+// `id` is the one that the release had under embargo, by which the access log knows it.
+pub data Edition { id: Text, month: YearMonth, published_at: Moment }
+
+// Releases are numbered from 1, as they're published. Each is stored in pieces, so that a request
+// reads only what it shows.
+pub type Archive {
+  pub readonly editions: store.Table<Int, Edition> = store.Table(),
+  pub readonly bulletins: store.Table<Int, Bulletin, store.OnDisk> = store.Table(),
+  pub readonly weightings: store.Table<Int, Weighting, store.OnDisk> = store.Table(),
+  pub readonly histories: store.Table<(Int, Code), History, store.OnDisk> = store.Table(),
+}
+
+pub Archive is store.Tables
+
+pub fn Archive.new() -> Archive { Archive {} }
+
+// It's 0 until a release is published.
+pub fn Archive.latest_number(self) -> Int { @editions.size() }
+
+pub fn Archive.add(edit self, id: Str, take release: Release, now: Moment) {
+  number = @latest_number() + 1
+  Release { bulletin, weighting, histories } = take release
+  @editions.insert(number, Edition { id, month: bulletin.month, published_at: now })
+  @bulletins.insert(number, bulletin)
+  @weightings.insert(number, weighting)
+  for code, history in histories { @histories.insert((number, code), history) }
+}
+
+// Puts the latest release back together.
+pub fn Archive.latest(self) -> Release? {
+  number = @latest_number()
+  Release {
+    bulletin: try @bulletins.get(number),
+    weighting: @weightings.get(number) else panic("a release's pieces are saved together"),
+    histories: Map.of_pairs(
+      @histories.all().under(number).to_list().map((((_, code), history)) => (code, history))
+    ),
+  }
+}
+
+// Whether all that differs from `before` is new rows, for releases that it didn't have.
+pub fn Archive.only_adds_releases_to(self, before: Archive) -> Bool {
+  Archive { editions, bulletins, weightings, histories } = self  // A new table has to be listed.
+  editions.all_changes(before.editions, (number, _, _) => not before.editions.has(number))
+    and bulletins.all_changes(before.bulletins, (number, _, _) => not before.editions.has(number))
+    and weightings.all_changes(before.weightings, (number, _, _) => not before.editions.has(number))
+    and histories.all_changes(
+      before.histories,
+      ((number, _), _, _) => not before.editions.has(number),
+    )
+}
