@@ -7,12 +7,28 @@ import server/store
 import ./access
 import ./release { Bulletin, Release }
 
-// What's known about an embargoed release, apart from its figures.
+// How long before publication an official may look, up to a year. It isn't a fixed time, so that
+// postponing a release doesn't lengthen anyone's head start.
+pub type Minutes = Int where 1 <= it <= 525_600
+
+// What's known about an embargoed release, apart from its figures. `officials` is by member id.
 pub data Pending {
   month: YearMonth,
   prepared_by: Text,
   prepared_at: Moment,
   publish_at: Moment? = none,
+  officials: Map<Text, Minutes> = Map(),
+}
+
+// An official who isn't named can't even tell that there's a release.
+pub fn Pending.is_known_to(self, person: Str, rank: Int) -> Bool {
+  rank >= access.analyst_rank or @officials.has(person)
+}
+
+// Returns none if they aren't named, or the release isn't scheduled.
+pub fn Pending.opens_to(self, official: Str) -> Moment? {
+  minutes = try @officials.get(official)
+  (try @publish_at) - 1m * minutes
 }
 
 pub data PendingIndexes { due: store.Due }
@@ -74,6 +90,18 @@ pub fn Embargo.schedule(edit self, tx: Tx, id: Str, publish_at: Moment) {
   @pending.put(id, pending)
 }
 
+pub fn Embargo.name_official(edit self, id: Str, official: Str, minutes_before: Minutes) {
+  if not @pending.update(id, pending => pending.officials[official] = minutes_before) {
+    fail error.not_found()
+  }
+}
+
+pub fn Embargo.remove_official(edit self, id: Str, official: Str) {
+  var pending = error.found(@pending.get(id))
+  _ = error.found(pending.officials.swap_remove(official))
+  @pending.put(id, pending)
+}
+
 // Hands over a release for publication, if its time has come.
 pub fn Embargo.lift(edit self, id: Str, now: Moment) -> Release? {
   if now < try @pending.get(id)?.publish_at { return none }
@@ -85,9 +113,29 @@ pub fn Embargo.lift(edit self, id: Str, now: Moment) -> Release? {
 
 // The entry is saved in the same change, so no figure is sent unless its look is on disk.
 pub fn Embargo.look(edit self, tx: Tx, id: Str) -> Bulletin {
+  // Only the office's own staff see the figures, and named officials once their time has come.
+  claim if succeeds and tx.role < access.analyst_rank {
+    @pending.row(id) is some(row)
+      and row.officials.get(tx.user_id) is some(minutes)
+      and row.publish_at is some(time)
+      and time - 1m * minutes <= tx.now
+  }
+
+  claim if succeeds {
+    (old @log).row(old @log.count_in(:all)) is none
+      and @log.row(old @log.count_in(:all)) is some(entry)
+      and entry.release == id
+      and entry.person == tx.user_id
+      and entry.at == tx.now
+  }
+
   pending = error.found(@pending.get(id))
+  if not pending.is_known_to(tx.user_id, tx.role) { fail error.not_found() }
   role = access.role_of(tx.role)
-  if role is :official { fail error.not_found() }
+  if role is :official and not (pending.opens_to(tx.user_id) is some(opens) and opens <= tx.now) {
+    fail error.forbidden("your early access hasn't begun", code: "too_early")
+  }
+
   @log.insert(@log.size(), Look {
     release: id,
     month: pending.month,

@@ -8,7 +8,7 @@ import server/members { Members }
 import server/rules
 import server/verbs { Verbs }
 import ./access { Analyst, Chief, Role }
-import ./embargo { Pending }
+import ./embargo { Minutes, Pending }
 import ./preparing
 import ./release { Note }
 import ./state { State, database }
@@ -17,6 +17,8 @@ pub fn add_routes(edit router: http.Router<Text>) {
   router.read("GET /embargo", list)
   router.write("DELETE /embargo/:id", withdraw)
   router.write("PUT /embargo/:id/schedule", schedule)
+  router.write("PUT /embargo/:id/officials/:person", name_official)
+  router.write("DELETE /embargo/:id/officials/:person", remove_official)
   router.write("POST /embargo/:id/look", look)
   router.read("GET /access-log", access_log)
 
@@ -34,12 +36,15 @@ fn name_of(people: Members, id: Str) -> Text {
   people.get(id)?.name else panic("an account is never removed")
 }
 
+data Named { person: Text, name: Text, minutes_before: Minutes, opens_at: Moment? }
+
 data Status is Json {
   id: Text,
   month: YearMonth,
   prepared_by: Text,
   prepared_at: Moment,
   publish_at: Moment?,
+  officials: List<Named>,
 }
 
 fn status_of(people: Members, id: Str, pending: Pending) -> Status {
@@ -49,13 +54,22 @@ fn status_of(people: Members, id: Str, pending: Pending) -> Status {
     prepared_by: name_of(people, pending.prepared_by),
     prepared_at: pending.prepared_at,
     publish_at: pending.publish_at,
+    officials: pending.officials.map((person, minutes_before) => {
+      Named {
+        person,
+        name: name_of(people, person),
+        minutes_before,
+        opens_at: pending.opens_to(person),
+      }
+    }),
   }
 }
 
 data Statuses is Json { releases: List<Status> }
 
-fn list(_: Analyst) -> Statuses {
-  rows = database.state().embargo.pending.all().to_list()
+fn list(caller: SignedIn<Text>) -> Statuses {
+  all = database.state().embargo.pending.all().to_list()
+  rows = all.filter(((_, pending)) => pending.is_known_to(caller.id, caller.role))
   people = database.members()
   Statuses { releases: rows.map(((id, pending)) => status_of(people, id, pending)) }
 }
@@ -91,6 +105,34 @@ data Schedule is Json { publish_at: Moment }
 fn schedule(chief: Chief, request: Request, id: Str, form: Schedule) -> Response {
   database.write(request, chief.caller, (state, tx) => {
     state.embargo.schedule(tx, id, form.publish_at)
+    http.empty(204)
+  })
+}
+
+data EarlyAccess is Json { minutes_before: Minutes }
+
+fn name_official(
+  chief: Chief,
+  request: Request,
+  id: Str,
+  person: Str,
+  form: EarlyAccess,
+) -> Response {
+  database.write(request, chief.caller, (state, tx) => {
+    // Until an invitation is accepted, anyone who has its code could become that official.
+    member = error.found(tx.members.get(person))
+    if access.role_of(member.role) is not :official or member.invited or member.disabled {
+      fail error.conflict("only an active official can be named", code: "not_an_official")
+    }
+
+    state.embargo.name_official(id, person, form.minutes_before)
+    http.empty(204)
+  })
+}
+
+fn remove_official(chief: Chief, request: Request, id: Str, person: Str) -> Response {
+  database.write(request, chief.caller, (state, _) => {
+    state.embargo.remove_official(id, person)
     http.empty(204)
   })
 }

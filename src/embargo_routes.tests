@@ -1,5 +1,5 @@
 import tasks
-import server/scenarios { anonymous, set_disk_fault }
+import server/scenarios { TestClient, anonymous, set_disk_fault, wait }
 import ./main
 import ./office {
   chief_settings, conflict, draft_january, hire, log_in, set_prices, try_to_prepare,
@@ -77,5 +77,77 @@ test "a look that can't be logged shows nothing" {
     set_disk_fault(:full)
     refused = chief.post("{path}/look", "")
     expect refused.status() == 507 and not refused.contains("3.50")
+  })
+}
+
+fn name_for_an_hour(chief: TestClient, path: Str, person: Str) -> Int {
+  chief.put("{path}/officials/{person}", `{"minutes_before":60}`).status()
+}
+
+test "only a named official looks early, and only from their time on" {
+  with_server(() => {
+    chief = log_in("chief")
+    (minister, governor) =
+      (hire(chief, "minister", "official"), hire(chief, "governor", "official"))
+    draft_january(chief)
+    path = office.prepare(chief, "2026-01")
+    expect name_for_an_hour(chief, path, minister.id) == 204
+    expect minister.client.post("{path}/look", "").status() == 403
+    expect office.schedule(chief, path, 1h + 10s).status() == 204
+    wait(9s)
+    expect minister.client.post("{path}/look", "").text_at("error") == "too_early"
+    wait(1s)
+    expect minister.client.post("{path}/look", "").json_at("headline.monthly_change") == "3.50"
+
+    expect minister.client.get("/embargo").text_at("releases.0.officials.0.name") == "minister"
+    expect minister.client.get("/draft/prices/2026-01").status() == 403
+    expect governor.client.get("/embargo").int_at("releases.size") == 0
+    expect governor.client.post("{path}/look", "").status() == 404
+    log = chief.get("/access-log")
+    expect log.int_at("looks.size") == 1 and log.text_at("looks.0.name") == "minister"
+  })
+}
+
+test "early access ends with a postponement, a removal, a new release or a dismissal" {
+  with_server(() => {
+    chief = log_in("chief")
+    minister = hire(chief, "minister", "official")
+    keyed = minister.client.with_header("idempotency-key", "k")
+    draft_january(chief)
+    path = office.prepare(chief, "2026-01")
+    expect name_for_an_hour(chief, path, minister.id) == 204
+    expect office.schedule(chief, path, 30m).status() == 204
+    expect keyed.post("{path}/look", "").status() == 200
+
+    expect office.schedule(chief, path, 24h).status() == 204
+    expect keyed.post("{path}/look", "").status() == 403
+
+    expect office.schedule(chief, path, 30m).status() == 204
+    expect chief.delete("{path}/officials/{minister.id}").status() == 204
+    expect keyed.post("{path}/look", "").status() == 404
+
+    expect name_for_an_hour(chief, path, minister.id) == 204 and chief.delete(path).status() == 204
+    next = office.prepare(chief, "2026-01")
+    expect office.schedule(chief, next, 30m).status() == 204
+    expect keyed.post("{next}/look", "").status() == 404
+
+    expect name_for_an_hour(chief, next, minister.id) == 204
+    expect chief.delete("/people/{minister.id}").status() == 204
+    expect keyed.post("{next}/look", "").status() == 401
+  })
+}
+
+test "only the chief names anyone, and only an official who has joined" {
+  with_server(() => {
+    chief = log_in("chief")
+    (ann, minister) = (hire(chief, "ann", "analyst"), hire(chief, "minister", "official"))
+    invited = chief.post("/people", `{"name":"governor","role":"official"}`).text_at("id")
+    draft_january(chief)
+    path = office.prepare(chief, "2026-01")
+    expect name_for_an_hour(ann.client, path, minister.id) == 403
+    expect name_for_an_hour(minister.client, path, minister.id) == 403
+    expect name_for_an_hour(chief, path, ann.id) == 409
+    expect name_for_an_hour(chief, path, invited) == 409
+    expect name_for_an_hour(chief, path, "nobody") == 404
   })
 }

@@ -49,11 +49,15 @@ pub State is saved_state.Stored {
     tx.guard_rule("prepared figures are never edited", embargo.keeps_figures_of(before.embargo))
 
     is_chief = tx.role >= access.chief_rank
-    same_times = embargo.pending.all_changes(before.embargo.pending, (_, was, now) => {
-      now is none or now?.publish_at == was?.publish_at
+    same_terms = embargo.pending.all_changes(before.embargo.pending, (_, was, now) => {
+      match (was, now) {
+        (_, none) => true
+        (none, some(added)) => added.publish_at is none and added.officials.is_empty()
+        (some(_), some(_)) => was == now
+      }
     })
 
-    tx.guard_rule("only the chief sets the time of publication", is_chief or same_times)
+    tx.guard_rule("only the chief sets the time and names officials", is_chief or same_terms)
 
     on_time = archive.editions.all_new_values(
       before.archive.editions,
