@@ -7,12 +7,17 @@ import time { YearMonth }
 import server/http { Anyone, Request }
 import server/verbs { Verbs }
 import ./archive { Archive, Edition }
-import ./release { Bulletin }
+import ./categories { Code, Name }
+import ./chain { Level }
+import ./rates { Percent }
+import ./release { Bulletin, History, Share }
 import ./state { read_archive }
 
 pub fn add_routes(edit router: http.Router<Text>) {
   router.read("GET /releases", list)
   router.read("GET /releases/:release", show)
+  router.read("GET /releases/:release/categories/:code", show_history)
+  router.read("GET /releases/:release/categories/:code/period", show_period)
 }
 
 // A path names a release by its number, or as "latest".
@@ -42,5 +47,74 @@ fn show(_: Anyone, request: Request, release: Str) -> Published {
     (number, edition) = find(archive, release)
     bulletin = archive.bulletins.get(number) else panic("a release's pieces are saved together")
     Published { number, published_at: edition.published_at, bulletin: format.Flat(bulletin) }
+  })
+}
+
+fn find_history(archive: Archive, release: Str, code: Code) -> (Int, History) {
+  (number, _) = find(archive, release)
+  (number, error.found(archive.histories.get((number, code))))
+}
+
+data MonthRow { month: YearMonth, index: Level, monthly_change: Percent?, annual_change: Percent? }
+data YearRow { year: Int, weight: Share, average: Level?, average_change: Percent? }
+
+data HistoryReply is Json {
+  release: Int,
+  code: Code,
+  name: Name,
+  months: List<MonthRow>,
+  years: List<YearRow>,
+}
+
+fn show_history(_: Anyone, request: Request, release: Str, code: Code) -> HistoryReply {
+  read_archive(request, archive => {
+    (number, History { name, series, weights }) = find_history(archive, release, code)
+    months = series.months().filter_map(month => MonthRow {
+      month,
+      index: try series.level(month),
+      monthly_change: series.monthly_change(month),
+      annual_change: series.annual_change(month),
+    })
+
+    years = series.years().filter_map(year => YearRow {
+      year,
+      weight: try weights[year - series.base.year - 1],
+      average: series.year_average(year),
+      average_change: series.year_average_change(year),
+    })
+
+    HistoryReply { release: number, code, name, months, years }
+  })
+}
+
+data Period is http.Query { from: YearMonth, to: YearMonth }
+
+data PeriodReply is Json {
+  release: Int,
+  code: Code,
+  from: YearMonth,
+  to: YearMonth,
+  change: Percent,
+  average: Level,
+}
+
+// A period that runs past the release is refused, and not cut short.
+fn show_period(
+  _: Anyone,
+  request: Request,
+  release: Str,
+  code: Code,
+  period: Period,
+) -> PeriodReply {
+  Period { from, to } = period
+  if to < from {
+    fail error.bad_request("the period ends before it starts", code: "bad_period")
+  }
+
+  read_archive(request, archive => {
+    (number, History { series, .. }) = find_history(archive, release, code)
+    (some(change), some(average)) = (series.change(from, to), series.average(from, to))
+      else fail error.new(404, "the release doesn't cover that period", code: "not_published")
+    PeriodReply { release: number, code, from, to, change, average }
   })
 }

@@ -1,8 +1,10 @@
-import server/scenarios { anonymous, kill, move_clock, start, wait }
+import server/scenarios { TestClient, anonymous, kill, move_clock, start, wait }
+import server/two_worlds
 import ./main
 import ./office {
   chief_settings, conflict, draft_january, hire, log_in, prepare, publish, schedule, set_prices,
 }
+import ./sample
 
 with scenarios
 
@@ -88,5 +90,79 @@ test "a release can't drop a published month or move the base" {
     expect conflict(office.try_to_prepare(chief, "2026-01")) == "month_is_past"
     office.set_weights(chief, 2025, `{"rent":1}`)
     expect conflict(office.try_to_prepare(chief, "2026-02")) == "base_is_fixed"
+  })
+}
+
+// Rent is the only item. It's 100 in December 2024, and a point more in each month after that.
+fn draft_rent(chief: TestClient, months: Int) {
+  office.add_tree(chief)
+  for year in 2025..=2026 { office.set_weights(chief, year, `{"rent":1}`) }
+  for at in 0..=months {
+    set_prices(chief, "{sample.month_at(at)}", "\{\"rent\":{100 + at}}")
+  }
+}
+
+test "the public gets each month's rates, each year's average and any period's growth" {
+  with_server(() => {
+    chief = log_in("chief")
+    draft_rent(chief, 24)
+    _ = publish(chief, "2026-12")
+    history = anonymous().get("/releases/latest/categories/all")
+    expect history.json_at("months.0") == `{"month":"2024-12","index":100.000000}`
+    expect history.json_at("months.13")
+      == `{"month":"2026-01","index":113.000000,"monthly_change":0.89,"annual_change":11.88}`
+    expect history.json_at("years.1")
+      == `{"year":2026,"weight":100.0000,"average":118.500000,"average_change":11.27}`
+
+    path = "/releases/1/categories/rent/period"
+    period = anonymous().get("{path}?from=2025-10&to=2026-09")
+    expect period.json_at("change") == "10.00" and period.json_at("average") == "115.500000"
+    expect anonymous().get("{path}?from=2026-01&to=2025-01").status() == 400
+    expect anonymous().get("{path}?from=2026-01&to=2027-01").status() == 404
+    expect anonymous().get("/releases/1/categories/bread").status() == 404
+  })
+}
+
+test "an embargoed December doesn't complete the year's average" {
+  with_server(() => {
+    chief = log_in("chief")
+    draft_rent(chief, 12)
+    _ = publish(chief, "2025-11")
+    expect schedule(chief, prepare(chief, "2025-12"), 10s).status() == 204
+    path = "/releases/latest/categories/all"
+    expect anonymous().get(path).json_at("years") == `[{"year":2025,"weight":100.0000}]`
+    expect anonymous().get("{path}/period?from=2025-01&to=2025-12").status() == 404
+    wait(11s)
+    expect anonymous().get(path).json_at("years.0.average") == "106.500000"
+  })
+}
+
+// This runs in two worlds, and only one has the embargoed release. The outsiders then try every
+// route, and the test fails if they're sent anything different.
+test "neither the public nor an unnamed official can tell what's under embargo" {
+  set_time_limit(5m)
+  two_worlds.run(with_server, worlds => {
+    chief = log_in("chief")
+    office.Colleague { id, client: minister } = hire(chief, "minister", "official")
+    draft_rent(chief, 12)
+    _ = publish(chief, "2025-11")
+    _ = worlds.secretly(owner: chief, outsiders: [anonymous(), minister], () => {
+      set_prices(chief, "2025-06", `{"rent":150}`)
+      office.set_weights(chief, 2025, `{"rent":7}`)
+      schedule(chief, prepare(chief, "2025-12"), 240h)
+    })
+
+    for outsider in [anonymous(), minister] {
+      _ = outsider.put("/embargo/any/officials/{id}", `{"minutes_before":60}`)
+    }
+
+    period = "/releases/latest/categories/all/period?from=2025-01"
+    worlds.also_get([
+      "/releases/latest",
+      "/releases/2",
+      "/releases/latest/categories/all",
+      "{period}&to=2025-11",
+      "{period}&to=2025-12",
+    ])
   })
 }

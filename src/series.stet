@@ -12,6 +12,13 @@ pub fn Series.month_at(self, at: Int) -> YearMonth {
 
 pub fn Series.last_month(self) -> YearMonth { @month_at(@levels.size - 1) }
 
+pub fn Series.months(self) -> List<YearMonth> { @base.through(@last_month()) }
+
+// The base is a December, and its year doesn't count.
+pub fn Series.years(self) -> List<time.Year> {
+  @months().filter_map(month => if month.month == 1 { month.year } else { none })
+}
+
 pub fn Series.level(self, month: YearMonth) -> Level? { try @levels.get(@base.months_until(month)) }
 
 // The levels from one month through another, or none if any is missing. A category that returns to
