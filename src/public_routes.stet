@@ -9,8 +9,8 @@ import server/verbs { Verbs }
 import ./archive { Archive, Edition }
 import ./categories { Code, Name }
 import ./chain { Level }
-import ./rates { Percent }
-import ./release { Bulletin, History, Share }
+import ./rates { Percent, Share }
+import ./release { Bulletin, History }
 import ./state { read_archive }
 
 pub fn add_routes(edit router: http.Router<Text>) {

@@ -3,6 +3,9 @@ import ./chain { Level, Points }
 
 pub type Percent = Decimal(2)
 
+// A percentage of a year's total weight.
+pub type Share = Decimal(4)
+
 // Whether `shown` is `move` as a percentage of `base`, to within half of its last place.
 pub spec fn is_nearest(shown: Percent, move: Int, base: Level) -> Bool {
   -base.units <= 2 * (shown.units * base.units - move * 10_000) <= base.units

@@ -5,13 +5,10 @@ import ./categories { Code, Name, headline }
 import ./chain { Level }
 import ./contributions { Breakdown }
 import ./index { Prices, Weighting }
-import ./rates { Percent }
+import ./rates { Percent, Share }
 import ./series { Series }
 
 pub type Note = Text where it.size <= 10_000
-
-// A percentage of a year's total weight.
-pub type Share = Decimal(4)
 
 // A category's figures for the release's month.
 pub data Line {
