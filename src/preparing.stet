@@ -13,7 +13,7 @@ pub fn prepare(draft: Draft, previous: Release?, month: YearMonth, note: Note) -
   weighting = weighting_through(draft, month.year)
   if previous is some(last) { require_sequel(last.bulletin, weighting.base(), month) }
   prices: Prices = draft.prices.all().from(weighting.base()).through(month).to_map()
-  release.build(weighting, prices, month, note) catch failure {
+  release.build(weighting, prices, month, note, previous) catch failure {
     match failure {
       index.MissingPrice(missing) => fail error.with_field(
         error.conflict("a price is missing", code: "missing_price"),

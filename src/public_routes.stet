@@ -11,6 +11,7 @@ import ./categories { Code, Name }
 import ./chain { Level }
 import ./rates { Percent, Share }
 import ./release { Bulletin, History }
+import ./revisions { Account }
 import ./state { read_archive }
 
 pub fn add_routes(edit router: http.Router<Text>) {
@@ -18,6 +19,7 @@ pub fn add_routes(edit router: http.Router<Text>) {
   router.read("GET /releases/:release", show)
   router.read("GET /releases/:release/categories/:code", show_history)
   router.read("GET /releases/:release/categories/:code/period", show_period)
+  router.read("GET /releases/:release/categories/:code/revisions", show_revisions)
 }
 
 // A path names a release by its number, or as "latest".
@@ -68,7 +70,8 @@ data HistoryReply is Json {
 
 fn show_history(_: Anyone, request: Request, release: Str, code: Code) -> HistoryReply {
   read_archive(request, archive => {
-    (number, History { name, series, weights }) = find_history(archive, release, code)
+    (number, History { name, figures, .. }) = find_history(archive, release, code)
+    series = figures.series
     months = series.months().filter_map(month => MonthRow {
       month,
       index: try series.level(month),
@@ -78,7 +81,7 @@ fn show_history(_: Anyone, request: Request, release: Str, code: Code) -> Histor
 
     years = series.years().filter_map(year => YearRow {
       year,
-      weight: try weights[year - series.base.year - 1],
+      weight: try figures.weight(year),
       average: series.year_average(year),
       average_change: series.year_average_change(year),
     })
@@ -112,9 +115,19 @@ fn show_period(
   }
 
   read_archive(request, archive => {
-    (number, History { series, .. }) = find_history(archive, release, code)
+    (number, history) = find_history(archive, release, code)
+    series = history.figures.series
     (some(change), some(average)) = (series.change(from, to), series.average(from, to))
       else fail error.new(404, "the release doesn't cover that period", code: "not_published")
     PeriodReply { release: number, code, from, to, change, average }
+  })
+}
+
+data RevisionsReply is Json { release: Int, code: Code, account: format.Flat<Account> }
+
+fn show_revisions(_: Anyone, request: Request, release: Str, code: Code) -> RevisionsReply {
+  read_archive(request, archive => {
+    (number, history) = find_history(archive, release, code)
+    RevisionsReply { release: number, code, account: format.Flat(history.account()) }
   })
 }

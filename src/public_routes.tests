@@ -166,3 +166,44 @@ test "neither the public nor an unnamed official can tell what's under embargo" 
     ])
   })
 }
+
+test "a release accounts for what late data and new weights each did to the last one" {
+  with_server(() => {
+    chief = log_in("chief")
+    draft_january(chief)
+    expect publish(chief, "2026-01").json_at("revised_categories") == "[]"
+
+    set_prices(chief, "2026-01", `{"milk":1.08}`)
+    office.set_weights(chief, 2026, `{"bread":1,"milk":0.5,"rent":3.5}`)
+    second = publish(chief, "2026-01")
+    expect second.json_at("headline_revisions.months.0.monthly_change")
+      == `{"kind":"changed","before":3.50,"late_data":1.00,"new_weights":-0.58,"after":3.92}`
+    milk = anonymous().get("/releases/2/categories/milk/revisions")
+    expect milk.json_at("months.0.monthly_change.late_data") == "8.00"
+    expect milk.json_at("years.0.weight.new_weights") == "-2.5000"
+
+    expect publish(chief, "2026-01").json_at("revised_categories") == "[]"
+    expect anonymous().get("/releases/2/categories/milk/revisions").body == milk.body
+  })
+}
+
+test "moving or dropping an item counts as new weights" {
+  with_server(() => {
+    chief = log_in("chief")
+    draft_january(chief)
+    _ = publish(chief, "2026-01")
+    expect office.put_category(chief, "milk", "item", "all").status() == 204
+    expect publish(chief, "2026-01").json_at("revised_categories") == `["food"]`
+    expect anonymous()
+        .get("/releases/2/categories/food/revisions")
+        .json_at("months.0.monthly_change")
+      == `{"kind":"changed","before":6.67,"late_data":0.00,"new_weights":3.33,"after":10.00}`
+
+    office.set_weights(chief, 2026, `{"bread":1,"rent":2.5}`)
+    expect publish(chief, "2026-01").int_at("categories.size") == 3
+    expect anonymous().get("/releases/3/categories/milk/revisions").json_at("months.1.index")
+      == `{"kind":"withdrawn","before":100.000000}`
+    expect publish(chief, "2026-01").json_at("revised_categories") == "[]"
+    expect anonymous().get("/releases/4/categories/milk").status() == 404
+  })
+}

@@ -6,7 +6,7 @@ import ./chain { Level }
 import ./contributions { Breakdown }
 import ./index { Prices, Weighting }
 import ./rates { Percent, Share }
-import ./series { Series }
+import ./revisions { Account, Baseline, Vintage }
 
 pub type Note = Text where it.size <= 10_000
 
@@ -30,25 +30,50 @@ pub data Bulletin {
   categories: List<Line>,
   monthly_contributions: List<Breakdown>,
   annual_contributions: List<Breakdown>,
+  headline_revisions: Account,
+  revised_categories: List<Code>,
 }
 
 pub Bulletin is Json
 
-// A category's whole past, as this release has it. `weights` has an entry for each year.
-pub data History { name: Name, series: Series, weights: List<Share?> }
+// A category's whole past, as this release has it. It has a baseline only if it's been revised.
+pub data History { name: Name, figures: Vintage, baseline: Baseline? = none }
+
+pub fn History.account(self) -> Account { @baseline?.account(@figures) else Account {} }
 
 pub data Release { bulletin: Bulletin, weighting: Weighting, histories: Map<Code, History> }
 
-pub fn build(take weighting: Weighting, prices: Prices, month: YearMonth, note: Note) -> Release {
+pub fn build(
+  take weighting: Weighting,
+  prices: Prices,
+  month: YearMonth,
+  note: Note,
+  previous: Release? = none,
+) -> Release {
   shares = weighting.years.map(weights => shares_of(weighting, weights))
   var histories = Map<Code, History>()
   for code, series in weighting.compile(prices, month) {
-    name = categories.find(weighting.tree, code).name
-    histories[code] = History { name, series, weights: shares.map(year => year.get(code)) }
+    figures = Vintage { series, weights: shares.map(year => year.get(code)) }
+    histories[code] = History { name: categories.find(weighting.tree, code).name, figures }
   }
 
+  if previous is some(last) { add_baselines(edit histories, last, prices) }
   bulletin = bulletin_of(weighting, prices, histories, note)
   Release { bulletin, weighting, histories }
+}
+
+// Works out the previous release again with today's prices, which tells late data from new weights.
+fn add_baselines(edit histories: Map<Code, History>, previous: Release, prices: Prices) {
+  nothing = histories[headline].figures.blanked()
+  for code, with_old_weights in previous.weighting.compile(prices, previous.bulletin.month) {
+    was = previous.histories[code]
+    baseline = Baseline { published: was.figures, with_old_weights }
+
+    // A category that's gone from every year stays for one release, to account for its figures.
+    edit history =
+      histories.get_or_insert_by(code, () => History { name: was.name, figures: nothing })
+    if baseline.is_revised_by(history.figures) { history.baseline = baseline }
+  }
 }
 
 // Totals one year's weights up the tree.
@@ -68,15 +93,16 @@ fn shares_of(weighting: Weighting, weights: Map<Code, chain.Weight>) -> Map<Code
 
 // Returns none for a category that's out of this year's basket.
 fn History.line(self, code: Code, take parent: Code?) -> Line? {
-  month = @series.last_month()
+  Vintage { series, weights } = @figures
+  month = series.last_month()
   Line {
     code,
     name: @name,
     parent,
-    weight: try try @weights.last(),
-    index: @series.level(month) else panic("a category that has a weight has a level"),
-    monthly_change: @series.monthly_change(month) else panic("a level follows its link"),
-    annual_change: @series.annual_change(month),
+    weight: try try weights.last(),
+    index: series.level(month) else panic("a category that has a weight has a level"),
+    monthly_change: series.monthly_change(month) else panic("a level follows its link"),
+    annual_change: series.annual_change(month),
   }
 }
 
@@ -86,7 +112,7 @@ fn bulletin_of(
   histories: Map<Code, History>,
   note: Note,
 ) -> Bulletin {
-  series = histories[headline].series
+  series = histories[headline].figures.series
   month = series.last_month()
   lines =
     weighting.tree.filter_map((code, category) => histories[code].line(code, category.parent()))
@@ -99,6 +125,10 @@ fn bulletin_of(
     categories: lines.filter(line => line.code != headline).sorted_by(line => line.code[..]),
     monthly_contributions: weighting.explain(prices, series, 1),
     annual_contributions: weighting.explain(prices, series, 12),
+    headline_revisions: histories[headline].account(),
+    revised_categories: histories.keys()
+      .filter(code => histories[code].baseline is not none)
+      .sorted(),
   }
 
   if not bulletin.explains_its_headline() { panic("the contributions are to some other change") }

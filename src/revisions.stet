@@ -70,6 +70,12 @@ pub data Vintage { series: Series, weights: List<Share?> }
 
 pub fn Vintage.weight(self, year: Int) -> Share? { try @weights.get(year - @series.base.year - 1) }
 
+// The same months and years, with no figures in them.
+pub fn Vintage.blanked(self) -> Vintage {
+  series = Series { base: @series.base, levels: List.filled(@series.levels.size, none) }
+  Vintage { series, weights: List.filled(@weights.size, none) }
+}
+
 // What a category's new figures are compared with. An account can be many times as large as this,
 // so it's this that's stored.
 pub data Baseline { published: Vintage, with_old_weights: Series }
