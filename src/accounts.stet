@@ -46,26 +46,23 @@ fn list(_: Chief) -> People {
   People { people: database.members().list().items.map(person) }
 }
 
-data Invitation is Json { name: Text, role: Role }
+// A chief comes only from the server's settings, so that a stolen session can't make another.
+type InvitedRole = official | analyst
+data Invitation is Json { name: Text, role: InvitedRole }
 
 // The response has the code for the chief to hand over. This is the only time that it's shown.
 fn invite(chief: Chief, request: Request, form: Invitation) -> Response {
-  // A chief comes only from the server's settings, so that a stolen session can't make another.
-  if form.role is :chief {
-    fail error.bad_request("a chief can't be invited", code: "bad_role")
+  role: Role = match form.role {
+    :official => :official
+    :analyst => :analyst
   }
 
   code = auth.new_token()
   response = database.write(request, chief.caller, (_, tx) => {
     permission = members.allowed_by_app()
     member = password_reset.invite_by_hand(edit tx, form.name, code, permission, database)
-    members.set_role(edit tx, member.id, form.role.rank, permission, database)
-    http.json_of(201, Person {
-      id: member.id,
-      name: member.name,
-      role: form.role,
-      standing: :invited,
-    })
+    members.set_role(edit tx, member.id, role.rank, permission, database)
+    http.json_of(201, Person { id: member.id, name: member.name, role, standing: :invited })
   })
 
   response.with_token("code", code)

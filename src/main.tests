@@ -1,0 +1,134 @@
+// Tests of the whole server: crashes, races, and generated requests to every route.
+import tasks
+import server/access_test { Customer }
+import server/request_search
+import server/scenarios { anonymous, becomes_true, wait }
+import ./office { chief_settings, draft_january, hire, log_in, prepare, schedule, set_prices }
+
+with scenarios
+
+fn with_server(scene: fn()) { scenarios.run(main, settings: chief_settings, scene) }
+
+// This runs many times, with a crash, a power loss or a disk fault at each write in turn.
+test "whatever fails, a release is published whole and once, and every look was logged" {
+  set_time_limit(5m)
+  with_server(() => {
+    chief = log_in("chief")
+    draft_january(chief)
+    path = prepare(chief, "2026-01")
+    expect schedule(chief, path, 2s).status() == 204
+    (look, seen) = simulate(() => {
+      reply = chief.post("{path}/look", "")
+      wait(3s)
+      (reply, anonymous().get("/releases/1"))
+    })
+
+    expect becomes_true(2m, () => anonymous().get("/releases").int_at("releases.size") == 1)
+    expect anonymous().get("/releases/1/categories/rent").json_at("months.1.index") == "101.600000"
+    expect chief.get("/embargo").int_at("releases.size") == 0
+    if seen.end is :status(200) { expect anonymous().get("/releases/1").body == seen.body }
+    if look.end is :status(200) { expect chief.get("/access-log").int_at("looks.size") == 1 }
+  })
+}
+
+test "a withdrawal at the last moment either stops the release or is refused" {
+  with_server(() => {
+    chief = log_in("chief")
+    draft_january(chief)
+    path = prepare(chief, "2026-01")
+    expect schedule(chief, path, 1s).status() == 204
+    delay = each(990ms, 1s, 1010ms)
+    (withdrawal, read) = simulate(
+      only: [],
+      () => tasks.all(
+        () => {
+          wait(delay)
+          chief.delete(path).status()
+        },
+        () => {
+          wait(delay)
+          anonymous().get("/releases/1").status()
+        },
+      ),
+    )
+
+    wait(5s)
+    outcome = (withdrawal, read, anonymous().get("/releases/1").status())
+    expect outcome is (204, 404, 404) | (404, 404, 200) | (404, 200, 200)
+  })
+}
+
+test "a release that's prepared as another is published accounts for its revisions to that one" {
+  with_server(() => {
+    chief = log_in("chief")
+    draft_january(chief)
+    first = prepare(chief, "2026-01")
+    set_prices(chief, "2026-01", `{"milk":1.08}`)
+    expect schedule(chief, first, 1s).status() == 204
+    delay = each(990ms, 1s, 1010ms)
+    second = simulate(only: [], () => {
+      wait(delay)
+      office.try_to_prepare(chief, "2026-01")
+    })
+
+    if second.status() != 409 {
+      bulletin = chief.post("/embargo/{second.text_at("id")}/look", "")
+      expect bulletin.json_at("headline_revisions.months.0.monthly_change.before") == "3.50"
+    }
+  })
+}
+
+// The office has one published release, and another under embargo.
+fn open_office(scene: fn()) {
+  with_server(() => {
+    chief = log_in("chief")
+    draft_january(chief)
+    _ = office.publish(chief, "2026-01")
+    set_prices(chief, "2026-01", `{"milk":1.08}`)
+    _ = prepare(chief, "2026-01")
+    scene()
+  })
+}
+
+fn set_up_people(name: Str) -> Customer {
+  chief = log_in("chief")
+  (analyst, official) =
+    (hire(chief, "{name}-analyst", "analyst"), hire(chief, "{name}-official", "official"))
+
+  // The tests copy these requests, which they couldn't make up.
+  office.set_weights(chief, 2027, `{"milk":1,"rent":1}`)
+  set_prices(chief, "2026-02", `{"milk":1,"rent":800}`)
+  expect chief.delete("/draft/weights/2027").status() == 204
+  expect chief.get("/releases/1/categories/all/period?from=2025-12&to=2026-01").status() == 200
+  expect chief.delete("/embargo/{chief.get("/embargo").text_at("releases.0.id")}").status() == 204
+  path = prepare(chief, "2026-01")
+  expect schedule(chief, path, 1h).status() == 204
+  expect chief.put("{path}/officials/{official.id}", `{"minutes_before":90}`).status() == 204
+  expect official.client.post("{path}/look", "").status() == 200
+  Customer {
+    people: [chief, analyst.client, official.client],
+    refused: [
+      (analyst.client, "/people/*"),
+      (analyst.client, "/access-log"),
+      (analyst.client, "/embargo/:id/schedule"),
+      (analyst.client, "/embargo/:id/officials/*"),
+      (official.client, "/people/*"),
+      (official.client, "/access-log"),
+      (official.client, "/draft/*"),
+      (official.client, "POST PUT DELETE /embargo/* except /embargo/:id/look"),
+    ],
+  }
+}
+
+// Everyone works for one office, so this tests only the roles.
+test "each role is refused by the routes that are above it" {
+  set_time_limit(5m)
+  access_test.run(open_office, set_up_people, [:shared("/*")])
+}
+
+// This sends thousands of generated requests, and fails if one breaks a rule in state.stet, causes
+// a panic or gets a 500.
+test "no sequence of requests breaks a rule" (seed: request_search.Seed) {
+  set_time_limit(5m)
+  request_search.run(open_office, seed, set_up_people)
+}
