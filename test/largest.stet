@@ -1,0 +1,147 @@
+// Runs the largest index that the limits allow through the built server: 1,000 categories, 8 levels
+// deep, over 100 years. It's published, revised from its first month on, and read after a kill.
+//
+// This starts in an empty folder, with the program's path in PROGRAM and its address in URL.
+import exec
+import json
+import settings
+import tasks
+import time { YearMonth }
+import web
+
+const groups = 7
+const items = 993
+const first_year = 1927
+const last_year = 2026
+const password = "a long password"
+
+fn check(holds: Bool, what: Str) {
+  if not holds { panic("it isn't true that {what}") }
+}
+
+// Starts the server, and waits until it says that it's ready.
+fn start() -> exec.Child {
+  program = settings.program("PROGRAM") else panic("PROGRAM isn't set")
+  options = exec.Start {
+    output: :pipe,
+    overrides: exec.any_environment(),
+    settings: [
+      exec.EnvVar { name: "CHIEF_NAME", value: "chief" },
+      exec.EnvVar { name: "CHIEF_PASSWORD", value: password },
+    ],
+  }
+
+  :started(server) = exec.start(program, options) else panic("the server didn't start")
+  if Exec.stream(server, :output)?.next() is none { panic("the server didn't start") }
+  server
+}
+
+// Fails unless the status is a 2xx.
+fn send(api: web.Client, method: Str, path: Url, body: json.Whole) -> List<u8> {
+  api.request(path, web.Request { method, body: :json(body) }).body
+}
+
+fn read(api: web.Client, path: Url) -> json.Doc { json.parse(api.get(path).body) }
+
+fn item_code(number: Int) -> Text { "item-{number.zero_pad(35)}" }
+
+// A body that gives every item a number.
+fn for_every_item(field: Str, value: fn(Int) -> Int) -> Text {
+  values = Map.of_pairs(List.filled_by(items, number => (item_code(number), value(number))))
+  json.object().put(field, values).finish()
+}
+
+fn add_category(api: web.Client, code: Str, kind: Str, parent: Str) {
+  form = json.object().put("name", "n".repeat(200)).put("kind", kind).put("parent", parent)
+  _ = send(api, "PUT", "/draft/categories/{code}", form.finish())
+}
+
+fn add_tree(api: web.Client) {
+  for depth in 1..=groups {
+    add_category(
+      api,
+      "group-{depth}",
+      "group",
+      if depth == 1 { "all" } else { "group-{depth - 1}" },
+    )
+  }
+
+  for number in 0..items {
+    add_category(api, item_code(number), "item", "group-{groups}")
+  }
+}
+
+fn set_weights(api: web.Client, spread: Int) {
+  for year in first_year..=last_year {
+    weights = for_every_item(
+      "weights",
+      number => 1_000_000_000_000 - (number + year) % spread * 1_000_000_000,
+    )
+    _ = send(api, "PUT", "/draft/weights/{year}", weights)
+  }
+}
+
+// Sets the prices of the month that's `at` months after the base.
+fn set_prices(api: web.Client, at: Int, offset: Int) {
+  month = YearMonth { year: first_year - 1, month: 12 }.plus_months(at) else panic("that's a month")
+  prices = for_every_item("prices", number => (offset + at * (1 + number % 90)) * 1_000_000)
+  _ = send(api, "PATCH", "/draft/prices/{month}", prices)
+}
+
+fn publish(api: web.Client) {
+  started = Clock.now()
+  prepared = send(api, "POST", "/embargo", json.object().put("month", "{last_year}-12").finish())
+  id = json.parse(prepared).at("id").text()
+  Log.line("prepared in {Clock.now() - started}")
+  _ = api.request("/embargo/{id}/look", web.Request { method: "POST" })
+
+  publish_at = Clock.now() + 3s
+  _ = send(
+    api,
+    "PUT",
+    "/embargo/{id}/schedule",
+    json.object().put("publish_at", publish_at).finish(),
+  )
+  while read(api, "/embargo").at("releases").items().count() > 0 {
+    check(Clock.now() < publish_at + 60s, "it's published")
+    _ = tasks.sleep(20ms)
+  }
+
+  Log.line("published {Clock.now() - publish_at} after its time")
+}
+
+fn main() {
+  url = settings.url("URL") else panic("URL isn't set")
+  public = web.Client { site: web.site(url), timeout: 120s }
+  var chief = copy public, server = start()
+  login = json.object().put("name", "chief").put("password", password).finish()
+  token = json.parse(send(public, "POST", "/login", login)).at("token").text()
+  chief.auth = web.bearer_from_secret(copy token, url)
+
+  add_tree(chief)
+  extra = json.object().put("name", "Extra").put("kind", "item").put("parent", "all").finish()
+  refused = chief.send("/draft/categories/extra", web.Request { method: "PUT", body: :json(extra) })
+  check(refused.status() == some(409), "one more category is refused")
+
+  set_weights(chief, 900)
+  for at in 0..=12 * (last_year - first_year + 1) { set_prices(chief, at, 1_000) }
+  publish(chief)
+  first = public.get("/releases/1").body
+
+  set_prices(chief, 0, 1_001)
+  set_weights(chief, 700)
+  publish(chief)
+
+  _ = exec.stop(server, :kill, 0s)
+  server = start()
+  check(public.get("/releases/1").body == first, "the first release is as it was")
+  revised = read(public, "/releases/2").at("revised_categories").items().count()
+  check(revised == 1 + groups + items, "every category is revised")
+  history = read(public, "/releases/2/categories/all")
+  check(history.at("years").items().count() == 100, "every year is there")
+  account = read(public, "/releases/2/categories/all/revisions")
+  check(account.at("months").items().count() == 1_200, "every month is revised")
+
+  _ = public.get("/releases/2/categories/all/period?from={first_year}-01&to={last_year}-12")
+  check(exec.stop(server, :term, 30s) is :exited(0), "the server stops cleanly")
+}
