@@ -36,6 +36,7 @@ fn main() {
   http_config = http.Config {
     max_body: 131_072,  // A price or a weight for every category fits in this.
     staff_role: access.analyst_rank,
+    logged_params: ["id", "person", "code", "year", "month"],  // None of these is a figure.
   }
 
   // Check the settings first, since opening the data may upgrade it, and that can't be undone.
