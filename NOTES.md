@@ -23,3 +23,33 @@ SPEC.md is a short brief. These are the choices that the owner is likeliest to w
 5. A published release never changes and never disappears.
 6. Every revision is accounted for: its late data and its new weights add up to it exactly.
 7. An official sees a release early only if the chief named them for it, and every look is logged.
+
+## Other rules
+- Index levels and averages have 6 decimal places, weights 4, and rates and contributions 2. A tie is
+  rounded away from zero. Rates and averages come from the published levels.
+- The headline and each group have their own breakdown and remainder. Annual contributions use each
+  year's own weights for its part of the twelve months.
+- Contributions are given for a release's own month only, so they aren't in the account of revisions.
+  That covers levels, monthly and annual rates, weights, yearly averages and their growth, each
+  against the release just before. A figure that appears for the first time isn't a revision.
+- A year has no average until all twelve months are published, and a period that runs past a release
+  is refused.
+- An item with no weight is out of that year's basket. One that joins or returns needs a price for the
+  December before, and starts from 100 there. Nothing is measured across a gap.
+- If new weights leave a category out of a published year, its figures there are `withdrawn`. The
+  next release still needs its prices, to measure late data.
+- One release is under embargo at a time. It keeps the figures that it was prepared with. To change
+  them, withdraw it and prepare another, which has no time and no officials.
+- A release may repeat the last one's month, as a correction, but can't go back before it.
+- A time of publication has to be in the future. A release that falls due while the server is down is
+  published as it starts, and `published_at` is when that really happened.
+- Early access is counted back from the time of publication, so it moves with a postponement, and
+  there's none until the release is scheduled. An official can be named only after they've joined.
+- Looks by analysts and the chief are logged too, but their reads of the draft aren't.
+- An invitation works once, within a week. A dismissal is final, and there's no password reset, so
+  someone who is locked out is invited again under a new name.
+- A category's kind can't change, a group can't be moved, and neither can be removed while it has
+  children, weights or prices in the draft.
+- Limits: 1,000 categories in 8 levels, and 100 years between 1900 and 2199. A price or a weight is
+  above 0 and at most 10^12, with 4 decimal places. A release is refused if a price, applied to its
+  own index or to one above it, would take that outside 0.01 to 10^9.
