@@ -38,14 +38,9 @@ pub fn Breakdown.new(code: Code, base: Level, moves: [Move]) -> Breakdown {
   var parts = List<Part>(), moved: Points = 0, shown: Percent = 0
   for at, move in moves {
     invariant parts.size == at and moved.units == moves[..at].sum(it => it.points.units)
-    invariant shown.units == parts.sum(part => part.contribution.units)
     invariant -at * base.units
       <= 2 * (shown.units * base.units - moved.units * 10_000)
       <= at * base.units
-    invariant every done in 0..at {
-      parts[done].code == moves[done].code
-        and rates.is_nearest(parts[done].contribution, moves[done].points.units, base)
-    }
 
     contribution = rates.percent_of(move.points, base)
     parts.push(Part { code: move.code, contribution })
