@@ -9,15 +9,39 @@ fn january() -> Release {
   release.build(weighting_of([[1, 1, 1]]), prices_of([[1, 1, 1], [2, 1, 1]]), month_at(1), "")
 }
 
-// Starts from one published release, and another that's due at `due` and has been looked at. Makes
-// an edit, which is given the second one's id, and returns the rule that it breaks.
-fn broken_by(role: access.Role, now: Moment, make_edit: fn(edit State, edit Tx, Text)) -> Text? {
-  var before = State {}, chief = saved_state.fake_tx("chief", Moment.epoch(), access.chief_rank)
-  before.archive.add("first", january(), Moment.epoch())
-  id = before.embargo.hold(edit chief, january())
-  before.embargo.schedule(chief, id, due)
-  _ = before.embargo.look(chief, id)
+// Each piece of a release is stored by itself, so each has to be guarded.
+type Forgery = bulletin | weighting | history | extra_history | missing_history
 
+fn forged(forgery: Forgery) -> Release {
+  var fake = january()
+  match forgery {
+    :bulletin => fake.bulletin.headline.monthly_change = 0
+    :weighting => fake.weighting.years[0]["rent"] = 9
+    :history => fake.histories["rent"].figures.series.levels[1] = 99
+    :extra_history => fake.histories["tea"] = fake.histories["milk"]
+    :missing_history => _ = fake.histories.swap_remove("milk")
+  }
+
+  fake
+}
+
+// A draft, one published release, and another that's due at `due` and has been looked at. Also
+// returns the second one's id, which is always the same.
+fn state_with(take published: Release, take held: Release) -> (State, Text) {
+  var state = State {}, chief = saved_state.fake_tx("chief", Moment.epoch(), access.chief_rank)
+  for item in ["milk", "rent"] { state.draft.set_category(item, "Any", :item, "all") }
+  state.draft.set_weights(2025, Map.of_pairs([("rent", 1)]))
+  state.draft.change_prices(month_at(0), Map.of_pairs([("rent", 1)]))
+  state.archive.add("first", published, Moment.epoch())
+  id = state.embargo.hold(edit chief, held)
+  state.embargo.schedule(chief, id, due)
+  _ = state.embargo.look(chief, id)
+  (state, id)
+}
+
+// Makes an edit, which is given the embargoed release's id, and returns the rule that it breaks.
+fn broken_by(role: access.Role, now: Moment, make_edit: fn(edit State, edit Tx, Text)) -> Text? {
+  (before, id) = state_with(january(), january())
   var after = copy before, tx = saved_state.fake_tx("someone", now, role.rank)
   make_edit(edit after, edit tx, id)
   saved_state.run_rules(before, after, edit tx)
@@ -25,10 +49,33 @@ fn broken_by(role: access.Role, now: Moment, make_edit: fn(edit State, edit Tx, 
 }
 
 test "only analysts edit the draft" {
-  role = each(access.Role.all)
-  broken =
-    broken_by(role, due, (state, _, _) => state.draft.set_category("tea", "Tea", :item, "all"))
+  (role, step) = (each(access.Role.all), each(0..9))
+  broken = broken_by(role, due, (state, _, _) => {
+    edit draft = state.draft
+    match step {
+      0 => draft.set_category("tea", "Tea", :item, "all")
+      1 => draft.set_category("milk", "Renamed", :item, "all")
+      2 => draft.remove_category("milk")
+      3 => draft.set_weights(2026, Map.of_pairs([("rent", 1)]))
+      4 => draft.set_weights(2025, Map.of_pairs([("rent", 2)]))
+      5 => draft.remove_weights(2025)
+      6 => draft.change_prices(month_at(1), Map.of_pairs([("rent", 1)]))
+      7 => draft.change_prices(month_at(0), Map.of_pairs([("rent", 2)]))
+      else => draft.change_prices(month_at(0), Map.of_pairs([("rent", none)]))
+    }
+  })
+
   expect broken == if role is :official { some("only analysts edit the draft") } else { none }
+}
+
+test "prepared figures are never edited" {
+  (other, other_id) = state_with(january(), forged(each(Forgery.all)))
+  broken = broken_by(:chief, due, (state, _, id) => {
+    expect id == other_id
+    state.embargo = copy other.embargo
+  })
+
+  expect broken == "prepared figures are never edited"
 }
 
 test "only the chief sets the time and names officials" {
@@ -55,6 +102,21 @@ test "nothing is published before its time" {
 
 test "a published release never changes" {
   broken = broken_by(:chief, due, (state, _, _) => state.archive = Archive.new())
+  expect broken == "a published release never changes"
+}
+
+test "no piece of a published release can be edited, added or removed" {
+  (other, _) = state_with(forged(each(Forgery.all)), january())
+  expect broken_by(:chief, due, (state, _, _) => state.archive = copy other.archive)
+    == "a published release never changes"
+}
+
+test "a release can't be backdated" {
+  broken = broken_by(:chief, due, (state, _, _) => {
+    state.archive = Archive.new()
+    state.archive.add("first", january(), Moment.epoch() - 1h)
+  })
+
   expect broken == "a published release never changes"
 }
 
