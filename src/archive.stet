@@ -25,12 +25,41 @@ pub fn Archive.new() -> Archive { Archive {} }
 pub fn Archive.latest_number(self) -> Int { @editions.size() }
 
 pub fn Archive.add(edit self, id: Str, take release: Release, now: Moment) {
+  spec next = old @editions.count_in(:all) + 1
+  spec given = old release
+  claim (old @editions).row(next) is none and @editions.differs_only_at(old @editions, next)
+  claim @editions.row(next) is some(edition)
+    and edition.id == id
+    and edition.month == given.bulletin.month
+    and edition.published_at == now
+  claim @bulletins.differs_only_at(old @bulletins, next)
+    and identical(@bulletins.row(next), some(given.bulletin))
+  claim @weightings.differs_only_at(old @weightings, next)
+    and identical(@weightings.row(next), some(given.weighting))
+  claim every key: (Int, Code) {
+    if key.0 == next and given.histories.has(key.1) {
+      identical(@histories.row(key), given.histories.get(key.1))
+    } else {
+      identical(@histories.row(key), (old @histories).row(key))
+    }
+  }
+
   number = @latest_number() + 1
   Release { bulletin, weighting, histories } = take release
   @editions.insert(number, Edition { id, month: bulletin.month, published_at: now })
   @bulletins.insert(number, bulletin)
   @weightings.insert(number, weighting)
-  for code, history in histories { @histories.insert((number, code), history) }
+  for code, history in histories {
+    invariant every key: (Int, Code) {
+      if key.0 == number and histories.has(key.1) and not _rest.has(key.1) {
+        identical(@histories.row(key), histories.get(key.1))
+      } else {
+        identical(@histories.row(key), (old @histories).row(key))
+      }
+    }
+
+    @histories.insert((number, code), history)
+  }
 }
 
 // Puts the latest release back together.
@@ -55,4 +84,12 @@ pub fn Archive.only_adds_releases_to(self, before: Archive) -> Bool {
       before.histories,
       ((number, _), _, _) => not before.editions.has(number),
     )
+}
+
+// Whether every piece of `release` is stored under `number`.
+pub fn Archive.has_all_of(self, number: Int, release: Release) -> Bool {
+  @editions.get(number)?.month == some(release.bulletin.month)
+    and @bulletins.get(number) == some(release.bulletin)
+    and @weightings.get(number) == some(release.weighting)
+    and release.histories.all((code, history) => @histories.get((number, code)) == some(history))
 }

@@ -5,6 +5,7 @@ import time { YearMonth }
 import server/saved_state { Tx }
 import server/store
 import ./access
+import ./archive { Archive }
 import ./release { Bulletin, Release }
 
 // How long before publication an official may look, up to a year. It isn't a fixed time, so that
@@ -121,6 +122,11 @@ pub fn Embargo.look(edit self, tx: Tx, id: Str) -> Bulletin {
       and time - 1m * minutes <= tx.now
   }
 
+  // A look shows the figures that are held under its id.
+  claim if succeeds {
+    @figures.row(id) is some(held) and identical(result, held.bulletin)
+  }
+
   claim if succeeds {
     (old @log).row(old @log.count_in(:all)) is none
       and @log.row(old @log.count_in(:all)) is some(entry)
@@ -149,4 +155,20 @@ pub fn Embargo.look(edit self, tx: Tx, id: Str) -> Bulletin {
 
 pub fn Embargo.keeps_figures_of(self, before: Embargo) -> Bool {
   @figures.all_changes(before.figures, (_, was, now) => was is none or now is none)
+}
+
+// Whether each release that's new in `after` has the figures that are held here under its id: all
+// of them, and no others.
+pub fn Embargo.is_source_of(self, before: Archive, after: Archive) -> Bool {
+  Archive { editions, bulletins, weightings, histories } = after  // A new table has to be listed.
+  editions.all_changes(before.editions, (number, _, now) => {
+    now is some(edition)
+      and @figures.read(edition.id, held => after.has_all_of(number, held)) == true
+  })
+    and bulletins.all_changes(before.bulletins, (number, _, _) => editions.has(number))
+    and weightings.all_changes(before.weightings, (number, _, _) => editions.has(number))
+    and histories.all_changes(before.histories, ((number, code), _, _) => {
+      editions.get(number) is some(edition)
+        and @figures.read(edition.id, held => held.histories.has(code)) == true
+    })
 }

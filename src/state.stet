@@ -46,7 +46,9 @@ pub State is saved_state.Stored {
     is_analyst = tx.role >= access.analyst_rank
     tx.guard_rule("only analysts edit the draft", is_analyst or draft.is_unchanged(before.draft))
 
-    tx.guard_rule("prepared figures are never edited", embargo.keeps_figures_of(before.embargo))
+    figures_are_fixed = embargo.keeps_figures_of(before.embargo)
+    kept_figures_are_fixed = tx.keeps_rule("prepared figures are never edited", figures_are_fixed)
+    proved require kept_figures_are_fixed
 
     is_chief = tx.role >= access.chief_rank
     same_terms = embargo.pending.all_changes(before.embargo.pending, (_, was, now) => {
@@ -72,6 +74,10 @@ pub State is saved_state.Stored {
     past_is_fixed = archive.only_adds_releases_to(before.archive)
     kept_past_is_fixed = tx.keeps_rule("a published release never changes", past_is_fixed)
     proved require kept_past_is_fixed
+
+    as_held = before.embargo.is_source_of(before.archive, archive)
+    kept_as_held = tx.keeps_rule("what's published is what was held under its id", as_held)
+    proved require kept_as_held
 
     log_is_fixed = embargo.log.all_old_rows(before.embargo.log, _ => false)
     kept_log_is_fixed = tx.keeps_rule("the access log only grows", log_is_fixed)

@@ -120,6 +120,16 @@ test "a release can't be backdated" {
   expect broken == "a published release never changes"
 }
 
+test "what's published is what was held under its id" {
+  fake = forged(each(Forgery.all))
+  broken = broken_by(:chief, due, (state, tx, id) => {
+    _ = state.embargo.lift(id, tx.now)
+    state.archive.add(id, fake, tx.now)
+  })
+
+  expect broken == "what's published is what was held under its id"
+}
+
 test "the access log only grows" {
   expect broken_by(:chief, due, (state, _, _) => state.embargo = Embargo.new())
     == "the access log only grows"
