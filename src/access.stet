@@ -1,6 +1,8 @@
 // Who may do what. Each role includes the ones below it.
+import error
 import json { Json }
 import server/http
+import server/saved_state { Tx }
 import server/verbs
 
 pub const analyst_rank = 1
@@ -21,3 +23,8 @@ pub fn role_of(rank: Int) -> Role {
 // An analyst or the chief.
 pub type Analyst = http.Staff<Text>
 pub type Chief = verbs.HasRole<Text, chief_rank>
+
+// A handler's caller has been checked already, but the proofs of `State.rules` see only the change.
+pub fn require_role(tx: Tx, least: Role) {
+  if tx.role < least.rank { fail error.forbidden() }
+}

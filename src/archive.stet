@@ -24,6 +24,8 @@ pub fn Archive.new() -> Archive { Archive {} }
 // It's 0 until a release is published.
 pub fn Archive.latest_number(self) -> Int { @editions.size() }
 
+pub fn Archive.latest_id(self) -> Text? { @editions.get(@latest_number())?.id }
+
 pub fn Archive.add(edit self, id: Str, take release: Release, now: Moment) {
   spec next = old @editions.count_in(:all) + 1
   spec given = old release

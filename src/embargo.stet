@@ -122,6 +122,14 @@ pub fn Embargo.look(edit self, tx: Tx, id: Str) -> Bulletin {
       and time - 1m * minutes <= tx.now
   }
 
+  // A named official whose time has come isn't refused.
+  claim if (old @pending).row(id) is some(row)
+      and row.officials.get(tx.user_id) is some(minutes)
+      and row.publish_at is some(time)
+      and time - 1m * minutes <= tx.now {
+    succeeds
+  }
+
   // A look shows the figures that are held under its id.
   claim if succeeds {
     @figures.row(id) is some(held) and identical(result, held.bulletin)

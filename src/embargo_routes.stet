@@ -104,6 +104,7 @@ data Schedule is Json { publish_at: Moment }
 
 fn schedule(chief: Chief, request: Request, id: Str, form: Schedule) -> Response {
   database.write(request, chief.caller, (state, tx) => {
+    access.require_role(tx, :chief)
     state.embargo.schedule(tx, id, form.publish_at)
     http.empty(204)
   })
@@ -119,6 +120,8 @@ fn name_official(
   form: EarlyAccess,
 ) -> Response {
   database.write(request, chief.caller, (state, tx) => {
+    access.require_role(tx, :chief)
+
     // Until an invitation is accepted, anyone who has its code could become that official.
     member = error.found(tx.members.get(person))
     if access.role_of(member.role) is not :official or member.invited or member.disabled {
@@ -131,7 +134,8 @@ fn name_official(
 }
 
 fn remove_official(chief: Chief, request: Request, id: Str, person: Str) -> Response {
-  database.write(request, chief.caller, (state, _) => {
+  database.write(request, chief.caller, (state, tx) => {
+    access.require_role(tx, :chief)
     state.embargo.remove_official(id, person)
     http.empty(204)
   })

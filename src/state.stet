@@ -30,6 +30,11 @@ pub fn read_archive<T: Copy + Owned>(
 // Publication is a saved change, and not a test of the clock at each read. So once anyone has seen
 // a release, neither a late withdrawal nor a clock that's set back can hide it again.
 pub fn State.publish(edit self, edit tx: Tx, id: Text) {
+  // A release that's due does go out.
+  claim if (old @embargo).pending.row(id)?.publish_at is some(time) and time <= tx.now {
+    @archive.editions.row(@archive.editions.count_in(:all)) is some(latest) and latest.id == id
+  }
+
   tx.allow_when_full()
   release = @embargo.lift(id, tx.now) else return
   @archive.add(id, release, tx.now)
@@ -44,7 +49,9 @@ pub State is saved_state.Stored {
     State { draft, embargo, archive } = after  // A new part won't compile until it's listed here.
 
     is_analyst = tx.role >= access.analyst_rank
-    tx.guard_rule("only analysts edit the draft", is_analyst or draft.is_unchanged(before.draft))
+    by_analysts = is_analyst or draft.is_unchanged(before.draft)
+    kept_by_analysts = tx.keeps_rule("only analysts edit the draft", by_analysts)
+    proved require kept_by_analysts
 
     figures_are_fixed = embargo.keeps_figures_of(before.embargo)
     kept_figures_are_fixed = tx.keeps_rule("prepared figures are never edited", figures_are_fixed)
@@ -59,7 +66,17 @@ pub State is saved_state.Stored {
       }
     })
 
-    tx.guard_rule("only the chief sets the time and names officials", is_chief or same_terms)
+    by_chief = is_chief or same_terms
+    kept_by_chief = tx.keeps_rule("only the chief sets the time and names officials", by_chief)
+    proved require kept_by_chief
+
+    none_dropped = embargo.pending.all_changes(before.embargo.pending, (id, was, now) => {
+      was?.publish_at is none or now is not none or archive.latest_id() == some(id)
+    })
+
+    stands = is_chief or none_dropped
+    kept_stands = tx.keeps_rule("only the chief stops a scheduled release", stands)
+    proved require kept_stands
 
     on_time = archive.editions.all_new_values(
       before.archive.editions,
@@ -70,6 +87,14 @@ pub State is saved_state.Stored {
     )
     kept_on_time = tx.keeps_rule("nothing is published before its time", on_time)
     proved require kept_on_time
+
+    once = archive.editions.all_new_values(
+      before.archive.editions,
+      edition => edition.id,
+      id => not embargo.pending.has(id),
+    )
+    kept_once = tx.keeps_rule("a published release leaves the embargo", once)
+    proved require kept_once
 
     past_is_fixed = archive.only_adds_releases_to(before.archive)
     kept_past_is_fixed = tx.keeps_rule("a published release never changes", past_is_fixed)

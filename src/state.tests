@@ -91,6 +91,18 @@ test "only the chief sets the time and names officials" {
   expect (broken is none) == (role is :chief)
 }
 
+test "only the chief stops a scheduled release" {
+  role = each(access.Role.all)
+  broken = broken_by(role, due, (state, tx, id) => _ = state.embargo.lift(id, tx.now))
+  expect broken
+    == if role is :chief { none } else { some("only the chief stops a scheduled release") }
+}
+
+test "a published release leaves the embargo, and so can't be published again" {
+  expect broken_by(:chief, due, (state, tx, id) => state.archive.add(id, january(), tx.now))
+    == "a published release leaves the embargo"
+}
+
 test "nothing is published before its time" {
   early = some("nothing is published before its time")
   expect broken_by(:official, due, State.publish) is none
