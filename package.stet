@@ -8,6 +8,8 @@ limits src/main.stet
   may edit ($DATA or data) including $MORE_DATA
   // src/public_routes isn't listed, so it can reach only the archive.
   only src/main, src/state, src/accounts, src/draft_routes, src/embargo_routes may use saved_state.Store, saved_state.Database.read, saved_state.Database.state
+  // Elsewhere, a route that needs no sign-in wouldn't be covered by src/secrecy.
+  only src/accounts, src/public_routes may use http.Anyone.admit, http.IfSignedIn.admit, http.Visitor.admit
   // Figures leave the embargo only by a logged look, or for the archive.
   only src/state may use src/embargo.Embargo.lift, src/archive.Archive.add
   nobody may use saved_state.Tx.skip_proof

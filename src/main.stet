@@ -15,6 +15,7 @@ import ./accounts
 import ./draft_routes
 import ./embargo_routes
 import ./public_routes
+import ./secrecy
 import ./state { database }
 
 fn add_routes(edit router: http.Router<Text>) {

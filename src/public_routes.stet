@@ -1,20 +1,15 @@
-// What anyone may read. These handlers are given the archive alone, and package.stet keeps this
-// module from the rest of the data, so no draft or embargoed figure can affect a reply.
-import error
-import format
-import json { Json }
+// What anyone may read. Each handler only passes on its question, so that the proof in secrecy.stet
+// covers its reply. Put any new logic in public_replies.stet.
 import time { YearMonth }
-import server/http { Anyone, Request }
+import server/http { Anyone, Request, Response }
+import server/saved_state
 import server/verbs { Verbs }
-import ./archive { Archive, Edition }
-import ./categories { Code, Name }
-import ./chain { Level }
-import ./rates { Percent, Share }
-import ./release { Bulletin, History }
-import ./revisions { Account }
-import ./state { read_archive }
+import ./categories { Code }
+import ./state { ask }
 
 pub fn add_routes(edit router: http.Router<Text>) {
+  claim never uses saved_state.Store except [ask]
+
   router.read("GET /releases", list)
   router.read("GET /releases/:release", show)
   router.read("GET /releases/:release/categories/:code", show_history)
@@ -22,112 +17,24 @@ pub fn add_routes(edit router: http.Router<Text>) {
   router.read("GET /releases/:release/categories/:code/revisions", show_revisions)
 }
 
-// A path names a release by its number, or as "latest".
-fn find(archive: Archive, release: Str) -> (Int, Edition) {
-  number = if release == "latest" { archive.latest_number() } else { error.found(release.to_int()) }
-  (number, error.found(archive.editions.get(number)))
-}
-
 data Wanted is http.Query { from: Text = "" }
-data Listed { number: Int, month: YearMonth, published_at: Moment }
-data Listing is Json { releases: List<Listed>, next: Text? }
 
-fn list(_: Anyone, request: Request, wanted: Wanted) -> Listing {
-  read_archive(request, archive => {
-    page = archive.editions.all().reversed().page(wanted.from, 200, (number, edition) => {
-      Listed { number, month: edition.month, published_at: edition.published_at }
-    })
-
-    Listing { releases: page.items, next: page.next }
-  })
+fn list(_: Anyone, request: Request, wanted: Wanted) -> Response {
+  ask(request, :releases(wanted.from))
 }
 
-data Published is Json { number: Int, published_at: Moment, bulletin: format.Flat<Bulletin> }
+fn show(_: Anyone, request: Request, release: Str) -> Response { ask(request, :bulletin(release)) }
 
-fn show(_: Anyone, request: Request, release: Str) -> Published {
-  read_archive(request, archive => {
-    (number, edition) = find(archive, release)
-    bulletin = archive.bulletins.get(number) else panic("a release's pieces are saved together")
-    Published { number, published_at: edition.published_at, bulletin: format.Flat(bulletin) }
-  })
-}
-
-fn find_history(archive: Archive, release: Str, code: Code) -> (Int, History) {
-  (number, _) = find(archive, release)
-  (number, error.found(archive.histories.get((number, code))))
-}
-
-data MonthRow { month: YearMonth, index: Level, monthly_change: Percent?, annual_change: Percent? }
-data YearRow { year: Int, weight: Share, average: Level?, average_change: Percent? }
-
-data HistoryReply is Json {
-  release: Int,
-  code: Code,
-  name: Name,
-  months: List<MonthRow>,
-  years: List<YearRow>,
-}
-
-fn show_history(_: Anyone, request: Request, release: Str, code: Code) -> HistoryReply {
-  read_archive(request, archive => {
-    (number, History { name, figures, .. }) = find_history(archive, release, code)
-    series = figures.series
-    months = series.months().filter_map(month => MonthRow {
-      month,
-      index: try series.level(month),
-      monthly_change: series.monthly_change(month),
-      annual_change: series.annual_change(month),
-    })
-
-    years = series.years().filter_map(year => YearRow {
-      year,
-      weight: try figures.weight(year),
-      average: series.year_average(year),
-      average_change: series.year_average_change(year),
-    })
-
-    HistoryReply { release: number, code, name, months, years }
-  })
+fn show_history(_: Anyone, request: Request, release: Str, code: Code) -> Response {
+  ask(request, :history(release, code))
 }
 
 data Period is http.Query { from: YearMonth, to: YearMonth }
 
-data PeriodReply is Json {
-  release: Int,
-  code: Code,
-  from: YearMonth,
-  to: YearMonth,
-  change: Percent,
-  average: Level,
+fn show_period(_: Anyone, request: Request, release: Str, code: Code, period: Period) -> Response {
+  ask(request, :period(release, code, period.from, period.to))
 }
 
-// A period that runs past the release is refused, and not cut short.
-fn show_period(
-  _: Anyone,
-  request: Request,
-  release: Str,
-  code: Code,
-  period: Period,
-) -> PeriodReply {
-  Period { from, to } = period
-  if to < from {
-    fail error.bad_request("the period ends before it starts", code: "bad_period")
-  }
-
-  read_archive(request, archive => {
-    (number, history) = find_history(archive, release, code)
-    series = history.figures.series
-    (some(change), some(average)) = (series.change(from, to), series.average(from, to))
-      else fail error.new(404, "the release doesn't cover that period", code: "not_published")
-    PeriodReply { release: number, code, from, to, change, average }
-  })
-}
-
-data RevisionsReply is Json { release: Int, code: Code, account: format.Flat<Account> }
-
-fn show_revisions(_: Anyone, request: Request, release: Str, code: Code) -> RevisionsReply {
-  read_archive(request, archive => {
-    (number, history) = find_history(archive, release, code)
-    RevisionsReply { release: number, code, account: format.Flat(history.account()) }
-  })
+fn show_revisions(_: Anyone, request: Request, release: Str, code: Code) -> Response {
+  ask(request, :revisions(release, code))
 }

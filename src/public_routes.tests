@@ -167,6 +167,29 @@ test "neither the public nor an unnamed official can tell what's under embargo" 
   })
 }
 
+// This official knows that there's a release, and has its id.
+test "a named official can't tell what the figures are until their time comes" {
+  set_time_limit(5m)
+  two_worlds.run(with_server, worlds => {
+    chief = log_in("chief")
+    office.Colleague { id, client: minister } = hire(chief, "minister", "official")
+    draft_january(chief)
+    _ = worlds.secretly_either(
+      owner: chief,
+      outsiders: [minister],
+      () => chief.patch("/draft/prices/2026-01", `{"prices":{"rent":900}}`),
+      () => chief.patch("/draft/prices/2026-01", `{"prices":{"rent":700}}`),
+    )
+
+    path = prepare(chief, "2026-01")
+    expect schedule(chief, path, 240h).status() == 204
+    expect chief.put("{path}/officials/{id}", `{"minutes_before":60}`).status() == 204
+    expect minister.get("/embargo").int_at("releases.size") == 1
+    expect minister.post("{path}/look", "").status() == 403
+    expect minister.delete("/draft/categories/rent").status() == 403
+  })
+}
+
 test "a release accounts for what late data and new weights each did to the last one" {
   with_server(() => {
     chief = log_in("chief")

@@ -1,5 +1,4 @@
 // The stored data, and the rules that every change to it follows.
-import error
 import server/http
 import server/saved_state { Tx }
 import server/store
@@ -7,6 +6,7 @@ import ./access
 import ./archive { Archive }
 import ./draft { Draft }
 import ./embargo { Embargo }
+import ./public_replies { Question }
 
 // Figures move one way: from the draft, through the embargo, to the archive.
 pub type State {
@@ -20,11 +20,12 @@ pub State is store.Tables
 pub const database = saved_state.Database<State>.new()
 
 // The public routes' only way to the data.
-pub fn read_archive<T: Copy + Owned>(
-  request: http.Request,
-  reply: fn(Archive) -> T fails error.Error,
-) -> T {
-  database.read(request, state => reply(state.archive))
+pub fn ask(request: http.Request, question: Question) -> http.Response {
+  database.read(request, state => state.answer(question))
+}
+
+pub fn State.answer(self, question: Question) -> http.Response {
+  public_replies.answer(@archive, question)
 }
 
 // Publication is a saved change, and not a test of the clock at each read. So once anyone has seen
