@@ -1,0 +1,177 @@
+// These take drawn drafts to the archive, and check what the public is then sent.
+import json { Json }
+import random
+import ./archive { Archive }
+import ./contributions { Breakdown }
+import ./model { Model, groups, items, year_of }
+import ./public_replies { Question }
+import ./sample { month_at }
+
+type Month = Int where 1 <= it <= 48
+
+fn publish(edit archive: Archive, draft: Draft, last: Int) {
+  archive.add("any", prepare(draft, archive.latest(), month_at(last), ""), Moment.epoch())
+}
+
+fn first_release(draft: Draft, last: Int) -> Archive {
+  var archive = Archive.new()
+  publish(edit archive, draft, last)
+  archive
+}
+
+// Returns none for a 404.
+fn ask<T: Json + Owned>(archive: Archive, question: Question) -> T? {
+  reply = public_replies.answer(archive, question) catch error.Error { status: 404, .. } {
+    return none
+  }
+
+  json.decode<T>(reply.bytes() else panic("a reply has a body"))
+}
+
+// A figure is known by its category, its month or year, and its name.
+type Figure = Decimal(6)
+type Figures = Map<(Code, Text, Text), Figure>
+data Rows is Json { months: List<Map<Text, json.RawJson>>, years: List<Map<Text, json.RawJson>> }
+
+fn figure<D: Decimal>(value: D) -> Figure {
+  Figure.from_decimal(value, :half_even) else panic("no figure has more places")
+}
+
+// Every field of every row, in the answers for all the categories.
+fn fields<T: Json + Owned>(
+  archive: Archive,
+  question: fn(Code) -> Question,
+) -> Map<(Code, Text, Text), T> {
+  var found = Map<(Code, Text, Text), T>()
+  for code in groups + items {
+    rows = ask<Rows>(archive, question(code)) else continue
+    for row in rows.months + rows.years {
+      (key, period) = if row.has("month") {
+        ("month", row["month"].decode<Text>())
+      } else {
+        ("year", "{row["year"].decode<Int>()}")
+      }
+
+      for name, value in row {
+        if name != key {
+          expect found.put((code, period, name), value.decode<T>()) is none
+        }
+      }
+    }
+  }
+
+  found
+}
+
+fn figures_in(archive: Archive) -> Figures { fields(archive, code => :history("latest", code)) }
+
+// None unless every month from `from` through `to` has a level.
+fn run(levels: [F64?], from: Int, to: Int) -> List<F64>? {
+  if from < 0 or to >= levels.size or levels[from..=to].any(level => level is none) { return none }
+  levels[from..=to].filter_map(level => level)
+}
+
+fn growth(levels: [F64?], from: Int, to: Int) -> F64? {
+  all = try run(levels, from, to)
+  100.0 * (all[to - from] / all[0] - 1.0)
+}
+
+fn average(levels: [F64?], from: Int, to: Int) -> F64? {
+  (try run(levels, from, to)).sum() / F64(to - from + 1)
+}
+
+// Rounding to `places` explains half of the last one. The rest is for the roundings of the chain.
+fn is_near<D: Decimal>(shown: D?, exact: F64?, places: Int) -> Bool {
+  (some(a), some(b)) = (shown, exact) else return shown is none and exact is none
+  (F64(a) - b).abs() <= 0.5 / 10.0.powi(places) + 0.00002
+}
+
+data PeriodReply is Json { change: Figure, average: Figure }
+
+test "every public figure matches a plain model" (last: Month, seed: u64) {
+  var rng = random.new(seed)
+  world = model.draw(edit rng)
+  archive = first_release(world.draft(), last)
+  var unchecked = figures_in(archive)
+  for code in groups + items {
+    levels = List.filled_by(last + 1, at => world.level(code, at, last))
+    var exact = List<(Text, Text, F64?, Int)>()
+    for at, level in levels {
+      exact.push(("{month_at(at)}", "index", level, 6))
+      exact.push(("{month_at(at)}", "monthly_change", growth(levels, at - 1, at), 2))
+      exact.push(("{month_at(at)}", "annual_change", growth(levels, at - 12, at), 2))
+    }
+
+    averages =
+      List.filled_by(year_of(last) + 1, year => average(levels, 12 * year + 1, 12 * year + 12))
+    for year, mean in averages {
+      exact.push(("{2025 + year}", "weight", world.weight(code, year), 4))
+      exact.push(("{2025 + year}", "average", mean, 6))
+      exact.push(("{2025 + year}", "average_change", growth(averages, year - 1, year), 2))
+    }
+
+    for (period, name, value, places) in exact {
+      expect is_near(unchecked.swap_remove((code, period, name)), value, places)
+    }
+
+    from = rng.below(last + 1)
+    to = from + rng.below(last + 2 - from)  // This may be past the release.
+    reply = ask<PeriodReply>(archive, :period("1", code, month_at(from), month_at(to)))
+    expect is_near(reply?.change, growth(levels, from, to), 2)
+    expect is_near(reply?.average, average(levels, from, to), 6)
+  }
+
+  expect unchecked.is_empty()
+}
+
+test "a bulletin has its month's figures, and the contributions of a plain model" (
+  last: Month,
+  seed: u64,
+) {
+  var rng = random.new(seed)
+  world = model.draw(edit rng)
+  archive = first_release(world.draft(), last)
+  bulletin = ask<Bulletin>(archive, :bulletin("1")) else panic("it's published")
+  (figures, month, codes) = (figures_in(archive), "{month_at(last)}", (groups + items).sorted())
+
+  expect bulletin.headline.code == "all"
+  expect bulletin.categories.map(line => line.code)
+    == codes.filter(code => code != "all" and world.weight(code, year_of(last)) is not none)
+  for line in [bulletin.headline] + bulletin.categories {
+    expect line.parent == world.parent(line.code)
+    expect figures.get((line.code, "{2025 + year_of(last)}", "weight")) == figure(line.weight)
+    expect figures.get((line.code, month, "index")) == figure(line.index)
+    expect figures.get((line.code, month, "monthly_change")) == figure(line.monthly_change)
+    expect figures.get((line.code, month, "annual_change"))
+      == line.annual_change.map(it => figure(it))
+  }
+
+  expect bulletin.monthly_contributions[0].total == bulletin.headline.monthly_change
+  expect bulletin.annual_contributions.first()?.total == bulletin.headline.annual_change
+  expect_contributions(bulletin.monthly_contributions, world, last - 1, last)
+  if last >= 12 {
+    expect_contributions(bulletin.annual_contributions, world, last - 12, last)
+  }
+}
+
+fn expect_contributions(breakdowns: [Breakdown], world: Model, from: Int, last: Int) {
+  codes = (groups + items).sorted().filter(code => world.contribution(code, from, last) is not none)
+  expect breakdowns[0].code == "all"
+  expect breakdowns[1..].map(it => it.code) == codes.filter(code => groups[1..].has(code))
+  for group in breakdowns {
+    expect is_near(some(group.total), world.contribution(group.code, from, last), 2)
+    expect group.parts.map(part => part.code)
+      == codes.filter(code => world.parent(code) == group.code)
+    for part in group.parts {
+      expect is_near(some(part.contribution), world.contribution(part.code, from, last), 2)
+    }
+  }
+}
+
+// A correction may be published while the draft already has next month's prices.
+test "later prices and weights in the draft leave no trace in a release" (last: Month, seed: u64) {
+  var rng = random.new(seed)
+  world = model.draw(edit rng)
+  expect prepare(world.draft(), none, month_at(last), "")
+    == prepare(world.draft(last), none, month_at(last), "")
+}
