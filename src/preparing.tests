@@ -5,6 +5,7 @@ import ./archive { Archive }
 import ./contributions { Breakdown }
 import ./model { Model, groups, items, year_of }
 import ./public_replies { Question }
+import ./revisions
 import ./sample { month_at }
 
 type Month = Int where 1 <= it <= 48
@@ -174,4 +175,82 @@ test "later prices and weights in the draft leave no trace in a release" (last: 
   world = model.draw(edit rng)
   expect prepare(world.draft(), none, month_at(last), "")
     == prepare(world.draft(last), none, month_at(last), "")
+}
+
+// What the analysts do between two releases.
+type Edit = late_price | new_weights | drop_or_add_item | move_item | next_month | next_year
+type Edits = List<Edit> where it.size <= 3
+type Releases = List<Edits> where 1 <= it.size <= 3
+
+fn apply(edit world: Model, edit last: Int, change: Edit, edit rng: random.Rng) {
+  (item, year) = (rng.below(items.size), rng.below(year_of(last) + 1))
+  match change {
+    :late_price => world.prices[rng.below(last + 1)][item] = model.draw_price(edit rng)
+    :new_weights => world.weights[year] = model.draw_weights(edit rng)
+    :drop_or_add_item => {
+      edit weights = world.weights[year]
+      is_dropped = 0 < weights[item] < weights.sum()
+      weights[item] = if is_dropped { 0 } else { 1 + rng.below(99) }
+    }
+    :move_item => world.parents[item] = model.draw_parent(edit rng)
+    :next_month => last = min(last + 1, 48)
+    :next_year => last = min(last + 12, 48)
+  }
+}
+
+data Listed is Json {
+  kind: Text,
+  before: Figure,
+  late_data: Figure? = none,
+  new_weights: Figure? = none,
+  after: Figure? = none,
+}
+
+// What anyone could work out, given all the figures of the two releases and of the rerun.
+fn differences(
+  earlier: Figures,
+  rerun: Figures,
+  later: Figures,
+) -> Map<(Code, Text, Text), Listed> {
+  var found = Map<(Code, Text, Text), Listed>()
+  for key, before in earlier {
+    between = rerun[key]
+    match later.get(key) {
+      none => found[key] = Listed { kind: "withdrawn", before }
+      some(after) => if before != between or between != after {
+        (late_data, new_weights) = (between - before, after - between)
+        found[key] = Listed { kind: "changed", before, late_data, new_weights, after }
+      }
+    }
+  }
+
+  found
+}
+
+test "the account is just the figures that changed, each under its true cause" (
+  first_month: Month,
+  releases: Releases,
+  seed: u64,
+) {
+  var rng = random.new(seed), last: Int = first_month
+  var world = model.draw(edit rng)
+  var archive = first_release(world.draft(), last)
+  for edits in releases {
+    (earlier, old_world, old_last) = (figures_in(archive), copy world, last)
+    for change in edits { apply(edit world, edit last, change, edit rng) }
+    publish(edit archive, world.draft(), last)
+
+    // Neither of these knows of any release before it.
+    rerun = figures_in(first_release(Model { ..old_world, prices: world.prices }.draft(), old_last))
+    later = figures_in(first_release(world.draft(), last))
+    expect figures_in(archive) == later
+
+    listed = fields<Listed>(archive, code => :revisions("latest", code))
+    expect listed == differences(earlier, rerun, later)
+
+    bulletin = ask<Bulletin>(archive, :bulletin("latest")) else panic("it's published")
+    expect bulletin.revised_categories == Set.of(listed.keys().map(key => key.0)).keys().sorted()
+    expect ask<revisions.Account>(archive, :revisions("latest", "all"))
+      == bulletin.headline_revisions
+  }
 }
