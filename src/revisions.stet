@@ -27,9 +27,23 @@ pub data Withdrawal<D: Decimal> { before: D }
 pub type Revision<D: Decimal> = changed(Change<D>) | withdrawn(Withdrawal<D>)
 pub Revision<D: Json> is Json { tag = :member("kind") }
 
+// Whether `listed` tells the truth about one figure. With none, it says that nothing was revised.
+spec fn is_true_of<D: Decimal>(listed: Revision<D>?, published: D?, rerun: D?, now: D?) -> Bool {
+  match listed {
+    none => published is none or (rerun == published and now == published)
+    some(:withdrawn(gone)) => published == some(gone.before) and now is none
+    some(:changed(change)) => published == some(change.before)
+      and now == some(change.after)
+      and rerun is some(between)
+      and change.late_data.units == between.units - change.before.units
+      and change.new_weights.units == change.after.units - between.units
+  }
+}
+
 // Returns none if there's nothing to account for. Two causes that cancel out are still reported.
 pub fn revision<D: Decimal>(published: D?, with_old_weights: D?, now: D?) -> Revision<D>? {
   require (published is none) == (with_old_weights is none)
+  claim is_true_of(result, published, with_old_weights, now)
   claim (result is none)
     == (published is none or (with_old_weights == published and now == published))
   claim if result is some(:changed(change)) {
@@ -100,7 +114,57 @@ fn Baseline.compare<D: Decimal>(self, now: Vintage, figure: fn(Series) -> D?) ->
   revision(figure(@published.series), figure(@with_old_weights), figure(now.series))
 }
 
+spec fn Baseline.is_true_month(self, now: Series, row: MonthRevisions) -> Bool {
+  (was, rerun, month) = (@published.series, @with_old_weights, row.month)
+  is_true_of<Points>(row.index, was.level(month), rerun.level(month), now.level(month))
+    and is_true_of(
+      row.monthly_change,
+      was.monthly_change(month),
+      rerun.monthly_change(month),
+      now.monthly_change(month),
+    )
+    and is_true_of(
+      row.annual_change,
+      was.annual_change(month),
+      rerun.annual_change(month),
+      now.annual_change(month),
+    )
+}
+
+spec fn Baseline.is_true_year(self, now: Vintage, year: time.Year, row: YearRevisions) -> Bool {
+  (was, rerun) = (@published.series, @with_old_weights)
+  row.year == year
+    and is_true_of(row.weight, @published.weight(year), @published.weight(year), now.weight(year))
+    and is_true_of<Points>(
+      row.average,
+      was.year_average(year),
+      rerun.year_average(year),
+      now.series.year_average(year),
+    )
+    and is_true_of(
+      row.average_change,
+      was.year_average_change(year),
+      rerun.year_average_change(year),
+      now.series.year_average_change(year),
+    )
+}
+
 pub fn Baseline.account(self, now: Vintage) -> Account {
+  // Every row is true, and a month or a year has no row only if none of its figures was revised.
+  claim every row in result.months { @is_true_month(now.series, row) }
+  claim every month in @published.series.months() {
+    result.months.any(row => row.month == month)
+      or @is_true_month(now.series, MonthRevisions { month })
+  }
+
+  claim every row in result.years {
+    time.Year.of(row.year) is some(year) and @is_true_year(now, year, row)
+  }
+
+  claim every year in @published.series.years() {
+    result.years.any(row => row.year == year) or @is_true_year(now, year, YearRevisions { year })
+  }
+
   months = @published.series.months().map(month => MonthRevisions {
     month,
     index: @compare<Points>(now, it => it.level(month)),

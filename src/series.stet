@@ -21,10 +21,21 @@ pub fn Series.years(self) -> List<time.Year> {
 
 pub fn Series.level(self, month: YearMonth) -> Level? { try @levels.get(@base.months_until(month)) }
 
+// Whether there's a level for every month from one through another.
+spec fn Series.covers(self, from: YearMonth, to: YearMonth) -> Bool {
+  (first, last) = (@base.months_until(from), @base.months_until(to))
+  0 <= first <= last < @levels.size and every at in first..=last { @levels[at] is not none }
+}
+
 // The levels from one month through another, or none if any is missing. A category that returns to
 // the basket starts again from 100, so nothing is measured across a gap.
 fn Series.run(self, from: YearMonth, to: YearMonth) -> List<Level>? {
+  claim (result is not none) == @covers(from, to)
   claim if result is some(levels) { levels.size > 0 }
+  claim if result is some(levels) {
+    levels.size == from.months_until(to) + 1
+      and every at, level in levels { @levels[@base.months_until(from) + at] == some(level) }
+  }
 
   (first, last) = (@base.months_until(from), @base.months_until(to))
   if not 0 <= first <= last < @levels.size { return none }
@@ -34,6 +45,13 @@ fn Series.run(self, from: YearMonth, to: YearMonth) -> List<Level>? {
 }
 
 pub fn Series.change(self, from: YearMonth, to: YearMonth) -> Percent? {
+  claim (result is not none) == @covers(from, to)
+  claim if result is some(shown) {
+    @level(from) is some(start)
+      and @level(to) is some(end)
+      and rates.is_nearest(shown, end.units - start.units, start)
+  }
+
   levels = try @run(from, to)
   rates.change(levels[0], levels[levels.size - 1])
 }
@@ -47,6 +65,14 @@ pub fn Series.annual_change(self, month: YearMonth) -> Percent? {
 }
 
 pub fn Series.average(self, from: YearMonth, to: YearMonth) -> Level? {
+  claim (result is not none) == @covers(from, to)
+  claim if result is some(mean) {
+    @run(from, to) is some(levels)
+      and -levels.size
+        <= 2 * (mean.units * levels.size - levels.sum(level => level.units))
+        <= levels.size
+  }
+
   levels = try @run(from, to)
   total = levels.sum(level => i128(level.units))
   Points.units(Int((2 * total + levels.size) / (2 * levels.size)))
