@@ -103,7 +103,7 @@ pub fn Basket.shares(self, link: Level, month: Int) -> List<Points> {
   shares
 }
 
-spec fn prices_stand_still(basket: Basket, month: Int) -> Bool {
+pub spec fn prices_stand_still(basket: Basket, month: Int) -> Bool {
   every item in basket.items { price_in(item, month) == price_in(item, month - 1) }
 }
 
@@ -132,7 +132,7 @@ pub fn add_year(edit levels: List<Level?>, basket: Basket) {
 
   // The past is left alone.
   claim every at in 0..=december {
-    if (old levels)[at] is not none { levels[at] == (old levels)[at] }
+    if at < december or (old levels)[at] is not none { levels[at] == (old levels)[at] }
   }
 
   claim if succeeds {

@@ -1,4 +1,6 @@
 // Runs the chain for every category and every year.
+part index_lemmas
+
 import time { YearMonth }
 import ./categories { Category, Code }
 import ./chain { Basket, Item, Level, Price, Weight }
@@ -22,12 +24,67 @@ fn december_before(year: time.Year) -> YearMonth { YearMonth { year: year - 1, m
 // The month in which the index is 100.
 pub fn Weighting.base(self) -> YearMonth { december_before(@first_year) }
 
+pub spec fn Weighting.is_base(self, month: YearMonth) -> Bool {
+  month.year == @first_year - 1 and month.month == 12
+}
+
+pub spec fn Weighting.months_through(self, last: YearMonth) -> Int {
+  12 * (last.year - @first_year) + last.month
+}
+
+// An item's price `at` months after the base.
+spec fn Weighting.price(self, prices: Prices, item: Code, at: Int) -> Price? {
+  (year, month) = (@first_year + (at + 11) / 12 - 1, (at + 11) % 12 + 1)
+  if at < 0 or not 0 <= year <= 9999 { return none }
+  (try prices.get(YearMonth { year, month })).get(item)
+}
+
+spec fn Weighting.is_under(self, item: Code, code: Code) -> Bool {
+  item == code or (@tree.get(item) is some(category) and category.ancestors.has(code))
+}
+
+// Whether all of a category's items cost what they did the month before.
+pub spec fn Weighting.prices_stand_still(self, prices: Prices, code: Code, at: Int) -> Bool {
+  @years.get((at - 1) / 12) is some(weights) and every item, _ in weights {
+    if @is_under(item, code) { @price(prices, item, at) == @price(prices, item, at - 1) }
+  }
+}
+
+// Whether a category's level moves only in months when one of its prices does.
+pub spec fn Weighting.has_no_jump(self, prices: Prices, code: Code, levels: [Level?]) -> Bool {
+  every at in 1..levels.size {
+    if levels[at - 1] is not none
+        and levels[at] is not none
+        and @prices_stand_still(prices, code, at) {
+      levels[at] == levels[at - 1]
+    }
+  }
+}
+
 // Every item of one year, in the order of their codes, with its prices up to `last`.
 fn Weighting.basket(self, prices: Prices, year: time.Year, last: YearMonth) -> Basket {
+  require year >= @first_year
+  claim if succeeds {
+    result.months == if year == last.year { last.month } else { 12 }
+  }
+
+  claim if succeeds {
+    every item in result.items { @is_item_of(prices, year, item) }
+  }
+
   months =
     december_before(year).through(if year == last.year { last } else { december_before(year + 1) })
+  prove every at, month in months { 12 * month.year + month.month == 12 * year + at }
+  prove every code: Code {
+    every at, month in months {
+      @price(prices, code, 12 * (year - @first_year) + at) == prices.get(month)?.get(code)
+    }
+  }
+
   var items = List<Item>()
   for code, weight in @years[year - @first_year] {
+    invariant every item in items { @is_item_of(prices, year, item) }
+
     items.push(Item { code, weight, prices: months.map(month => price_of(prices, code, month)) })
   }
 
@@ -35,12 +92,18 @@ fn Weighting.basket(self, prices: Prices, year: time.Year, last: YearMonth) -> B
 }
 
 fn price_of(prices: Prices, item: Code, month: YearMonth) -> Price {
+  claim if succeeds { prices.get(month)?.get(item) == some(result) }
+
   of_month = prices.get(month) else fail MissingPrice { item, month }
   of_month.get(item) else fail MissingPrice { item, month }
 }
 
 // The items at or below each category, for the categories that have any.
 fn Weighting.by_category(self, items: [Item]) -> Map<Code, List<Item>> {
+  claim every code, own in result {
+    every item in own { items.has(item) and @is_under(item.code, code) }
+  }
+
   var found = Map<Code, List<Item>>()
   for item in items {
     for code in categories.find(@tree, item.code).ancestors + [item.code] {
@@ -51,22 +114,85 @@ fn Weighting.by_category(self, items: [Item]) -> Map<Code, List<Item>> {
   found
 }
 
+// Adds a year to one category's series. It has no basket if none of its items has a weight.
+fn extend(edit levels: List<Level?>, own: Basket?, months: Int) {
+  require levels.size > 0, months > 0
+  require own is none or own?.months == months
+  claim if succeeds { is_extended(old levels, levels, own, months) }
+
+  if own is some(basket) {
+    chain.add_year(edit levels, basket)
+  } else {
+    levels.grow_by(months, none)
+  }
+}
+
+// Adds a year to every category's series.
+fn Weighting.add_year(
+  self,
+  edit all: Map<Code, Series>,
+  prices: Prices,
+  year: time.Year,
+  last: YearMonth,
+) {
+  spec done = 12 * (year - @first_year)
+  spec added = if year == last.year { last.month } else { 12 }
+  proved require @are_sound(prices, all, done)
+  claim if succeeds { @are_sound(prices, all, done + added) }
+
+  Basket { items, months } = @basket(prices, year, last)
+  var members = @by_category(items)
+  for code, _ in @tree {
+    invariant every other: Code { all.has(other) == @tree.has(other) }
+    invariant every other, series in all {
+      @is_base(series.base)
+        and @is_sound(
+          prices,
+          other,
+          series.levels,
+          if _rest.has(other) { done } else { done + added },
+        )
+    }
+
+    invariant every other, own in members {
+      every item in own {
+        @is_item_of(prices, year, item) and @is_under(item.code, other)
+      }
+    }
+
+    own = if take members.swap_remove(code) is some(found) {
+      some(Basket { items: found, months })
+    } else {
+      none
+    }
+
+    spec before = all[code].levels
+    extend(edit all[code].levels, own, months)
+    proof stays_sound(self, prices, code, year, before, all[code].levels, own, months)
+  }
+}
+
 // Returns each category's series, from the base month through `last`.
 pub fn Weighting.compile(self, prices: Prices, last: YearMonth) -> Map<Code, Series> {
-  require last.year == @first_year + @years.size - 1
+  require last.year == @first_year + @years.size - 1, @years.size > 0
+  claim if succeeds {
+    every code: Code { result.has(code) == @tree.has(code) }
+  }
+
+  claim if succeeds {
+    every code, series in result {
+      @is_base(series.base)
+        and series.levels.size == @months_through(last) + 1
+        and @has_no_jump(prices, code, series.levels)
+    }
+  }
 
   var all = Map<Code, Series>()
   for code, _ in @tree { all[code] = Series { base: @base(), levels: [none] } }
-  for year in @first_year..=last.year {
-    Basket { items, months } = @basket(prices, year, last)
-    var members = @by_category(items)
-    for code, _ in @tree {
-      edit levels = all[code].levels
-      match take members.swap_remove(code) {
-        some(own) => chain.add_year(edit levels, Basket { items: own, months })
-        none => levels.grow_by(months, none)
-      }
-    }
+  for year in @first_year..last.year + 1 {
+    invariant @are_sound(prices, all, min(12 * (year - @first_year), @months_through(last)))
+
+    @add_year(edit all, prices, year, last)
   }
 
   all

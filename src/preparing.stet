@@ -10,9 +10,25 @@ import ./release { Bulletin, Note, Release }
 pub const max_years = 100
 
 pub fn prepare(draft: Draft, previous: Release?, month: YearMonth, note: Note) -> Release {
+  claim if succeeds {
+    every code, history in result.histories {
+      result.weighting.has_no_jump(
+        prices_through(draft, result.weighting.base(), month),
+        code,
+        history.figures.series.levels,
+      )
+    }
+  }
+
+  // A release is built from no price after its own month, and from no later year's weights.
+  claim before release.build(weighting, prices, _, _, _) {
+    weighting.first_year + weighting.years.size - 1 == month.year
+      and every priced, _ in prices { priced <= month }
+  }
+
   weighting = weighting_through(draft, month.year)
   if previous is some(last) { require_sequel(last.bulletin, weighting.base(), month) }
-  prices: Prices = draft.prices.all().from(weighting.base()).through(month).to_map()
+  prices = prices_through(draft, weighting.base(), month)
   release.build(weighting, prices, month, note, previous) catch failure {
     match failure {
       index.MissingPrice(missing) => fail error.with_field(
@@ -25,6 +41,14 @@ pub fn prepare(draft: Draft, previous: Release?, month: YearMonth, note: Note) -
       )
     }
   }
+}
+
+fn prices_through(draft: Draft, base: YearMonth, last: YearMonth) -> Prices {
+  claim every month: YearMonth {
+    identical(result.get(month), if base <= month <= last { draft.prices.row(month) } else { none })
+  }
+
+  draft.prices.all().from(base).through(last).to_map()
 }
 
 // A release restates every month of the one before it, on the same base. It may add none, as a

@@ -50,9 +50,22 @@ pub fn build(
   note: Note,
   previous: Release? = none,
 ) -> Release {
+  claim if succeeds { identical(result.weighting, old weighting) }
+
+  // In every series that's published, a level moves only when one of that category's prices does.
+  claim if succeeds {
+    every code, history in result.histories {
+      result.weighting.has_no_jump(prices, code, history.figures.series.levels)
+    }
+  }
+
   shares = weighting.years.map(weights => shares_of(weighting, weights))
   var histories = Map<Code, History>()
   for code, series in weighting.compile(prices, month) {
+    invariant every other, history in histories {
+      weighting.has_no_jump(prices, other, history.figures.series.levels)
+    }
+
     figures = Vintage { series, weights: shares.map(year => year.get(code)) }
     histories[code] = History { name: categories.find(weighting.tree, code).name, figures }
   }
@@ -62,10 +75,25 @@ pub fn build(
   Release { bulletin, weighting, histories }
 }
 
+// Whether no category's figures have changed, and any new category has none.
+spec fn keeps_figures(before: Map<Code, History>, after: Map<Code, History>) -> Bool {
+  (every code, _ in before { after.has(code) }) and every code, history in after {
+    if before.get(code) is some(was) {
+      identical(history.figures, was.figures)
+    } else {
+      every level in history.figures.series.levels { level is none }
+    }
+  }
+}
+
 // Works out the previous release again with today's prices, which tells late data from new weights.
 fn add_baselines(edit histories: Map<Code, History>, previous: Release, prices: Prices) {
+  claim keeps_figures(old histories, histories)
+
   nothing = histories[headline].figures.blanked()
   for code, with_old_weights in previous.weighting.compile(prices, previous.bulletin.month) {
+    invariant keeps_figures(old histories, histories)
+
     was = previous.histories[code]
     baseline = Baseline { published: was.figures, with_old_weights }
 
