@@ -30,3 +30,10 @@ pub fn Category.parent(self) -> Code? { @ancestors.last() }
 pub fn find(tree: Map<Code, Category>, code: Code) -> read Category {
   tree.get(code) else panic("a tree has every weighted item, and all that are above it")
 }
+
+// Whether a category is in the tree, with the headline above it just once.
+pub fn is_under_headline(tree: Map<Code, Category>, code: Code) -> Bool {
+  code != headline
+    and tree.get(code) is some(category)
+    and category.ancestors.count(it => it == headline) == 1
+}

@@ -41,7 +41,7 @@ spec fn moved(link: Level, item: Item, month: Int) -> Int {
   nearest(link.units * price_in(item, month), price_in(item, 0))
 }
 
-spec fn mean(link: Level, items: [Item], month: Int) -> Int {
+pub spec fn mean(link: Level, items: [Item], month: Int) -> Int {
   nearest(
     items.sum(item => item.weight.units * moved(link, item, month)),
     items.sum(item => item.weight.units),
@@ -124,6 +124,16 @@ proof fn only_prices_move_it(link: Level, basket: Basket, month: Int) {
   }
 }
 
+// Whether the levels from a December on are the basket's.
+pub spec fn follows(levels: [Level?], december: Int, basket: Basket) -> Bool {
+  0 <= december
+    and december + basket.months < levels.size
+    and levels[december] is some(link)
+    and every month in 0..=basket.months {
+      levels[december + month] is some(level) and level.units == mean(link, basket.items, month)
+    }
+}
+
 // Joins a year to a series that ends in the December before it. A category that wasn't in last
 // year's basket has no level for that December, and starts from 100 there.
 pub fn add_year(edit levels: List<Level?>, basket: Basket) {
@@ -136,11 +146,7 @@ pub fn add_year(edit levels: List<Level?>, basket: Basket) {
   }
 
   claim if succeeds {
-    levels.size == old levels.size + basket.months
-      and levels[december] is some(link)
-      and every month in 1..=basket.months {
-        levels[december + month] is some(level) and level.units == mean(link, basket.items, month)
-      }
+    levels.size == old levels.size + basket.months and follows(levels, december, basket)
   }
 
   // Whatever the weights are, and whatever last year's were, only prices move the index.

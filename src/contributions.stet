@@ -30,6 +30,7 @@ pub Breakdown is store.Row
 pub fn Breakdown.new(code: Code, base: Level, moves: [Move]) -> Breakdown {
   claim result.code == code and result.parts.size == moves.size
   claim rates.is_nearest(result.total, moves.sum(move => move.points.units), base)
+  claim result.total.units == rates.rounded(moves.sum(move => move.points.units), base)
   claim every at in 0..moves.size {
     result.parts[at].code == moves[at].code
       and rates.is_nearest(result.parts[at].contribution, moves[at].points.units, base)
@@ -52,24 +53,64 @@ pub fn Breakdown.new(code: Code, base: Level, moves: [Move]) -> Breakdown {
   Breakdown { code, total, parts, rounding_remainder: total - shown }
 }
 
+// Each group's children, and how many points each has added.
+type Totals = Map<Code, Map<Code, Points>>
+
+spec fn total_of(totals: Totals, group: Code) -> Int {
+  if totals.get(group) is some(children) {
+    children.values().sum(points => points.units)
+  } else {
+    0
+  }
+}
+
+// Adds an item's move at each level of the tree above it.
+fn add_up(edit totals: Totals, ancestors: [Code], move: Move) {
+  claim if ancestors.count(it => it == headline) == 1 {
+    totals.has(headline)
+      and total_of(totals, headline) == total_of(old totals, headline) + move.points.units
+  }
+
+  for at, group in ancestors {
+    invariant if ancestors[..at].count(it => it == headline) == 0 {
+      total_of(totals, headline) == total_of(old totals, headline)
+    }
+
+    invariant if ancestors[..at].count(it => it == headline) == 1 {
+      totals.has(headline)
+        and total_of(totals, headline) == total_of(old totals, headline) + move.points.units
+    }
+
+    child = ancestors.get(at + 1) else move.code
+    totals.get_or_insert(group, Map()).get_or_insert(child, 0) += move.points
+  }
+}
+
+fn breakdown_of(group: Code, base: Level, children: Map<Code, Points>) -> Breakdown {
+  claim result.code == group
+  claim result.total.units == rates.rounded(children.values().sum(points => points.units), base)
+
+  moves = children.map((code, points) => Move { code, points })
+  Breakdown.new(group, base, moves.sorted_by(move => move.code[..]))
+}
+
 // Totals the items' moves up the tree. An item may have several, one for each year of the period.
 // Returns the headline's breakdown, and then each other group's in the order of their codes.
 pub fn break_down(tree: Map<Code, Category>, base: Level, item_moves: [Move]) -> List<Breakdown> {
-  var totals = Map<Code, Points>()
-  for move in item_moves {
-    totals.get_or_insert(move.code, 0) += move.points
-    for group in categories.find(tree, move.code).ancestors {
-      totals.get_or_insert(group, 0) += move.points
-    }
+  proved require item_moves.size > 0
+  proved require every move in item_moves { categories.is_under_headline(tree, move.code) }
+  claim result.first() is some(top)
+    and top.code == headline
+    and top.total.units == rates.rounded(item_moves.sum(move => move.points.units), base)
+
+  var totals = Totals()
+  for at, move in item_moves {
+    invariant total_of(totals, headline) == item_moves[..at].sum(it => it.points.units)
+
+    add_up(edit totals, categories.find(tree, move.code).ancestors, move)
   }
 
-  var children = Map<Code, List<Move>>()
-  for code, points in totals {
-    parent = categories.find(tree, code).parent() else continue
-    children.get_or_insert(parent, []).push(Move { code, points })
-  }
-
-  children
-    .map((group, moves) => Breakdown.new(group, base, moves.sorted_by(move => move.code[..])))
-    .sorted_by(breakdown => (breakdown.code != headline, breakdown.code[..]))
+  groups = totals.keys().filter(group => group != headline).sorted()
+  [breakdown_of(headline, base, totals[headline])]
+    + groups.map(group => breakdown_of(group, base, totals[group]))
 }

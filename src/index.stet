@@ -2,9 +2,10 @@
 part index_lemmas
 
 import time { YearMonth }
-import ./categories { Category, Code }
+import ./categories { Category, Code, headline }
 import ./chain { Basket, Item, Level, Price, Weight }
 import ./contributions { Breakdown, Move }
+import ./rates
 import ./series { Series }
 
 // All that goes into an index apart from its prices. `years` has the weights of each year from
@@ -23,6 +24,28 @@ fn december_before(year: time.Year) -> YearMonth { YearMonth { year: year - 1, m
 
 // The month in which the index is 100.
 pub fn Weighting.base(self) -> YearMonth { december_before(@first_year) }
+
+// Whether every item that has a weight counts toward the headline, and just once.
+pub fn Weighting.is_rooted(self) -> Bool {
+  @years.all(weights => weights.all((item, _) => categories.is_under_headline(@tree, item)))
+}
+
+// Whether a series has no gaps, and follows the whole basket of each year before `end`.
+pub spec fn Weighting.is_chained(
+  self,
+  prices: Prices,
+  last: YearMonth,
+  levels: [Level?],
+  end: Int,
+) -> Bool {
+  (levels.size == 1 or every level in levels { level is not none }) and every year: time.Year {
+    if @first_year <= year < end {
+      if @basket(prices, year, last) returns basket {
+        chain.follows(levels, 12 * (year - @first_year), basket)
+      }
+    }
+  }
+}
 
 pub spec fn Weighting.is_base(self, month: YearMonth) -> Bool {
   month.year == @first_year - 1 and month.month == 12
@@ -104,11 +127,32 @@ fn Weighting.by_category(self, items: [Item]) -> Map<Code, List<Item>> {
     every item in own { items.has(item) and @is_under(item.code, code) }
   }
 
+  claim if items.size > 0
+      and every item in items { categories.is_under_headline(@tree, item.code) } {
+    result.get(headline) is some(own) and own == items
+  }
+
   var found = Map<Code, List<Item>>()
-  for item in items {
-    for code in categories.find(@tree, item.code).ancestors + [item.code] {
+  for done, item in items {
+    invariant if every it in items { categories.is_under_headline(@tree, it.code) } {
+      items_at(found, headline) == items[..done]
+    }
+
+    above = categories.find(@tree, item.code).ancestors
+    for at, code in above {
+      invariant if every it in items { categories.is_under_headline(@tree, it.code) } {
+        items_at(found, headline)
+          == if above[..at].count(it => it == headline) == 0 {
+            items[..done]
+          } else {
+            items[..done] + [item]
+          }
+      }
+
       found.get_or_insert(code, []).push(item)
     }
+
+    found.get_or_insert(item.code, []).push(item)
   }
 
   found
@@ -138,10 +182,17 @@ fn Weighting.add_year(
   spec done = 12 * (year - @first_year)
   spec added = if year == last.year { last.month } else { 12 }
   proved require @are_sound(prices, all, done)
+  proved require @is_rooted()
+    and all.get(headline) is some(top)
+    and @is_chained(prices, last, top.levels, year)
   claim if succeeds { @are_sound(prices, all, done + added) }
+  claim if succeeds {
+    all.get(headline) is some(top) and @is_chained(prices, last, top.levels, year + 1)
+  }
 
-  Basket { items, months } = @basket(prices, year, last)
-  var members = @by_category(items)
+  whole = @basket(prices, year, last)
+  months = whole.months
+  var members = @by_category(whole.items)
   for code, _ in @tree {
     invariant every other: Code { all.has(other) == @tree.has(other) }
     invariant every other, series in all {
@@ -160,6 +211,10 @@ fn Weighting.add_year(
       }
     }
 
+    invariant if _rest.has(headline) { members.get(headline) is some(own) and own == whole.items }
+    invariant all.get(headline) is some(top)
+      and @is_chained(prices, last, top.levels, if _rest.has(headline) { year } else { year + 1 })
+
     own = if take members.swap_remove(code) is some(found) {
       some(Basket { items: found, months })
     } else {
@@ -169,12 +224,20 @@ fn Weighting.add_year(
     spec before = all[code].levels
     extend(edit all[code].levels, own, months)
     proof stays_sound(self, prices, code, year, before, all[code].levels, own, months)
+    proof if code == headline {
+      stays_chained(self, prices, year, last, before, all[code].levels, whole)
+    }
   }
 }
 
 // Returns each category's series, from the base month through `last`.
 pub fn Weighting.compile(self, prices: Prices, last: YearMonth) -> Map<Code, Series> {
   require last.year == @first_year + @years.size - 1, @years.size > 0
+  require @is_rooted(), @tree.has(headline)
+  claim if succeeds {
+    result.get(headline) is some(top) and @is_chained(prices, last, top.levels, last.year + 1)
+  }
+
   claim if succeeds {
     every code: Code { result.has(code) == @tree.has(code) }
   }
@@ -191,6 +254,7 @@ pub fn Weighting.compile(self, prices: Prices, last: YearMonth) -> Map<Code, Ser
   for code, _ in @tree { all[code] = Series { base: @base(), levels: [none] } }
   for year in @first_year..last.year + 1 {
     invariant @are_sound(prices, all, min(12 * (year - @first_year), @months_through(last)))
+    invariant all.get(headline) is some(top) and @is_chained(prices, last, top.levels, year)
 
     @add_year(edit all, prices, year, last)
   }
@@ -198,34 +262,68 @@ pub fn Weighting.compile(self, prices: Prices, last: YearMonth) -> Map<Code, Ser
   all
 }
 
+// How many points each item added to the headline in one year, after its month `first`.
+fn moves_in(basket: Basket, link: Level, first: Int) -> List<Move> {
+  require 0 <= first <= basket.months
+  claim if succeeds {
+    result.size == basket.items.size
+      and (every at, move in result { move.code == basket.items[at].code })
+      and result.sum(move => move.points.units)
+        == chain.mean(link, basket.items, basket.months) - chain.mean(link, basket.items, first)
+  }
+
+  (before, after) = (basket.shares(link, first), basket.shares(link, basket.months))
+  var moves = List<Move>()
+  for at, item in basket.items {
+    invariant moves.sum(move => move.points.units)
+      == after[..at].sum(it => it.units) - before[..at].sum(it => it.units)
+
+    moves.push(Move { code: item.code, points: after[at] - before[at] })
+  }
+
+  moves
+}
+
 // Explains the headline's change over its last `months`, or returns nothing if it's younger than
 // that. A period that crosses a December is cut there, and each piece is measured with its own
 // year's weights (Ribe's method).
-pub fn Weighting.explain(self, prices: Prices, headline: Series, months: Int) -> List<Breakdown> {
+pub fn Weighting.explain(
+  self,
+  prices: Prices,
+  levels: [Level?],
+  last: YearMonth,
+  months: Int,
+) -> List<Breakdown> {
   require months > 0
-
-  if months >= headline.levels.size { return [] }
-  (from, to) = (headline.month_at(headline.levels.size - 1 - months), headline.last_month())
-  (start, end) = (level_in(headline, from), level_in(headline, to))
-  var moves = List<Move>()
-  for year in from.year..=to.year {
-    first = if year == from.year { from.month } else { 0 }
-    if first == 12 { continue }
-    basket = @basket(prices, year, to)
-    link = level_in(headline, december_before(year))
-    (before, after) = (basket.shares(link, first), basket.shares(link, basket.months))
-    for at, item in basket.items {
-      moves.push(Move { code: item.code, points: after[at] - before[at] })
-    }
+  proved require @is_rooted() and levels.size == @months_through(last) + 1
+  proved require @is_chained(prices, last, levels, last.year + 1)
+  claim if succeeds and months >= levels.size { result.is_empty() }
+  claim if succeeds and months < levels.size {
+    result.first() is some(top)
+      and top.code == headline
+      and levels[levels.size - 1 - months] is some(start)
+      and levels[levels.size - 1] is some(end)
+      and top.total.units == rates.rounded(end.units - start.units, start)
   }
 
-  if moves.sum(move => move.points) != end - start {
-    panic("the items' moves aren't the headline's")
+  from = levels.size - 1 - months
+  if from < 0 { return [] }
+  start = level_in(levels, from)
+  var moves = List<Move>()
+  for year in @first_year + from / 12..last.year + 1 {
+    invariant every move in moves { categories.is_under_headline(@tree, move.code) }
+    invariant moves.size > 0 or year == @first_year + from / 12
+    invariant levels[min(max(from, 12 * (year - @first_year)), levels.size - 1)] is some(reached)
+      and moves.sum(move => move.points.units) == reached.units - start.units
+
+    december = 12 * (year - @first_year)
+    basket = @basket(prices, year, last)
+    moves.append(moves_in(basket, level_in(levels, december), max(from - december, 0)))
   }
 
   contributions.break_down(@tree, start, moves)
 }
 
-fn level_in(headline: Series, month: YearMonth) -> Level {
-  headline.level(month) else panic("the headline has no gaps")
+fn level_in(levels: [Level?], at: Int) -> Level {
+  levels[at] else panic("the headline has no gaps")
 }

@@ -81,8 +81,8 @@ test "levels and contributions match a plain model" (months: Months, seed: u64) 
   (weighting, prices, last) =
     (weighting_of(model.weights), prices_of(model.prices), month_at(months))
   all = weighting.compile(prices, last)
-  monthly = weighting.explain(prices, all["all"], 1)
-  annual = weighting.explain(prices, all["all"], 12)
+  monthly = weighting.explain(prices, all["all"].levels, last, 1)
+  annual = weighting.explain(prices, all["all"].levels, last, 12)
   expect annual.is_empty() == (months < 12)
 
   parts: List<(Code, List<Int>)> = [

@@ -33,6 +33,7 @@ spec fn Weighting.are_sound(self, prices: Prices, all: Map<Code, Series>, months
 spec fn is_extended(before: [Level?], after: [Level?], own: Basket?, months: Int) -> Bool {
   december = before.size - 1
   december >= 0
+    and (if own is some(basket) { chain.follows(after, december, basket) })
     and months > 0
     and after.size == before.size + months
     and (every at in 0..before.size {
@@ -71,3 +72,21 @@ proof fn stays_sound(
 
   claim weighting.is_sound(prices, code, after, done + months)
 }
+
+proof fn stays_chained(
+  weighting: Weighting,
+  prices: Prices,
+  year: time.Year,
+  last: YearMonth,
+  before: [Level?],
+  after: [Level?],
+  basket: Basket,
+) {
+  require year >= weighting.first_year and before.size == 12 * (year - weighting.first_year) + 1
+  require weighting.is_chained(prices, last, before, year)
+  require is_extended(before, after, basket, basket.months)
+  require weighting.basket(prices, year, last) returns found and identical(found, basket)
+  claim weighting.is_chained(prices, last, after, year + 1)
+}
+
+spec fn items_at(found: Map<Code, List<Item>>, code: Code) -> [Item] { found.get(code) else [] }

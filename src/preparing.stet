@@ -10,6 +10,7 @@ import ./release { Bulletin, Note, Release }
 pub const max_years = 100
 
 pub fn prepare(draft: Draft, previous: Release?, month: YearMonth, note: Note) -> Release {
+  claim if succeeds { result.bulletin.explains_its_headline() }
   claim if succeeds {
     every code, history in result.histories {
       result.weighting.has_no_jump(

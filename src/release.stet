@@ -7,6 +7,7 @@ import ./contributions { Breakdown }
 import ./index { Prices, Weighting }
 import ./rates { Percent, Share }
 import ./revisions { Account, Baseline, Vintage }
+import ./series { is_growth }
 
 pub type Note = Text where it.size <= 10_000
 
@@ -36,6 +37,27 @@ pub data Bulletin {
 
 pub Bulletin is Json
 
+spec fn add_up_to(breakdowns: [Breakdown], displayed: Percent?) -> Bool {
+  change = displayed else return breakdowns.is_empty()
+  breakdowns.first() is some(top)
+    and top.code == headline
+    and top.parts.sum(part => part.contribution.units) + top.rounding_remainder.units
+      == change.units
+}
+
+// Whether the contributions and their remainders add up to the very changes that are displayed.
+pub spec fn Bulletin.explains_its_headline(self) -> Bool {
+  add_up_to(@monthly_contributions, @headline.monthly_change)
+    and add_up_to(@annual_contributions, @headline.annual_change)
+}
+
+// Whether a line has the last of these levels, and the rates that lead up to it.
+spec fn Line.is_end_of(self, levels: [Level?]) -> Bool {
+  levels.last() == some(some(@index))
+    and is_growth(@monthly_change, levels, levels.size - 1, 1)
+    and is_growth(@annual_change, levels, levels.size - 1, 12)
+}
+
 // A category's whole past, as this release has it. It has a baseline only if it's been revised.
 pub data History { name: Name, figures: Vintage, baseline: Baseline? = none }
 
@@ -51,6 +73,12 @@ pub fn build(
   previous: Release? = none,
 ) -> Release {
   claim if succeeds { identical(result.weighting, old weighting) }
+  claim if succeeds { result.bulletin.explains_its_headline() }
+  claim if succeeds {
+    result.bulletin.month == month
+      and result.histories.get(headline) is some(top)
+      and result.bulletin.headline.is_end_of(top.figures.series.levels)
+  }
 
   // In every series that's published, a level moves only when one of that category's prices does.
   claim if succeeds {
@@ -61,7 +89,11 @@ pub fn build(
 
   shares = weighting.years.map(weights => shares_of(weighting, weights))
   var histories = Map<Code, History>()
-  for code, series in weighting.compile(prices, month) {
+  compiled = weighting.compile(prices, month)
+  for code, series in compiled {
+    invariant _rest.has(headline)
+      or (histories.get(headline) is some(top)
+        and identical(top.figures.series, compiled[headline]))
     invariant every other, history in histories {
       weighting.has_no_jump(prices, other, history.figures.series.levels)
     }
@@ -71,7 +103,7 @@ pub fn build(
   }
 
   if previous is some(last) { add_baselines(edit histories, last, prices) }
-  bulletin = bulletin_of(weighting, prices, histories, note)
+  bulletin = bulletin_of(weighting, prices, histories, month, note)
   Release { bulletin, weighting, histories }
 }
 
@@ -121,6 +153,8 @@ fn shares_of(weighting: Weighting, weights: Map<Code, chain.Weight>) -> Map<Code
 
 // Returns none for a category that's out of this year's basket.
 fn History.line(self, code: Code, take parent: Code?) -> Line? {
+  claim if result is some(line) { line.code == code and line.is_end_of(@figures.series.levels) }
+
   Vintage { series, weights } = @figures
   month = series.last_month()
   Line {
@@ -138,33 +172,34 @@ fn bulletin_of(
   weighting: Weighting,
   prices: Prices,
   histories: Map<Code, History>,
+  month: YearMonth,
   note: Note,
 ) -> Bulletin {
+  proved require weighting.is_rooted()
+    and histories.get(headline) is some(top)
+    and top.figures.series.levels.size == weighting.months_through(month) + 1 >= 2
+    and weighting.is_chained(prices, month, top.figures.series.levels, month.year + 1)
+  claim if succeeds {
+    result.month == month and result.headline.is_end_of(histories[headline].figures.series.levels)
+  }
+
+  claim if succeeds { result.explains_its_headline() }
+
   series = histories[headline].figures.series
-  month = series.last_month()
   lines =
     weighting.tree.filter_map((code, category) => histories[code].line(code, category.parent()))
-  bulletin = Bulletin {
+  Bulletin {
     month,
     note,
     base_month: series.base,
     headline: lines.first_where(line => line.code == headline)
       else panic("every year has a weight"),
     categories: lines.filter(line => line.code != headline).sorted_by(line => line.code[..]),
-    monthly_contributions: weighting.explain(prices, series, 1),
-    annual_contributions: weighting.explain(prices, series, 12),
+    monthly_contributions: weighting.explain(prices, series.levels, month, 1),
+    annual_contributions: weighting.explain(prices, series.levels, month, 12),
     headline_revisions: histories[headline].account(),
     revised_categories: histories.keys()
       .filter(code => histories[code].baseline is not none)
       .sorted(),
   }
-
-  if not bulletin.explains_its_headline() { panic("the contributions are to some other change") }
-  bulletin
-}
-
-// Whether the changes that are broken down are the very ones that the headline displays.
-fn Bulletin.explains_its_headline(self) -> Bool {
-  @monthly_contributions.first()?.total == some(@headline.monthly_change)
-    and @annual_contributions.first()?.total == @headline.annual_change
 }

@@ -10,7 +10,11 @@ pub fn Series.month_at(self, at: Int) -> YearMonth {
   @base.plus_months(at) else panic("a series stays within the calendar")
 }
 
-pub fn Series.last_month(self) -> YearMonth { @month_at(@levels.size - 1) }
+pub fn Series.last_month(self) -> YearMonth {
+  claim @base.months_until(result) == @levels.size - 1
+
+  @month_at(@levels.size - 1)
+}
 
 pub fn Series.months(self) -> List<YearMonth> { @base.through(@last_month()) }
 
@@ -49,18 +53,36 @@ pub fn Series.change(self, from: YearMonth, to: YearMonth) -> Percent? {
   claim if result is some(shown) {
     @level(from) is some(start)
       and @level(to) is some(end)
-      and rates.is_nearest(shown, end.units - start.units, start)
+      and shown.units == rates.rounded(end.units - start.units, start)
   }
 
   levels = try @run(from, to)
   rates.change(levels[0], levels[levels.size - 1])
 }
 
+// Whether `shown` is the growth over the `months` that end at `at`, or none if it can't be
+// measured.
+pub spec fn is_growth(shown: Percent?, levels: [Level?], at: Int, months: Int) -> Bool {
+  if 0 <= at - months <= at < levels.size
+      and every i in at - months..=at { levels[i] is not none } {
+    shown is some(rate)
+      and levels[at - months] is some(start)
+      and levels[at] is some(end)
+      and rate.units == rates.rounded(end.units - start.units, start)
+  } else {
+    shown is none
+  }
+}
+
 pub fn Series.monthly_change(self, month: YearMonth) -> Percent? {
+  claim is_growth(result, @levels, @base.months_until(month), 1)
+
   @change(try month.plus_months(-1), month)
 }
 
 pub fn Series.annual_change(self, month: YearMonth) -> Percent? {
+  claim is_growth(result, @levels, @base.months_until(month), 12)
+
   @change(try month.plus_months(-12), month)
 }
 
