@@ -7,7 +7,7 @@ import ./contributions { Breakdown }
 import ./index { Prices, Weighting }
 import ./rates { Percent, Share }
 import ./revisions { Account, Baseline, Vintage }
-import ./series { is_growth }
+import ./series { Series, is_growth }
 
 pub type Note = Text where it.size <= 10_000
 
@@ -87,6 +87,10 @@ pub fn build(
     }
   }
 
+  claim if succeeds and previous is some(last) {
+    last.rerun(prices) returns rerun and account_for(result.histories, last, rerun)
+  }
+
   shares = weighting.years.map(weights => shares_of(weighting, weights))
   var histories = Map<Code, History>()
   compiled = weighting.compile(prices, month)
@@ -95,7 +99,8 @@ pub fn build(
       or (histories.get(headline) is some(top)
         and identical(top.figures.series, compiled[headline]))
     invariant every other, history in histories {
-      weighting.has_no_jump(prices, other, history.figures.series.levels)
+      history.baseline is none
+        and weighting.has_no_jump(prices, other, history.figures.series.levels)
     }
 
     figures = Vintage { series, weights: shares.map(year => year.get(code)) }
@@ -118,13 +123,55 @@ spec fn keeps_figures(before: Map<Code, History>, after: Map<Code, History>) -> 
   }
 }
 
-// Works out the previous release again with today's prices, which tells late data from new weights.
+// Whether a history has the baseline that its account needs, or else has nothing to account for.
+spec fn History.is_compared_with(self, published: Vintage, rerun: Series) -> Bool {
+  if @baseline is some(baseline) {
+    identical(baseline.published, published) and identical(baseline.with_old_weights, rerun)
+  } else {
+    revisions.is_unrevised(published, rerun, @figures)
+  }
+}
+
+// Whether every category of the previous release is compared with that release's own figures, and
+// with its weights applied to today's prices.
+spec fn account_for(
+  histories: Map<Code, History>,
+  previous: Release,
+  rerun: Map<Code, Series>,
+) -> Bool {
+  every code, series in rerun {
+    histories.get(code) is some(history)
+      and previous.histories.get(code) is some(was)
+      and history.is_compared_with(was.figures, series)
+  }
+}
+
+// Works a release out again with today's prices, which tells late data from new weights.
+fn Release.rerun(self, prices: Prices) -> Map<Code, Series> {
+  @weighting.compile(prices, @bulletin.month)
+}
+
 fn add_baselines(edit histories: Map<Code, History>, previous: Release, prices: Prices) {
+  proved require every _, history in histories { history.baseline is none }
   claim keeps_figures(old histories, histories)
+  claim if succeeds {
+    previous.rerun(prices) returns again and account_for(histories, previous, again)
+  }
 
   nothing = histories[headline].figures.blanked()
-  for code, with_old_weights in previous.weighting.compile(prices, previous.bulletin.month) {
+  rerun = previous.rerun(prices)
+  for code, with_old_weights in rerun {
     invariant keeps_figures(old histories, histories)
+    invariant every other, history in histories {
+      if _rest.has(other) { history.baseline is none }
+    }
+
+    invariant every other, series in rerun {
+      _rest.has(other)
+        or (histories.get(other) is some(history)
+          and previous.histories.get(other) is some(was)
+          and history.is_compared_with(was.figures, series))
+    }
 
     was = previous.histories[code]
     baseline = Baseline { published: was.figures, with_old_weights }

@@ -94,9 +94,19 @@ pub fn Vintage.blanked(self) -> Vintage {
 // so it's this that's stored.
 pub data Baseline { published: Vintage, with_old_weights: Series }
 
+// Whether every level that was published is the same in the rerun, and now.
+pub spec fn is_unrevised(published: Vintage, rerun: Series, now: Vintage) -> Bool {
+  every at, level in published.series.levels {
+    level is none
+      or (rerun.levels.get(at) == some(level) and now.series.levels.get(at) == some(level))
+  }
+}
+
 // Whether the account has anything in it. Rates and averages come from levels, so they needn't be
 // compared.
 pub fn Baseline.is_revised_by(self, now: Vintage) -> Bool {
+  claim result or is_unrevised(@published, @with_old_weights, now)
+
   for at, level in @published.series.levels {
     if revision<Points>(level, @with_old_weights.levels[at], now.series.levels[at]) is not none {
       return true
