@@ -69,6 +69,22 @@ test "every look is logged, even a repeat, and the log outlasts a withdrawal" {
   })
 }
 
+test "the chief can read the whole of a long log" {
+  with_server(() => {
+    chief = log_in("chief")
+    ann = hire(chief, "ann", "analyst").client
+    draft_january(chief)
+    path = office.prepare(chief, "2026-01")
+    expect ann.post("{path}/look", "").status() == 200
+    for _ in 0..200 { expect chief.post("{path}/look", "").status() == 200 }
+
+    newest = chief.get("/access-log")
+    oldest = chief.get("/access-log?from={newest.text_at("next")}")
+    expect newest.int_at("looks.size") == 200 and oldest.int_at("looks.size") == 1
+    expect oldest.text_at("looks.0.name") == "ann"
+  })
+}
+
 test "a look that can't be logged shows nothing" {
   with_server(() => {
     chief = log_in("chief")
@@ -149,5 +165,7 @@ test "only the chief names anyone, and only an official who has joined" {
     expect name_for_an_hour(chief, path, ann.id) == 409
     expect name_for_an_hour(chief, path, invited) == 409
     expect name_for_an_hour(chief, path, "nobody") == 404
+    expect chief.delete("/people/{minister.id}").status() == 204
+    expect name_for_an_hour(chief, path, minister.id) == 409
   })
 }

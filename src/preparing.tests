@@ -177,6 +177,20 @@ test "later prices and weights in the draft leave no trace in a release" (last: 
     == prepare(world.draft(last), none, month_at(last), "")
 }
 
+data Numbered { number: Int }
+data Page is Json { releases: List<Numbered>, next: Text? }
+
+test "the list's pages have every release, newest first" {
+  var rng = random.new(1), archive = Archive.new()
+  draft = model.draw(edit rng).draft(1)
+  for _ in 0..201 { publish(edit archive, draft, 1) }
+  first = ask<Page>(archive, :releases("")) else panic("there's a list")
+  second = ask<Page>(archive, :releases(first.next else "")) else panic("there's a list")
+  expect (first.releases + second.releases).map(it => it.number)
+    == List.filled_by(201, at => 201 - at)
+  expect second.next is none
+}
+
 // What the analysts do between two releases.
 type Edit = late_price | new_weights | drop_or_add_item | move_item | next_month | next_year
 type Edits = List<Edit> where it.size <= 3

@@ -33,7 +33,9 @@ pub fn State.answer(self, question: Question) -> http.Response {
 pub fn State.publish(edit self, edit tx: Tx, id: Text) {
   // A release that's due does go out.
   claim if (old @embargo).pending.row(id)?.publish_at is some(time) and time <= tx.now {
-    @archive.editions.row(@archive.editions.count_in(:all)) is some(latest) and latest.id == id
+    @archive.editions.row(@archive.editions.count_in(:all)) is some(latest)
+      and latest.id == id
+      and latest.published_at == tx.now
   }
 
   tx.allow_when_full()

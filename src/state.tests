@@ -91,6 +91,19 @@ test "only the chief sets the time and names officials" {
   expect (broken is none) == (role is :chief)
 }
 
+test "an analyst can't prepare a release that already has a time or an official" {
+  terms = each(0..3)
+  broken = broken_by(:analyst, due, (state, tx, due_id) => {
+    state.publish(edit tx, due_id)
+    id = state.embargo.hold(edit tx, january())
+    if terms == 1 { state.embargo.schedule(tx, id, due + 1s) }
+    if terms == 2 { state.embargo.name_official(id, "minister", 5) }
+  })
+
+  expect broken
+    == if terms == 0 { none } else { some("only the chief sets the time and names officials") }
+}
+
 test "only the chief stops a scheduled release" {
   role = each(access.Role.all)
   broken = broken_by(role, due, (state, tx, id) => _ = state.embargo.lift(id, tx.now))
@@ -145,4 +158,14 @@ test "what's published is what was held under its id" {
 test "the access log only grows" {
   expect broken_by(:chief, due, (state, _, _) => state.embargo = Embargo.new())
     == "the access log only grows"
+}
+
+test "a look can't be put down to someone else" {
+  broken = broken_by(:chief, due, (state, tx, _) => {
+    state.embargo = Embargo.new()
+    id = state.embargo.hold(edit tx, january())
+    _ = state.embargo.look(tx, id)
+  })
+
+  expect broken == "the access log only grows"
 }
