@@ -1,5 +1,7 @@
+import random
 import tasks
-import server/scenarios { TestClient, anonymous, set_disk_fault, wait }
+import time
+import server/scenarios { TestClient, anonymous, checkpoint, kill, set_disk_fault, start, wait }
 import ./main
 import ./office {
   chief_settings, conflict, draft_january, hire, log_in, set_prices, try_to_prepare,
@@ -167,5 +169,105 @@ test "only the chief names anyone, and only an official who has joined" {
     expect name_for_an_hour(chief, path, "nobody") == 404
     expect chief.delete("/people/{minister.id}").status() == 204
     expect name_for_an_hour(chief, path, minister.id) == 409
+  })
+}
+
+// A plain model of a release under embargo. Its time is set 150 s ahead, and the official gets the
+// last 60 s of that. Time passes a minute at a time, so no step falls on a boundary.
+data Held { id: Text, note: Text, rent: Int, seconds_left: Int? = none, is_named: Bool = false }
+
+type Step = reprice | prepare | withdraw | schedule | name | unname | look | pass_time | restart
+
+const usual_steps: List<Step> = [:prepare, :schedule, :name, :look, :look, :pass_time, :pass_time]
+
+fn expect_figures(bulletin: scenarios.Reply, held: Held) {
+  expect bulletin.text_at("note") == held.note
+  expect bulletin.json_at("headline.index") == "{held.rent}.000000"
+}
+
+test "what's looked at and published under an id is what was prepared under it" (seed: u64) {
+  set_time_limit(5m)
+  with_server(() => {
+    chief = log_in("chief")
+    (ann, minister) = (hire(chief, "ann", "analyst").client, hire(chief, "minister", "official"))
+    office.add_tree(chief)
+    office.set_weights(chief, 2026, `{"rent":1}`)
+    for month in ["2025-12", "2026-01"] { set_prices(chief, month, `{"rent":100}`) }
+
+    var rng = random.new(seed), rent = 100, held: Held? = none, due = Moment.epoch()
+    var published = List<Held>(), looks = List<(Text, Text)>()
+    steps = usual_steps + Step.all
+    for turn in 0..50 {
+      id = held?.id else "none"
+      (by_chief, left) = (rng.below(2) == 0, held?.seconds_left)
+      (staff, rank) = if by_chief { (chief, "chief") } else { (ann, "analyst") }
+      (found, terms) =
+        (if held is none { 404 } else { 204 }, "/embargo/{id}/officials/{minister.id}")
+      match steps[rng.below(steps.size)] {
+        :reprice => {
+          rent += 1
+          set_prices(staff, "2026-01", "\{\"rent\":{rent}}")
+        }
+        :prepare => {
+          reply = staff.post("/embargo", "\{\"month\":\"2026-01\",\"note\":\"turn {turn}\"}")
+          expect reply.status() == if held is none { 201 } else { 409 }
+          if held is none {
+            held = Held { id: reply.text_at("id"), note: "turn {turn}", rent }
+          }
+        }
+        :withdraw => {
+          may = by_chief or left is none
+          expect staff.delete("/embargo/{id}").status() == if may { found } else { 403 }
+          if may { held = none }
+        }
+        :schedule => {
+          due = Moment.from_ms(checkpoint().at) + 150s
+          expect office.schedule(chief, "/embargo/{id}", 150s).status() == found
+          if edit held is some(release) { release.seconds_left = 150 }
+        }
+        :name => {
+          expect chief.put(terms, `{"minutes_before":1}`).status() == found
+          if edit held is some(release) { release.is_named = true }
+        }
+        :unname => {
+          expect chief.delete(terms).status() == if held?.is_named == true { 204 } else { 404 }
+          if edit held is some(release) { release.is_named = false }
+        }
+        :look => for (client, role) in [(staff, rank), (minister.client, "official")] {
+          reply = client.post("/embargo/{id}/look", "")
+          if held is some(release) and (role != "official" or (release.is_named and left == 30)) {
+            expect_figures(reply, release)
+            looks.push((id, role))
+          } else {
+            expect reply.status() == if held?.is_named == true { 403 } else { 404 }
+          }
+        }
+        :pass_time => {
+          wait(60s)
+          if edit held is some(release) { release.seconds_left = left.map(seconds => seconds - 60) }
+          if left == 30 {
+            published.push(held.take() else panic("it had a time"))
+            stamp = time.parse(anonymous().get("/releases/latest").text_at("published_at"))
+            expect stamp is some(at) and 0s <= at - due < 1s
+          }
+        }
+        :restart => {
+          kill()
+          start([])
+        }
+      }
+
+      expect anonymous().get("/releases").int_at("releases.size") == published.size
+    }
+
+    for at, release in published {
+      expect_figures(anonymous().get("/releases/{at + 1}"), release)
+    }
+
+    log = chief.get("/access-log")
+    expect log.int_at("looks.size") == looks.size
+    for at, look in looks.reversed() {
+      expect (log.text_at("looks.{at}.release"), log.text_at("looks.{at}.role")) == look
+    }
   })
 }
