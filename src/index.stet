@@ -123,10 +123,7 @@ fn price_of(prices: Prices, item: Code, month: YearMonth) -> Price {
 
 // The items at or below each category, for the categories that have any.
 fn Weighting.by_category(self, items: [Item]) -> Map<Code, List<Item>> {
-  claim every code, own in result {
-    every item in own { items.has(item) and @is_under(item.code, code) }
-  }
-
+  claim @are_filed(items, result)
   claim if items.size > 0
       and every item in items { categories.is_under_headline(@tree, item.code) } {
     result.get(headline) is some(own) and own == items
@@ -134,12 +131,14 @@ fn Weighting.by_category(self, items: [Item]) -> Map<Code, List<Item>> {
 
   var found = Map<Code, List<Item>>()
   for done, item in items {
+    invariant @are_filed(items, found)
     invariant if every it in items { categories.is_under_headline(@tree, it.code) } {
       items_at(found, headline) == items[..done]
     }
 
     above = categories.find(@tree, item.code).ancestors
     for at, code in above {
+      invariant @are_filed(items, found)
       invariant if every it in items { categories.is_under_headline(@tree, it.code) } {
         items_at(found, headline)
           == if above[..at].count(it => it == headline) == 0 {

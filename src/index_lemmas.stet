@@ -90,3 +90,10 @@ proof fn stays_chained(
 }
 
 spec fn items_at(found: Map<Code, List<Item>>, code: Code) -> [Item] { found.get(code) else [] }
+
+// Whether each category has only items that are at or below it.
+spec fn Weighting.are_filed(self, items: [Item], found: Map<Code, List<Item>>) -> Bool {
+  every code, own in found {
+    every item in own { items.has(item) and @is_under(item.code, code) }
+  }
+}
