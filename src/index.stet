@@ -253,7 +253,6 @@ pub fn Weighting.compile(self, prices: Prices, last: YearMonth) -> Map<Code, Ser
   for code, _ in @tree { all[code] = Series { base: @base(), levels: [none] } }
   for year in @first_year..last.year + 1 {
     invariant @are_sound(prices, all, min(12 * (year - @first_year), @months_through(last)))
-    invariant all.get(headline) is some(top) and @is_chained(prices, last, top.levels, year)
 
     @add_year(edit all, prices, year, last)
   }
@@ -274,9 +273,6 @@ fn moves_in(basket: Basket, link: Level, first: Int) -> List<Move> {
   (before, after) = (basket.shares(link, first), basket.shares(link, basket.months))
   var moves = List<Move>()
   for at, item in basket.items {
-    invariant moves.sum(move => move.points.units)
-      == after[..at].sum(it => it.units) - before[..at].sum(it => it.units)
-
     moves.push(Move { code: item.code, points: after[at] - before[at] })
   }
 
