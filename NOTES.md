@@ -19,7 +19,8 @@ SPEC.md is a short brief. These are the choices that the owner is likeliest to w
    remainder shown. That remainder is never more than rounding can explain.
 2. Changing weights alone never creates a jump when prices are unchanged.
 3. Embargoed figures never affect a public average or growth rate, or anything else that's public.
-4. Nothing is published before the time that the chief set.
+4. Nothing is published before the time that the chief set, and only the chief stops it after that's
+   set. What's published under an id is the figures that were held, and looked at, under that id.
 5. A published release never changes and never disappears.
 6. Every revision is accounted for: its late data and its new weights add up to it exactly.
 7. An official sees a release early only if the chief named them for it, and every look is logged.
