@@ -230,3 +230,23 @@ test "moving or dropping an item counts as new weights" {
     expect anonymous().get("/releases/4/categories/milk").status() == 404
   })
 }
+
+test "an item that's left out of a year's weights returns at the level at which it left" {
+  with_server(() => {
+    chief = log_in("chief")
+    office.add_tree(chief)
+    for year in [2025, 2027] { office.set_weights(chief, year, `{"milk":1,"rent":1}`) }
+    office.set_weights(chief, 2026, `{"rent":1}`)
+    set_prices(chief, "2024-12", `{"milk":1,"rent":800}`)
+    for at in 1..=25 {
+      set_prices(chief, "{sample.month_at(at)}", `{"milk":1.5,"rent":800}`)
+    }
+
+    _ = publish(chief, "2027-01")
+    for code in ["milk", "food"] {
+      history = anonymous().get("/releases/1/categories/{code}")
+      expect history.json_at("months.12.index") == "150.000000"
+      expect history.json_at("months.13") == `{"month":"2026-12","index":150.000000}`
+    }
+  })
+}
