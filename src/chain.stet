@@ -134,6 +134,19 @@ pub spec fn follows(levels: [Level?], december: Int, basket: Basket) -> Bool {
     }
 }
 
+// Whether a series has the same level on both sides of each gap.
+pub spec fn resumes_after_gaps(levels: [Level?]) -> Bool {
+  every back in 0..levels.size {
+    every left in 0..back - 1 {
+      if levels[left] is not none
+          and levels[back] is not none
+          and every at in left + 1..back { levels[at] is none } {
+        levels[back] == levels[left]
+      }
+    }
+  }
+}
+
 // Joins a year to a series that ends in the December before it. A category that wasn't in last
 // year's basket has no level for that December, and starts from 100 there.
 pub fn add_year(edit levels: List<Level?>, basket: Basket) {

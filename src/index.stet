@@ -73,9 +73,10 @@ pub spec fn Weighting.prices_stand_still(self, prices: Prices, code: Code, at: I
   }
 }
 
-// Whether a category's level moves only in months when one of its prices does.
+// Whether a category's level moves only in months when one of its prices does, and never by leaving
+// the basket and returning.
 pub spec fn Weighting.has_no_jump(self, prices: Prices, code: Code, levels: [Level?]) -> Bool {
-  every at in 1..levels.size {
+  chain.resumes_after_gaps(levels) and every at in 1..levels.size {
     if levels[at - 1] is not none
         and levels[at] is not none
         and @prices_stand_still(prices, code, at) {

@@ -169,6 +169,19 @@ fn expect_contributions(breakdowns: [Breakdown], world: Model, from: Int, last: 
   }
 }
 
+// This doesn't use the model's formulas, so it can't share a mistake with them.
+test "once prices stop moving, no category's index moves again" (stop: Month, seed: u64) {
+  var rng = random.new(seed)
+  var world = model.draw(edit rng)
+  for at in stop + 1..=48 { world.prices[at] = world.prices[stop] }
+  figures = figures_in(first_release(world.draft(), 48))
+  months = month_at(stop).through(month_at(48))
+  for code in groups + items {
+    levels = months.filter_map(month => figures.get((code, "{month}", "index")))
+    expect levels.min() == levels.max()
+  }
+}
+
 // A correction may be published while the draft already has next month's prices.
 test "later prices and weights in the draft leave no trace in a release" (last: Month, seed: u64) {
   var rng = random.new(seed)
