@@ -36,7 +36,8 @@ SPEC.md is a short brief. These are the choices that the owner is likeliest to w
 - A year has no average until all twelve months are published, and a period that runs past a release
   is refused.
 - An item with no weight is out of that year's basket. One that joins or returns needs a price for the
-  December before, and starts from 100 there. Nothing is measured across a gap.
+  December before. There a new category starts from 100, and one that returns from the level at which
+  it left. Nothing is measured across a gap.
 - If new weights leave a category out of a published year, its figures there are `withdrawn`. The
   next release still needs its prices, to measure late data.
 - One release is under embargo at a time. It keeps the figures that it was prepared with. To change

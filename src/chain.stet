@@ -147,8 +147,17 @@ pub spec fn resumes_after_gaps(levels: [Level?]) -> Bool {
   }
 }
 
+// The level at which a series left off, or 100 if it has never had one.
+fn link_of(levels: [Level?]) -> Level {
+  for at in reverse 0..levels.size {
+    if levels[at] is some(level) { return level }
+  }
+
+  base_level
+}
+
 // Joins a year to a series that ends in the December before it. A category that wasn't in last
-// year's basket has no level for that December, and starts from 100 there.
+// year's basket has no level for that December, and is given its link there.
 pub fn add_year(edit levels: List<Level?>, basket: Basket) {
   require levels.size > 0
   spec december = old levels.size - 1
@@ -171,7 +180,9 @@ pub fn add_year(edit levels: List<Level?>, basket: Basket) {
     }
   }
 
-  link = levels[levels.size - 1] else base_level
+  claim if succeeds and resumes_after_gaps(old levels) { resumes_after_gaps(levels) }
+
+  link = link_of(levels)
   levels[levels.size - 1] = link
   for month in 1..basket.months + 1 { levels.push(basket.level(link, month)) }
 

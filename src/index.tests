@@ -11,11 +11,11 @@ test "new weights take over at December without a jump" {
   expect all["food"].levels[11..] == [100, 110, 110, 110]
 }
 
-test "an item that leaves has no levels, and one that returns starts from 100" {
+test "an item that leaves has no levels, and one that returns goes on from its last" {
   prices = prices_of(List.filled_by(26, at => [100, 100 + at, 100]))
   milk = weighting_of([[1, 1, 1], [1, 0, 1], [1, 1, 1]]).compile(prices, month_at(25))["milk"]
   expect milk.levels[12] == 112 and milk.levels[13..24].all(level => level is none)
-  expect milk.levels[24..] == [100, 100.806452]
+  expect milk.levels[24..] == [112, 112.903226]
 }
 
 test "a missing price is named" {

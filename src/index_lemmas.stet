@@ -11,7 +11,7 @@ spec fn Weighting.is_item_of(self, prices: Prices, year: Int, item: Item) -> Boo
 }
 
 // Whether a series is right for its first `months`. A category leaves the basket for whole years,
-// so one that starts again from 100 in a December has no November to jump from.
+// so one that returns in a December has no November to jump from.
 spec fn Weighting.is_sound(
   self,
   prices: Prices,
@@ -34,6 +34,7 @@ spec fn is_extended(before: [Level?], after: [Level?], own: Basket?, months: Int
   december = before.size - 1
   december >= 0
     and (if own is some(basket) { chain.follows(after, december, basket) })
+    and (if chain.resumes_after_gaps(before) { chain.resumes_after_gaps(after) })
     and months > 0
     and after.size == before.size + months
     and (every at in 0..before.size {

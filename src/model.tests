@@ -99,7 +99,12 @@ pub fn Model.level(self, code: Code, at: Int, last: Int) -> F64? {
   }
 
   joins = at % 12 == 0 and at < last and not @basket(code, at / 12).is_empty()
-  if joins { 100.0 } else { none }
+  if not joins { return none }
+  for year in reverse 0..at / 12 {
+    if not @basket(code, year).is_empty() { return @level(code, 12 * (year + 1), last) }
+  }
+
+  100.0
 }
 
 pub fn Model.weight(self, code: Code, year: Int) -> F64? {

@@ -31,8 +31,8 @@ spec fn Series.covers(self, from: YearMonth, to: YearMonth) -> Bool {
   0 <= first <= last < @levels.size and every at in first..=last { @levels[at] is not none }
 }
 
-// The levels from one month through another, or none if any is missing. A category that returns to
-// the basket starts again from 100, so nothing is measured across a gap.
+// The levels from one month through another, or none if any is missing. A category's prices aren't
+// followed while it's out of the basket, so nothing is measured across a gap.
 fn Series.run(self, from: YearMonth, to: YearMonth) -> List<Level>? {
   claim (result is not none) == @covers(from, to)
   claim if result is some(levels) { levels.size > 0 }
