@@ -250,3 +250,24 @@ test "an item that's left out of a year's weights returns at the level at which 
     }
   })
 }
+
+test "a correction accounts for a contribution that it changes, though the item's index stands" {
+  with_server(() => {
+    chief = log_in("chief")
+    office.add_tree(chief)
+    office.set_weights(chief, 2026, `{"milk":1,"rent":1}`)
+    for month in ["2025-12", "2026-01"] { set_prices(chief, month, `{"milk":1,"rent":800}`) }
+    set_prices(chief, "2026-02", `{"milk":1.1,"rent":800}`)
+    path = "monthly_contributions.1.parts.0"
+    expect publish(chief, "2026-02").json_at(path) == `{"code":"milk","contribution":5.00}`
+
+    for month in ["2026-01", "2026-02"] { set_prices(chief, month, `{"rent":1200}`) }
+    correction = publish(chief, "2026-02")
+    expect correction.json_at(path) == `{"code":"milk","contribution":4.00}`
+    expect correction.json_at("revised_categories") == `["all","food","milk","rent"]`
+    account = anonymous().get("/releases/2/categories/milk/revisions")
+    expect account.int_at("months.size") == 1 and account.text_at("months.0.month") == "2026-02"
+    expect account.json_at("months.0.monthly_contribution")
+      == `{"kind":"changed","before":5.00,"late_data":-1.00,"new_weights":0.00,"after":4.00}`
+  })
+}
