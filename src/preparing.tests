@@ -233,6 +233,36 @@ data Listed is Json {
   after: Figure? = none,
 }
 
+// All the latest release's figures that a release for month `next` gives again.
+fn figures_to_compare(archive: Archive, next: Int) -> Figures {
+  var figures = figures_in(archive)
+
+  // A new field won't compile until it's listed here. Those that are ignored have no new figures.
+  Bulletin {
+    month,
+    monthly_contributions,
+    annual_contributions,
+    note: _,
+    base_month: _,
+    headline: _,
+    categories: _,
+    headline_revisions: _,
+    revised_categories: _,
+  } = ask<Bulletin>(archive, :bulletin("latest")) else panic("it's published")
+
+  if month != month_at(next) { return figures }
+
+  for part in monthly_contributions.flat_map(group => group.parts) {
+    figures[(part.code, "{month}", "monthly_contribution")] = figure(part.contribution)
+  }
+
+  for part in annual_contributions.flat_map(group => group.parts) {
+    figures[(part.code, "{month}", "annual_contribution")] = figure(part.contribution)
+  }
+
+  figures
+}
+
 // What anyone could work out, given all the figures of the two releases and of the rerun.
 fn differences(
   earlier: Figures,
@@ -263,14 +293,16 @@ test "the account is just the figures that changed, each under its true cause" (
   var world = model.draw(edit rng)
   var archive = first_release(world.draft(), last)
   for edits in releases {
-    (earlier, old_world, old_last) = (figures_in(archive), copy world, last)
+    (old_world, old_last) = (copy world, last)
     for change in edits { apply(edit world, edit last, change, edit rng) }
+    earlier = figures_to_compare(archive, last)
     publish(edit archive, world.draft(), last)
 
     // Neither of these knows of any release before it.
-    rerun = figures_in(first_release(Model { ..old_world, prices: world.prices }.draft(), old_last))
-    later = figures_in(first_release(world.draft(), last))
-    expect figures_in(archive) == later
+    repriced = Model { ..old_world, prices: world.prices }
+    rerun = figures_to_compare(first_release(repriced.draft(), old_last), last)
+    later = figures_to_compare(first_release(world.draft(), last), last)
+    expect figures_to_compare(archive, last) == later
 
     listed = fields<Listed>(archive, code => :revisions("latest", code))
     expect listed == differences(earlier, rerun, later)
