@@ -30,9 +30,11 @@ SPEC.md is a short brief. These are the choices that the owner is likeliest to w
   rounded away from zero. Rates and averages come from the published levels.
 - The headline and each group have their own breakdown and remainder. Annual contributions use each
   year's own weights for its part of the twelve months.
-- Contributions are given for a release's own month only, so they aren't in the account of revisions.
-  That covers levels, monthly and annual rates, weights, yearly averages and their growth, each
-  against the release just before. A figure that appears for the first time isn't a revision.
+- The account of revisions covers levels, monthly and annual rates, weights, yearly averages and their
+  growth, each against the release just before. A figure that appears for the first time isn't a
+  revision, and nor is a new name or a new rounding remainder.
+- Contributions are given for a release's own month only. So only a correction revises them, and its
+  account has them in that month's row, as `monthly_contribution` and `annual_contribution`.
 - A year has no average until all twelve months are published, and a period that runs past a release
   is refused.
 - An item with no weight is out of that year's basket. One that joins or returns needs a price for the

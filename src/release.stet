@@ -6,7 +6,7 @@ import ./chain { Level }
 import ./contributions { Breakdown }
 import ./index { Prices, Weighting }
 import ./rates { Percent, Share }
-import ./revisions { Account, Baseline, Vintage }
+import ./revisions { Account, Baseline, Revision, Vintage }
 import ./series { Series, is_growth }
 
 pub type Note = Text where it.size <= 10_000
@@ -107,8 +107,14 @@ pub fn build(
     histories[code] = History { name: categories.find(weighting.tree, code).name, figures }
   }
 
-  if previous is some(last) { add_baselines(edit histories, last, prices) }
-  bulletin = bulletin_of(weighting, prices, histories, month, note)
+  var bulletin = bulletin_of(weighting, prices, histories, month, note)
+  if previous is some(last) {
+    add_baselines(edit histories, bulletin, last, prices)
+    bulletin.headline_revisions = histories[headline].account()
+    bulletin.revised_categories =
+      histories.keys().filter(code => histories[code].baseline is not none).sorted()
+  }
+
   Release { bulletin, weighting, histories }
 }
 
@@ -151,7 +157,12 @@ fn Release.rerun(self, prices: Prices) -> Map<Code, Series> {
   @weighting.compile(prices, @bulletin.month)
 }
 
-fn add_baselines(edit histories: Map<Code, History>, previous: Release, prices: Prices) {
+fn add_baselines(
+  edit histories: Map<Code, History>,
+  bulletin: Bulletin,
+  previous: Release,
+  prices: Prices,
+) {
   proved require every _, history in histories { history.baseline is none }
   claim keeps_figures(old histories, histories)
   claim if succeeds {
@@ -160,6 +171,20 @@ fn add_baselines(edit histories: Map<Code, History>, previous: Release, prices: 
 
   nothing = histories[headline].figures.blanked()
   rerun = previous.rerun(prices)
+  var monthly = Map<Code, Revision<Percent>>(), annual = Map<Code, Revision<Percent>>()
+  if bulletin.month == previous.bulletin.month {
+    monthly = revisions.of_contributions(
+      previous.bulletin.monthly_contributions,
+      previous.weighting.explain(prices, rerun[headline].levels, bulletin.month, 1),
+      bulletin.monthly_contributions,
+    )
+    annual = revisions.of_contributions(
+      previous.bulletin.annual_contributions,
+      previous.weighting.explain(prices, rerun[headline].levels, bulletin.month, 12),
+      bulletin.annual_contributions,
+    )
+  }
+
   for code, with_old_weights in rerun {
     invariant keeps_figures(old histories, histories)
     invariant every other, history in histories {
@@ -174,7 +199,12 @@ fn add_baselines(edit histories: Map<Code, History>, previous: Release, prices: 
     }
 
     was = previous.histories[code]
-    baseline = Baseline { published: was.figures, with_old_weights }
+    baseline = Baseline {
+      published: was.figures,
+      with_old_weights,
+      monthly_contribution: monthly.get(code),
+      annual_contribution: annual.get(code),
+    }
 
     // A category that's gone from every year stays for one release, to account for its figures.
     edit history =
@@ -215,6 +245,7 @@ fn History.line(self, code: Code, take parent: Code?) -> Line? {
   }
 }
 
+// The month's figures, with no revisions yet.
 fn bulletin_of(
   weighting: Weighting,
   prices: Prices,
@@ -244,9 +275,7 @@ fn bulletin_of(
     categories: lines.filter(line => line.code != headline).sorted_by(line => line.code[..]),
     monthly_contributions: weighting.explain(prices, series.levels, month, 1),
     annual_contributions: weighting.explain(prices, series.levels, month, 12),
-    headline_revisions: histories[headline].account(),
-    revised_categories: histories.keys()
-      .filter(code => histories[code].baseline is not none)
-      .sorted(),
+    headline_revisions: Account {},
+    revised_categories: [],
   }
 }

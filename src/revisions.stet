@@ -6,7 +6,9 @@
 import json { Json }
 import time { YearMonth }
 import server/store
+import ./categories { Code }
 import ./chain { Points }
+import ./contributions { Breakdown }
 import ./rates { Percent, Share }
 import ./series { Series }
 
@@ -61,11 +63,29 @@ pub fn revision<D: Decimal>(published: D?, with_old_weights: D?, now: D?) -> Rev
   :changed(Change { before, late_data: between - before, new_weights: after - between, after })
 }
 
+fn by_category(breakdowns: [Breakdown]) -> Map<Code, Percent> {
+  Map.of(breakdowns.flat_map(group => group.parts), part => (part.code, part.contribution))
+}
+
+// Compares three explanations of one change in the headline.
+pub fn of_contributions(
+  published: [Breakdown],
+  with_old_weights: [Breakdown],
+  now: [Breakdown],
+) -> Map<Code, Revision<Percent>> {
+  (between, after) = (by_category(with_old_weights), by_category(now))
+  Map.of_pairs(by_category(published).filter_map((code, before) => {
+    (code, try revision<Percent>(before, between.get(code), after.get(code)))
+  }))
+}
+
 pub data MonthRevisions {
   month: YearMonth,
   index: Revision<Points>? = none,
   monthly_change: Revision<Percent>? = none,
   annual_change: Revision<Percent>? = none,
+  monthly_contribution: Revision<Percent>? = none,
+  annual_contribution: Revision<Percent>? = none,
 }
 
 pub data YearRevisions {
@@ -91,8 +111,14 @@ pub fn Vintage.blanked(self) -> Vintage {
 }
 
 // What a category's new figures are compared with. An account can be many times as large as this,
-// so it's this that's stored.
-pub data Baseline { published: Vintage, with_old_weights: Series }
+// so it's this that's stored. A release gives contributions for its own month alone, so only a
+// correction, which repeats that month, revises them.
+pub data Baseline {
+  published: Vintage,
+  with_old_weights: Series,
+  monthly_contribution: Revision<Percent>? = none,
+  annual_contribution: Revision<Percent>? = none,
+}
 
 // Whether every level that was published is the same in the rerun, and now.
 pub spec fn is_unrevised(published: Vintage, rerun: Series, now: Vintage) -> Bool {
@@ -107,6 +133,7 @@ pub spec fn is_unrevised(published: Vintage, rerun: Series, now: Vintage) -> Boo
 pub fn Baseline.is_revised_by(self, now: Vintage) -> Bool {
   claim result or is_unrevised(@published, @with_old_weights, now)
 
+  if @monthly_contribution is not none or @annual_contribution is not none { return true }
   for at, level in @published.series.levels {
     if revision<Points>(level, @with_old_weights.levels[at], now.series.levels[at]) is not none {
       return true
@@ -175,11 +202,14 @@ pub fn Baseline.account(self, now: Vintage) -> Account {
     result.years.any(row => row.year == year) or @is_true_year(now, year, YearRevisions { year })
   }
 
+  last = @published.series.last_month()
   months = @published.series.months().map(month => MonthRevisions {
     month,
     index: @compare<Points>(now, it => it.level(month)),
     monthly_change: @compare(now, it => it.monthly_change(month)),
     annual_change: @compare(now, it => it.annual_change(month)),
+    monthly_contribution: if month == last { @monthly_contribution } else { none },
+    annual_contribution: if month == last { @annual_contribution } else { none },
   })
 
   years = @published.series.years().map(year => YearRevisions {
