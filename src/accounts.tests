@@ -1,4 +1,5 @@
-import server/scenarios { anonymous, start, kill }
+import json
+import server/scenarios { Reply, TestClient, anonymous, start, kill }
 import ./main
 import ./office { chief_settings, conflict, hire, put_category }
 
@@ -63,5 +64,31 @@ test "a password can be changed" {
     expect office.log_in("chief").post("/password", change).status() == 200
     login = anonymous().post("/login", `{"name":"chief","password":"a better password"}`)
     expect login.status() == 200
+  })
+}
+
+// Returns the new chief, and the old one's path.
+fn add_next_chief() -> (TestClient, Text) {
+  kill()
+  start(["CHIEF_NAME=next", "CHIEF_PASSWORD=next's password"])
+  next = office.log_in("next")
+  (next, "/people/{next.get("/people").text_at("people.0.id")}")
+}
+
+fn invitation_by(chief: TestClient, name: Str, role: Str) -> Reply {
+  chief.post("/people", json.object().put("name", name).put("role", role).finish())
+}
+
+fn join_by(invitation: Reply) -> Int {
+  form = json.object().put("code", invitation.text_at("code")).put("password", "a long password")
+  anonymous().post("/join", form.finish()).status()
+}
+
+test "a dismissed chief can't come back as an analyst by a code that they kept" {
+  with_server(() => {
+    kept = invitation_by(office.log_in("chief"), "ann", "analyst")
+    (next, old_chief) = add_next_chief()
+    expect next.delete(old_chief).status() == 204
+    expect join_by(kept) == 403
   })
 }
