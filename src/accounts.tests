@@ -1,4 +1,5 @@
 import json
+import tasks
 import server/scenarios { Reply, TestClient, anonymous, start, kill }
 import ./main
 import ./office { chief_settings, conflict, hire, put_category }
@@ -90,5 +91,31 @@ test "a dismissed chief can't come back as an analyst by a code that they kept" 
     (next, old_chief) = add_next_chief()
     expect next.delete(old_chief).status() == 204
     expect join_by(kept) == 403
+  })
+}
+
+test "nothing that a chief got before or during their dismissal works after it" {
+  with_server(() => {
+    (first, role) = (office.log_in("chief"), each("official", "analyst"))
+    var kept = List.filled_by(2, _ => invitation_by(first, "ann", role))
+    (next, old_chief) = add_next_chief()
+    _ = invitation_by(next, "bo", role)
+    kept.push(invitation_by(first, "bo", role))
+    (last, dismissal) = simulate(only: [], () => {
+      tasks.all(() => invitation_by(first, "cy", role), () => next.delete(old_chief))
+    })
+
+    expect dismissal.status() == 204
+    if last.status() == 201 { kept.push(last) }
+    for invitation in kept { expect join_by(invitation) == 403 }
+    expect first.get("/draft").status() == 401
+    expect anonymous().post("/login", `{"name":"chief","password":"chief's password"}`).status()
+      == 403
+
+    // The same person can be invited again, and no other dismissal ends that, or a repeat of this
+    // one.
+    (again, other) = (invitation_by(next, "ann", role), hire(next, "di", role))
+    for path in [old_chief, "/people/{other.id}"] { expect next.delete(path).status() == 204 }
+    expect join_by(again) == 204
   })
 }
