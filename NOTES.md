@@ -52,6 +52,7 @@ SPEC.md is a short brief. These are the choices that the owner is likeliest to w
 - Looks by analysts and the chief are logged too, but their reads of the draft aren't.
 - An invitation works once, within a week. A dismissal is final, and there's no password reset, so
   someone who is locked out is invited again under a new name.
+- Dismissing a chief ends every open invitation. Inviting the same name again gives a new code.
 - A category's kind can't change, a group can't be moved, and neither can be removed while it has
   children, weights or prices in the draft.
 - Limits: 1,000 categories in 8 levels, and 100 years between 1900 and 2199. A price or a weight is

@@ -7,6 +7,7 @@ import server/auth
 import server/http { Anyone, NoLimit, Request, Response, SignedIn }
 import server/members
 import server/password_reset
+import server/saved_state { Tx }
 import server/verbs { Verbs }
 import ./access { Chief, Role }
 import ./state { database }
@@ -71,14 +72,23 @@ fn invite(chief: Chief, request: Request, form: Invitation) -> Response {
 // The account is kept, so that its name can't pass to someone else.
 fn dismiss(chief: Chief, request: Request, id: Str) -> Response {
   database.write(request, chief.caller, (_, tx) => {
-    _ = error.found(tx.members.get(id))
+    member = error.found(tx.members.get(id))
     if id == tx.user_id {
       fail error.conflict("you can't dismiss yourself", code: "yourself")
     }
 
+    if member.role == access.chief_rank and not member.disabled { end_invitations(edit tx) }
     members.disable(edit tx, id, members.allowed_by_app(), database)
     http.empty(204)
   })
+}
+
+// A chief who leaves may have kept the codes that they were to hand over. Ending a member's
+// sessions ends their code too.
+fn end_invitations(edit tx: Tx) {
+  for invitee in tx.members.list().items.filter(member => member.invited) {
+    members.end_sessions(edit tx, invitee.id, members.allowed_by_app(), database)
+  }
 }
 
 data Acceptance is Json { code: Text, password: Password }
