@@ -77,3 +77,11 @@ test "every revised level is accounted for, under its true cause" (
     }
   }
 }
+
+test "two items that each add 0.125 points are both shown as 0.13" {
+  prices = prices_of([[800, 800, 800], [808, 803, 803]])
+  bulletin = build(weighting_of([[1, 1, 1]]), prices, month_at(1), "").bulletin
+  parts = bulletin.monthly_contributions.flat_map(group => group.parts)
+  expect parts.map(part => "{part.code} {part.contribution}")
+    == ["food 0.46", "rent 0.13", "bread 0.33", "milk 0.13"]
+}
