@@ -169,6 +169,24 @@ fn expect_contributions(breakdowns: [Breakdown], world: Model, from: Int, last: 
   }
 }
 
+// Floats can't judge a tie. Here every level is 100 until the last month, when each price moves by
+// some eighths of a percent, so ties are common and whole numbers give the exact answer.
+test "each contribution is rounded from its own exact value" (last: Month, seed: u64) {
+  var rng = random.new(seed)
+  var world = model.draw(edit rng)
+  weights = items.map(_ => 1 + rng.below(2))
+  world.weights = List.filled(model.years, weights)
+  world.prices = List.filled(last, items.map(_ => 800)) + [items.map(_ => 790 + rng.below(21))]
+  bulletin = prepare(world.draft(last), none, month_at(last), "").bulletin
+  for group in bulletin.monthly_contributions + bulletin.annual_contributions {
+    for part in group.parts {
+      eighths =
+        world.basket(part.code, 0).sum(item => weights[item] * (world.prices[last][item] - 800))
+      expect part.contribution.units == eighths.mul_div(100, 8 * weights.sum(), :half_up)
+    }
+  }
+}
+
 // This doesn't use the model's formulas, so it can't share a mistake with them.
 test "once prices stop moving, no category's index moves again" (stop: Month, seed: u64) {
   var rng = random.new(seed)
