@@ -27,7 +27,8 @@ SPEC.md is a short brief. These are the choices that the owner is likeliest to w
 
 ## Other rules
 - Index levels and averages have 6 decimal places, weights 4, and rates and contributions 2. A tie is
-  rounded away from zero. Rates and averages come from the published levels.
+  rounded away from zero. Rates and averages come from the published levels. Contributions come from
+  the headline's move, split to within a millionth of a point in each year.
 - The headline and each group have their own breakdown and remainder. Annual contributions use each
   year's own weights for its part of the twelve months.
 - The account of revisions covers levels, monthly and annual rates, weights, yearly averages and their

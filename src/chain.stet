@@ -64,40 +64,57 @@ fn Item.level(self, link: Level, month: Int) -> Level {
   Level.of(Points.units(fitted)) else fail OutOfRange { item: @code }
 }
 
+fn Basket.total_weight(self) -> i128 { @items.sum(item => i128(item.weight.units)) }
+
+fn Basket.weighted(self, link: Level, month: Int) -> i128 {
+  require 0 <= month <= @months
+  claim if succeeds {
+    result == @items.sum(it => it.weight.units * moved(link, it, month))
+  }
+
+  var weighted: i128 = 0
+  for at, item in @items {
+    invariant weighted == @items[..at].sum(it => it.weight.units * moved(link, it, month))
+
+    weighted += i128(item.weight.units) * item.level(link, month).units
+  }
+
+  weighted
+}
+
 pub fn Basket.level(self, link: Level, month: Int) -> Level {
   require 0 <= month <= @months
   claim if succeeds { result.units == mean(link, @items, month) }
 
-  var weighted: i128 = 0, total_weight: i128 = 0
-  for at, item in @items {
-    invariant weighted == @items[..at].sum(it => it.weight.units * moved(link, it, month))
-
-    weighted += i128(item.weight.units) * item.level(link, month).units
-    total_weight += item.weight.units
-  }
-
-  Points.units(Int(divide(weighted, total_weight)))
+  Points.units(Int(divide(@weighted(link, month), @total_weight())))
 }
 
-// Splits a month's level among the items. It rounds the running total and not each share, so that
-// the shares add up exactly.
-pub fn Basket.shares(self, link: Level, month: Int) -> List<Points> {
-  require 0 <= month <= @months
+// Splits the index's move since month `first` among the items. It gives them their last prices one
+// at a time, and each one's share is the step that the rounded index then takes. So the shares add
+// up exactly, and those of any run of items are off by less than a millionth of a point in all.
+pub fn Basket.shares(self, link: Level, first: Int) -> List<Points> {
+  require 0 <= first <= @months
   claim if succeeds {
-    result.size == @items.size and result.sum(share => share.units) == mean(link, @items, month)
+    result.size == @items.size
+      and result.sum(share => share.units)
+        == mean(link, @items, @months) - mean(link, @items, first)
   }
 
-  total_weight = @items.sum(item => i128(item.weight.units))
-  var shares = List<Points>(), weighted: i128 = 0, shared = 0
+  total_weight = @total_weight()
+  var shares = List<Points>(), weighted = @weighted(link, first)
   for at, item in @items {
-    invariant weighted == @items[..at].sum(it => it.weight.units * moved(link, it, month))
-    invariant shared == nearest(weighted, total_weight)
-    invariant shares.size == at and shares.sum(share => share.units) == shared
+    invariant weighted
+      == @items.sum(it => it.weight.units * moved(link, it, first))
+        - @items[..at].sum(it => it.weight.units * moved(link, it, first))
+        + @items[..at].sum(it => it.weight.units * moved(link, it, @months))
+    invariant shares.size == at
+      and shares.sum(share => share.units)
+        == nearest(weighted, total_weight) - mean(link, @items, first)
 
-    weighted += i128(item.weight.units) * item.level(link, month).units
-    reached = Int(divide(weighted, total_weight))
-    shares.push(Points.units(reached - shared))
-    shared = reached
+    before = divide(weighted, total_weight)
+    weighted += i128(item.weight.units)
+      * (item.level(link, @months).units - item.level(link, first).units)
+    shares.push(Points.units(Int(divide(weighted, total_weight) - before)))
   }
 
   shares

@@ -85,7 +85,8 @@ pub spec fn Weighting.has_no_jump(self, prices: Prices, code: Code, levels: [Lev
   }
 }
 
-// Every item of one year, in the order of their codes, with its prices up to `last`.
+// Every item of one year, with its prices up to `last`. Each group's items are together, so that
+// `Basket.shares` is as exact for a group as for an item.
 fn Weighting.basket(self, prices: Prices, year: time.Year, last: YearMonth) -> Basket {
   require year >= @first_year
   claim if succeeds {
@@ -112,7 +113,8 @@ fn Weighting.basket(self, prices: Prices, year: time.Year, last: YearMonth) -> B
     items.push(Item { code, weight, prices: months.map(month => price_of(prices, code, month)) })
   }
 
-  Basket { items: items.sorted_by(item => item.code[..]), months: months.size - 1 }
+  sorted = items.sorted_by(item => (categories.find(@tree, item.code).ancestors[..], item.code[..]))
+  Basket { items: sorted, months: months.size - 1 }
 }
 
 fn price_of(prices: Prices, item: Code, month: YearMonth) -> Price {
@@ -271,11 +273,9 @@ fn moves_in(basket: Basket, link: Level, first: Int) -> List<Move> {
         == chain.mean(link, basket.items, basket.months) - chain.mean(link, basket.items, first)
   }
 
-  (before, after) = (basket.shares(link, first), basket.shares(link, basket.months))
+  shares = basket.shares(link, first)
   var moves = List<Move>()
-  for at, item in basket.items {
-    moves.push(Move { code: item.code, points: after[at] - before[at] })
-  }
+  for at, item in basket.items { moves.push(Move { code: item.code, points: shares[at] }) }
 
   moves
 }

@@ -187,6 +187,17 @@ test "each contribution is rounded from its own exact value" (last: Month, seed:
   }
 }
 
+test "a group's tie is kept, though another group's code falls between its items' codes" {
+  world = Model {
+    parents: ["food", "all", "food", "all", "all"],
+    weights: [[1, 1, 1, 0, 0]],
+    prices: [[800, 800, 800, 800, 800], [802, 802, 801, 800, 800]],
+  }
+
+  top = prepare(world.draft(1), none, month_at(1), "").bulletin.monthly_contributions[0]
+  expect top.parts.map(part => "{part.code} {part.contribution}") == ["food 0.13", "fuel 0.08"]
+}
+
 // This doesn't use the model's formulas, so it can't share a mistake with them.
 test "once prices stop moving, no category's index moves again" (stop: Month, seed: u64) {
   var rng = random.new(seed)
