@@ -271,3 +271,14 @@ test "what's looked at and published under an id is what was prepared under it" 
     }
   })
 }
+
+test "an index can start in 1900" {
+  with_server(() => {
+    chief = log_in("chief")
+    office.add_tree(chief)
+    office.set_weights(chief, 1900, `{"rent":1}`)
+    for month in ["1899-12", "1900-01"] { set_prices(chief, month, `{"rent":8}`) }
+    expect try_to_prepare(chief, "1900-01").status() == 201
+    expect chief.patch("/draft/prices/1899-11", `{"prices":{"rent":8}}`).status() == 404
+  })
+}
