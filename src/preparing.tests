@@ -219,6 +219,18 @@ test "later prices and weights in the draft leave no trace in a release" (last: 
     == prepare(world.draft(last), none, month_at(last), "")
 }
 
+test "any year that can have weights can be released" (year: draft.Year) {
+  var drafted = Draft.new()
+  drafted.set_category("rent", "Rent", :item, "all")
+  drafted.set_weights(year, Map.of_pairs([("rent", 1)]))
+  last = YearMonth { year, month: 12 }
+  for month in (YearMonth { year: year - 1, month: 12 }).through(last) {
+    drafted.change_prices(month, Map.of_pairs([("rent", 8)]))
+  }
+
+  expect prepare(drafted, none, last, "").bulletin.headline.index == 100
+}
+
 data Numbered { number: Int }
 data Page is Json { releases: List<Numbered>, next: Text? }
 
