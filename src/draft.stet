@@ -119,7 +119,11 @@ pub fn Draft.remove_weights(edit self, year: Year) {
 // Changes only the prices that are listed, so that several analysts can share a month. A none
 // removes one.
 pub fn Draft.change_prices(edit self, month: YearMonth, changes: Map<Code, Price?>) {
-  if Year.of(month.year) is none { fail error.not_found("months run from 1900 to 2199") }
+  is_link = month.month == 12 and Year.of(month.year + 1) is not none
+  if Year.of(month.year) is none and not is_link {
+    fail error.not_found("months run from 1899-12 to 2199-12")
+  }
+
   var prices = @prices.get(month) else Map<Code, Price>()
   for code, change in changes {
     @require_item(code, "prices")
