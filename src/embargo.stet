@@ -161,8 +161,12 @@ pub fn Embargo.look(edit self, tx: Tx, id: Str) -> Bulletin {
   @figures.read(id, release => release.bulletin) else panic("a pending release has figures")
 }
 
+// Whether figures only arrive and leave with their release. Otherwise one change could take them
+// out, and the next put others in their place.
 pub fn Embargo.keeps_figures_of(self, before: Embargo) -> Bool {
-  @figures.all_changes(before.figures, (_, was, now) => was is none or now is none)
+  @figures.all_changes(before.figures, (id, was, now) => {
+    (was is none and not before.pending.has(id)) or (now is none and not @pending.has(id))
+  })
 }
 
 // Whether each release that's new in `after` has the figures that are held here under its id: all

@@ -10,3 +10,15 @@ test "an edit of prepared figures is noticed" {
   expect after.figures.update(id, held => held.bulletin.headline.monthly_change = 0)
   expect not after.keeps_figures_of(before)
 }
+
+test "prepared figures can't be swapped in two changes either" {
+  prices = prices_of([[1, 1, 1], [2, 1, 1]])
+  var held = Embargo.new(), tx = saved_state.fake_tx("ann", Moment.epoch(), access.analyst_rank)
+  id = held.hold(edit tx, release.build(weighting_of([[1, 1, 1]]), prices, month_at(1), ""))
+
+  var emptied = copy held
+  emptied.figures.remove(id)
+  var refilled = copy emptied
+  refilled.figures.insert(id, release.build(weighting_of([[9, 1, 1]]), prices, month_at(1), ""))
+  expect (emptied.keeps_figures_of(held), refilled.keeps_figures_of(emptied)) == (false, false)
+}
