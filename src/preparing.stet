@@ -21,6 +21,11 @@ pub fn prepare(draft: Draft, previous: Release?, month: YearMonth, note: Note) -
     }
   }
 
+  claim if succeeds and previous is some(last) {
+    last.rerun(prices_through(draft, result.weighting.base(), month)) returns rerun
+      and release.account_for(result.histories, last, rerun)
+  }
+
   // A release is built from no price after its own month, and from no later year's weights.
   claim before release.build(weighting, prices, _, _, _) {
     weighting.first_year + weighting.years.size - 1 == month.year

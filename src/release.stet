@@ -140,7 +140,7 @@ spec fn History.is_compared_with(self, published: Vintage, rerun: Series) -> Boo
 
 // Whether every category of the previous release is compared with that release's own figures, and
 // with its weights applied to today's prices.
-spec fn account_for(
+pub spec fn account_for(
   histories: Map<Code, History>,
   previous: Release,
   rerun: Map<Code, Series>,
@@ -153,7 +153,7 @@ spec fn account_for(
 }
 
 // Works a release out again with today's prices, which tells late data from new weights.
-fn Release.rerun(self, prices: Prices) -> Map<Code, Series> {
+pub fn Release.rerun(self, prices: Prices) -> Map<Code, Series> {
   @weighting.compile(prices, @bulletin.month)
 }
 
