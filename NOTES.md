@@ -13,6 +13,17 @@ SPEC.md is a short brief. These are the choices that the owner is likeliest to w
   measured first, with the last release's weights and tree, and the rest is due to the new ones. So
   moving an item to another group counts as new weights.
 - **Is the log of early access public?** No. Only the chief reads it.
+- **Should looks be limited?** They aren't. While their access lasts, one official can add over a
+  thousand entries a second to a log that never shrinks. A quota would stop that, but could refuse a
+  look on release day.
+- **May analysts remove prices that a published release used?** Yes, and then the item too. The archive
+  keeps no prices, so the next release is refused until they enter them again. The alternative is to
+  refuse the removal.
+- **May an earlier chief dismiss a later one?** Yes, chiefs are equals. So replace one who can't be
+  trusted while the server is out of their reach. The alternative is that only a later chief may
+  dismiss an earlier one.
+- **Do a dismissed chief's decisions stand?** Yes: their time of publication, their named officials and
+  the people who have joined. The new chief has to go through those.
 
 ## Rules that must always hold
 1. Published contributions add up exactly to the displayed headline change, with the rounding
