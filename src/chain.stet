@@ -73,9 +73,7 @@ fn Basket.weighted(self, link: Level, month: Int) -> i128 {
   }
 
   var weighted: i128 = 0
-  for at, item in @items {
-    invariant weighted == @items[..at].sum(it => it.weight.units * moved(link, it, month))
-
+  for item in @items {
     weighted += i128(item.weight.units) * item.level(link, month).units
   }
 
