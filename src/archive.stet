@@ -76,6 +76,14 @@ pub fn Archive.latest(self) -> Release? {
   }
 }
 
+// Those of `items` whose price in `month` the latest release uses.
+pub fn Archive.prices_in_use(self, items: [Code], month: YearMonth) -> List<Code> {
+  number = @latest_number()
+  edition = @editions.get(number) else return []
+  weighting = @weightings.get(number) else panic("a release's pieces are saved together")
+  items.filter(item => weighting.uses_price(edition.month, item, month))
+}
+
 // Whether all that differs from `before` is new rows, for releases that it didn't have.
 pub fn Archive.only_adds_releases_to(self, before: Archive) -> Bool {
   Archive { editions, bulletins, weightings, histories } = self  // A new table has to be listed.

@@ -117,18 +117,23 @@ pub fn Draft.remove_weights(edit self, year: Year) {
 }
 
 // Changes only the prices that are listed, so that several analysts can share a month. A none
-// removes one.
-pub fn Draft.change_prices(edit self, month: YearMonth, changes: Map<Code, Price?>) {
+// removes one. Returns the items that have lost their price.
+pub fn Draft.change_prices(edit self, month: YearMonth, changes: Map<Code, Price?>) -> List<Code> {
   is_link = month.month == 12 and Year.of(month.year + 1) is not none
   if Year.of(month.year) is none and not is_link {
     fail error.not_found("months run from 1899-12 to 2199-12")
   }
 
-  var prices = @prices.get(month) else Map<Code, Price>()
+  var prices = @prices.get(month) else Map<Code, Price>(), removed = List<Code>()
   for code, change in changes {
     @require_item(code, "prices")
-    if change is some(price) { prices[code] = price } else { _ = prices.swap_remove(code) }
+    if change is some(price) {
+      prices[code] = price
+    } else if prices.swap_remove(code) is not none {
+      removed.push(code)
+    }
   }
 
   if prices.is_empty() { @prices.remove(month) } else { @prices.put(month, prices) }
+  removed
 }

@@ -90,7 +90,7 @@ fn change_prices(
   form: PriceChanges,
 ) -> Response {
   database.write(request, caller, (state, _) => {
-    state.draft.change_prices(month, form.prices)
+    state.change_prices(month, form.prices)
     http.empty(204)
   })
 }

@@ -1,7 +1,7 @@
 import tasks
 import server/scenarios { anonymous }
 import ./main
-import ./office { add_tree, chief_settings, conflict, log_in, put_category }
+import ./office { add_tree, chief_settings, conflict, in_use, log_in, put_category, remove_price }
 
 with scenarios
 
@@ -106,5 +106,31 @@ test "a category can be removed only while nothing uses it" {
     expect chief.delete("/draft/categories/rent").status() == 204
     expect chief.delete("/draft/categories/rent").status() == 404
     expect chief.get("/draft").int_at("categories.size") == 3
+  })
+}
+
+test "a refused removal names the first price by code, whichever release uses it" {
+  with_server(() => {
+    chief = log_in("chief")
+    (published, held) = each(("bread", "milk"), ("milk", "bread"))
+    office.draft_january(chief)
+    office.set_weights(chief, 2026, "\{\"{published}\":1}")
+    _ = office.publish(chief, "2026-01")
+    office.set_weights(chief, 2026, "\{\"{held}\":1}")
+    path = office.prepare(chief, "2026-01")
+    office.set_weights(chief, 2026, `{"rent":1}`)
+
+    before = chief.get("/draft/prices/2026-01").body
+    nulls = `{"prices":{"rent":null,"milk":null,"bread":null}}`
+    expect in_use(chief.patch("/draft/prices/2026-01", nulls)) == "prices.bread"
+    expect in_use(remove_price(chief, "2026-01", "milk")) == "prices.milk"
+    expect conflict(chief.patch("/draft/prices/2026-01", `{"prices":{"milk":null,"tea":1}}`))
+      == "not_an_item"
+    expect chief.get("/draft/prices/2026-01").body == before
+
+    expect remove_price(chief, "2026-01", "rent").status() == 204
+    expect chief.delete(path).status() == 204
+    expect remove_price(chief, "2026-01", held).status() == 204
+    office.set_prices(chief, "2026-01", "\{\"{published}\":3}")
   })
 }

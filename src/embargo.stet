@@ -6,6 +6,7 @@ import server/saved_state { Tx }
 import server/store
 import ./access
 import ./archive { Archive }
+import ./categories { Code }
 import ./release { Bulletin, Release }
 
 // How long before publication an official may look, up to a year. It isn't a fixed time, so that
@@ -101,6 +102,14 @@ pub fn Embargo.remove_official(edit self, id: Str, official: Str) {
   var pending = error.found(@pending.get(id))
   _ = error.found(pending.officials.swap_remove(official))
   @pending.put(id, pending)
+}
+
+// Those of `items` whose price in `month` the embargoed release uses.
+pub fn Embargo.prices_in_use(self, items: [Code], month: YearMonth) -> List<Code> {
+  ids = @figures.all().keys()
+  items.filter(
+    item => ids.any(id => @figures.read(id, held => held.uses_price(item, month)) == true)
+  )
 }
 
 // Hands over a release for publication, if its time has come.

@@ -25,6 +25,16 @@ fn december_before(year: time.Year) -> YearMonth { YearMonth { year: year - 1, m
 // The month in which the index is 100.
 pub fn Weighting.base(self) -> YearMonth { december_before(@first_year) }
 
+// Whether a release of these weights, whose own month is `last`, uses an item's price in `month`.
+pub fn Weighting.uses_price(self, last: YearMonth, item: Code, month: YearMonth) -> Bool {
+  is_link = month.month == 12 and @has_weight(item, month.year + 1)
+  month <= last and (@has_weight(item, month.year) or is_link)
+}
+
+fn Weighting.has_weight(self, item: Code, year: Int) -> Bool {
+  @years.get(year - @first_year) is some(weights) and weights.has(item)
+}
+
 // Whether every item that has a weight counts toward the headline, and just once.
 pub fn Weighting.is_rooted(self) -> Bool {
   @years.all(weights => weights.all((item, _) => categories.is_under_headline(@tree, item)))

@@ -60,7 +60,7 @@ pub fn Model.draft(self, last: Int = 12 * years) -> Draft {
   for at in 0..=last {
     var prices = Map<Code, Price?>()
     for item, price in @prices[at] { prices[items[item]] = some(Amount(price)) }
-    draft.change_prices(month_at(at), prices)
+    _ = draft.change_prices(month_at(at), prices)
   }
 
   draft
@@ -79,6 +79,15 @@ pub fn Model.basket(self, code: Code, year: Int) -> List<Int> {
   List
     .filled_by(items.size, item => item)
     .filter(item => @weights[year][item] > 0 and @is_under(items[item], code))
+}
+
+// Whether a release whose month is `last` uses an item's price in month `at`.
+pub fn Model.uses_price(self, item: Int, at: Int, last: Int) -> Bool {
+  for year in 0..=year_of(last) {
+    if @weights[year][item] > 0 and 12 * year <= at <= min(12 * year + 12, last) { return true }
+  }
+
+  false
 }
 
 // What a category's items cost in month `at`, if they cost their weights in the year's link month.

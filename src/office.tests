@@ -33,6 +33,10 @@ pub fn set_prices(analyst: TestClient, month: Str, prices: Str) {
   expect analyst.patch("/draft/prices/{month}", "\{\"prices\":{prices}}").status() == 204
 }
 
+pub fn remove_price(analyst: TestClient, month: Str, item: Str) -> Reply {
+  analyst.patch("/draft/prices/{month}", "\{\"prices\":\{\"{item}\":null}}")
+}
+
 // Bread and milk are food, and rent stands by itself.
 pub fn add_tree(analyst: TestClient) {
   expect put_category(analyst, "food", "group", "all").status() == 204
@@ -75,4 +79,10 @@ pub fn publish(chief: TestClient, month: Str) -> Reply {
 pub fn conflict(reply: Reply) -> Text {
   expect reply.status() == 409
   reply.text_at("error")
+}
+
+// Returns the field of a 409 `in_use`.
+pub fn in_use(reply: Reply) -> Text {
+  expect conflict(reply) == "in_use"
+  reply.text_at("field")
 }

@@ -225,7 +225,7 @@ test "any year that can have weights can be released" (year: draft.Year) {
   drafted.set_weights(year, Map.of_pairs([("rent", 1)]))
   last = YearMonth { year, month: 12 }
   for month in (YearMonth { year: year - 1, month: 12 }).through(last) {
-    drafted.change_prices(month, Map.of_pairs([("rent", 8)]))
+    _ = drafted.change_prices(month, Map.of_pairs([("rent", 8)]))
   }
 
   expect prepare(drafted, none, last, "").bulletin.headline.index == 100

@@ -65,6 +65,10 @@ pub fn History.account(self) -> Account { @baseline?.account(@figures) else Acco
 
 pub data Release { bulletin: Bulletin, weighting: Weighting, histories: Map<Code, History> }
 
+pub fn Release.uses_price(self, item: Code, month: YearMonth) -> Bool {
+  @weighting.uses_price(@bulletin.month, item, month)
+}
+
 pub fn build(
   take weighting: Weighting,
   prices: Prices,

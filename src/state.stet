@@ -1,9 +1,13 @@
 // The stored data, and the rules that every change to it follows.
+import error
+import time { YearMonth }
 import server/http
 import server/saved_state { Tx }
 import server/store
 import ./access
 import ./archive { Archive }
+import ./categories { Code }
+import ./chain { Price }
 import ./draft { Draft }
 import ./embargo { Embargo }
 import ./public_replies { Question }
@@ -26,6 +30,22 @@ pub fn ask(request: http.Request, question: Question) -> http.Response {
 
 pub fn State.answer(self, question: Question) -> http.Response {
   public_replies.answer(@archive, question)
+}
+
+// Those of `items` whose price in `month` the latest release or the embargoed one uses.
+fn State.prices_in_use(self, items: [Code], month: YearMonth) -> List<Code> {
+  if items.is_empty() { return [] }  // Most changes remove nothing, and needn't read the disk.
+  @archive.prices_in_use(items, month) + @embargo.prices_in_use(items, month)
+}
+
+// The draft has the only copy of a release's prices, and the next release needs them to account for
+// its revisions.
+pub fn State.change_prices(edit self, month: YearMonth, changes: Map<Code, Price?>) {
+  removed = @draft.change_prices(month, changes)
+  if @prices_in_use(removed, month).min() is some(item) {
+    refusal = error.conflict("a release uses that price", code: "in_use")
+    fail error.with_field(refusal, "prices.{item}")
+  }
 }
 
 // Publication is a saved change, and not a test of the clock at each read. So once anyone has seen
@@ -55,6 +75,15 @@ pub State is saved_state.Stored {
     by_analysts = is_analyst or draft.is_unchanged(before.draft)
     kept_by_analysts = tx.keeps_rule("only analysts edit the draft", by_analysts)
     proved require kept_by_analysts
+
+    prices_stay = draft.prices.all_changes(before.draft.prices, (month, was, now) => {
+      earlier = was else return true
+      removed = earlier.keys().filter(item => now?.get(item) is none)
+      after.prices_in_use(removed, month).is_empty()
+    })
+
+    kept_prices_stay = tx.keeps_rule("a price that a release uses isn't removed", prices_stay)
+    proved require kept_prices_stay
 
     figures_are_fixed = embargo.keeps_figures_of(before.embargo)
     kept_figures_are_fixed = tx.keeps_rule("prepared figures are never edited", figures_are_fixed)

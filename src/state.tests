@@ -1,5 +1,8 @@
 // These tests break each rule in `State.rules` on purpose. The routes never do, so nothing else
 // would notice if a rule were weakened or removed.
+import random
+import ./model
+import ./preparing
 import ./release { Release }
 import ./sample { month_at, prices_of, weighting_of }
 
@@ -31,7 +34,10 @@ fn state_with(take published: Release, take held: Release) -> (State, Text) {
   var state = State {}, chief = saved_state.fake_tx("chief", Moment.epoch(), access.chief_rank)
   for item in ["milk", "rent"] { state.draft.set_category(item, "Any", :item, "all") }
   state.draft.set_weights(2025, Map.of_pairs([("rent", 1)]))
-  state.draft.change_prices(month_at(0), Map.of_pairs([("rent", 1)]))
+  for at in [0, 2] {
+    _ = state.draft.change_prices(month_at(at), Map.of_pairs([("rent", 1)]))
+  }
+
   state.archive.add("first", published, Moment.epoch())
   id = state.embargo.hold(edit chief, held)
   state.embargo.schedule(chief, id, due)
@@ -59,13 +65,31 @@ test "only analysts edit the draft" {
       3 => draft.set_weights(2026, Map.of_pairs([("rent", 1)]))
       4 => draft.set_weights(2025, Map.of_pairs([("rent", 2)]))
       5 => draft.remove_weights(2025)
-      6 => draft.change_prices(month_at(1), Map.of_pairs([("rent", 1)]))
-      7 => draft.change_prices(month_at(0), Map.of_pairs([("rent", 2)]))
-      else => draft.change_prices(month_at(0), Map.of_pairs([("rent", none)]))
+      6 => _ = draft.change_prices(month_at(1), Map.of_pairs([("rent", 1)]))
+      7 => _ = draft.change_prices(month_at(0), Map.of_pairs([("rent", 2)]))
+      else => _ = draft.change_prices(month_at(2), Map.of_pairs([("rent", none)]))
     }
   })
 
   expect broken == if role is :official { some("only analysts edit the draft") } else { none }
+}
+
+test "a price that a release uses isn't removed" {
+  (published, held, empties_month) = (each(0, 1), each(0, 1), each(false, true))
+  prices = prices_of([[1, 1, 1], [2, 1, 1]])
+  var before = state_with(
+    release.build(weighting_of([[1, 1, published]]), prices, month_at(1), ""),
+    release.build(weighting_of([[1, 1, held]]), prices, month_at(1), ""),
+  ).0
+  if not empties_month {
+    before.change_prices(month_at(0), Map.of_pairs([("milk", 1)]))
+  }
+
+  var after = copy before, tx = saved_state.fake_tx("chief", due, access.chief_rank)
+  _ = after.draft.change_prices(month_at(0), Map.of_pairs([("rent", none)]))
+  saved_state.run_rules(before, after, edit tx)
+  expect tx.broken_rule.map(rule => "{rule.text()}")
+    == if published + held == 0 { none } else { some("a price that a release uses isn't removed") }
 }
 
 test "prepared figures are never edited" {
@@ -168,4 +192,50 @@ test "a look can't be put down to someone else" {
   })
 
   expect broken == "the access log only grows"
+}
+
+test "older data may lack a price that a release uses, until it's entered again" {
+  var state = state_with(january(), january()).0
+  state.change_prices(month_at(0), Map.of_pairs([("milk", none), ("rent", 2)]))
+  state.change_prices(month_at(1), Map.of_pairs([("milk", none)]))
+  state.change_prices(month_at(1), Map.of_pairs([("milk", 1)]))
+  expect state.change_prices(month_at(1), Map.of_pairs([("milk", none)])) fails error.Error {
+    status: 409,
+    ..,
+  }
+}
+
+type Month = Int where 1 <= it <= 12 * model.years
+
+test "a price is kept just if its release couldn't be prepared again without it" (
+  last: Month,
+  is_published: Bool,
+  seed: u64,
+) {
+  var rng = random.new(seed), tx = saved_state.fake_tx("chief", due, access.chief_rank)
+  world = model.draw(edit rng)
+  var state = State { draft: world.draft() }
+  prepared = preparing.prepare(state.draft, none, month_at(last), "")
+  if is_published {
+    state.archive.add("any", prepared, due)
+  } else {
+    _ = state.embargo.hold(edit tx, prepared)
+  }
+
+  item = rng.below(model.items.size)
+  removal: Map<Code, Price?> = Map.of_pairs([(model.items[item], none)])
+  for at in 0..=12 * model.years {
+    var asked = copy state, without = copy state.draft
+    _ = without.change_prices(month_at(at), removal)
+    if world.uses_price(item, at, last) {
+      expect asked.change_prices(month_at(at), removal) fails error.Error { status: 409, .. }
+      expect preparing.prepare(without, none, month_at(last), "") fails error.Error {
+        status: 409,
+        ..,
+      }
+    } else {
+      asked.change_prices(month_at(at), removal)
+      expect preparing.prepare(without, none, month_at(last), "") == prepared
+    }
+  }
 }
