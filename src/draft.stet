@@ -4,6 +4,7 @@ import time { YearMonth }
 import server/store
 import ./categories { Category, Code, Kind, Name, headline }
 import ./chain { Price, Weight }
+import ./release { Release }
 
 pub const max_categories = 1_000
 pub const max_depth = 8
@@ -11,10 +12,15 @@ pub const max_depth = 8
 // This bounds how much a draft can hold.
 pub type Year = Int where 1900 <= it <= 2199
 
+// How often each price has been removed since the server started. A preparation can't outlast the
+// server, so these aren't saved.
+pub type Removals = Map<YearMonth, Map<Code, Int>>
+
 pub type Draft {
   pub readonly categories: store.Table<Code, Category> = store.Table(),
   pub readonly weights: store.Table<Int, Map<Code, Weight>> = store.Table(),  // by year
   pub readonly prices: store.Table<YearMonth, Map<Code, Price>> = store.Table(),
+  removals: store.Table<YearMonth, Map<Code, Int>, store.Unsaved> = store.Table(),
 }
 
 pub Draft is store.Tables
@@ -23,10 +29,11 @@ pub fn Draft.new() -> Draft { Draft {} }
 
 pub fn Draft.is_unchanged(self, before: Draft) -> Bool {
   // A new table won't compile until it's listed here.
-  Draft { categories: tree, weights, prices } = self
+  Draft { categories: tree, weights, prices, removals } = self
   tree.all_changes(before.categories, (_, _, _) => false)
     and weights.all_changes(before.weights, (_, _, _) => false)
     and prices.all_changes(before.prices, (_, _, _) => false)
+    and removals.all_changes(before.removals, (_, _, _) => false)
 }
 
 pub fn Draft.category(self, code: Code) -> Category? {
@@ -135,5 +142,23 @@ pub fn Draft.change_prices(edit self, month: YearMonth, changes: Map<Code, Price
   }
 
   if prices.is_empty() { @prices.remove(month) } else { @prices.put(month, prices) }
+  if not removed.is_empty() { @count_removals(month, removed) }
   removed
+}
+
+fn Draft.count_removals(edit self, month: YearMonth, items: [Code]) {
+  var counts = @removals.get(month) else Map<Code, Int>()
+  for item in items { counts.increment(item) }
+  @removals.put(month, counts)
+}
+
+pub fn Draft.removals_so_far(self) -> Removals { @removals.all().to_map() }
+
+// Whether a price that a release uses has been removed since `seen`, even if it's back by now.
+pub fn Draft.has_removed_price_of(self, release: Release, seen: Removals) -> Bool {
+  @removals_so_far().any((month, counts) => {
+    counts.any(
+      (item, count) => seen.get(month)?.get(item) != count and release.uses_price(item, month)
+    )
+  })
 }

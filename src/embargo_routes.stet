@@ -78,14 +78,18 @@ data Preparation is Json { month: YearMonth, note: Note = "" }
 
 // The figures are worked out first, from the draft at one moment, so that other writers don't wait.
 fn prepare(caller: Analyst, request: Request, form: Preparation) -> Response {
-  (release, follows) = database.read(request, state => {
-    previous = state.archive.latest()
-    (preparing.prepare(state.draft, previous, form.month, form.note), state.archive.latest_number())
+  (release, follows, removals) = database.read(request, state => {
+    prepared = preparing.prepare(state.draft, state.archive.latest(), form.month, form.note)
+    (prepared, state.archive.latest_number(), state.draft.removals_so_far())
   })
 
   database.write(request, caller, (state, tx) => {
     if state.archive.latest_number() != follows {
       fail error.conflict("a release was published meanwhile, so try again", code: "overtaken")
+    }
+
+    if state.draft.has_removed_price_of(release, removals) {
+      fail error.conflict("a price that it uses was removed meanwhile", code: "overtaken")
     }
 
     id = state.embargo.hold(edit tx, release)

@@ -2,7 +2,7 @@
 import tasks
 import server/access_test { Customer }
 import server/request_search
-import server/scenarios { anonymous, becomes_true, wait }
+import server/scenarios { Reply, TestClient, anonymous, becomes_true, wait }
 import ./office { chief_settings, draft_january, hire, log_in, prepare, schedule, set_prices }
 
 with scenarios
@@ -75,6 +75,65 @@ test "a release that's prepared as another is published accounts for its revisio
       bulletin = chief.post("/embargo/{second.text_at("id")}/look", "")
       expect bulletin.json_at("headline_revisions.months.0.monthly_change.before") == "3.50"
     }
+  })
+}
+
+// Prepares January and sends all of `changes` at once. Also returns the reply to the first of
+// those.
+fn prepare_during(chief: TestClient, month: Str, changes: [Str]) -> (Reply, Reply) {
+  (preparation, replies) = simulate(only: [], () => {
+    tasks.all(
+      () => office.try_to_prepare(chief, "2026-01"),
+      () => tasks.map_index(changes.size, at => {
+        chief.patch("/draft/prices/{month}", "\{\"prices\":{changes[at]}}")
+      }),
+    )
+  })
+
+  (preparation, replies[0])
+}
+
+test "of a preparation and the removal of a price that it uses, just one succeeds" {
+  with_server(() => {
+    chief = log_in("chief")
+    draft_january(chief)
+    (preparation, removal) = prepare_during(chief, "2026-01", [`{"milk":null}`])
+    if preparation.status() == 201 {
+      expect office.in_use(removal) == "prices.milk"
+    } else {
+      expect removal.status() == 204
+
+      // The price is missing if it was removed before the preparation began.
+      expect office.conflict(preparation) is "overtaken" | "missing_price"
+      expect chief.get("/embargo").int_at("releases.size") == 0
+    }
+  })
+}
+
+test "no release is held with a price that was removed and replaced as it was prepared" {
+  with_server(() => {
+    chief = log_in("chief")
+    draft_january(chief)
+    for prices in [`{"milk":null}`, `{"milk":1}`] { set_prices(chief, "2026-01", prices) }
+    (preparation, removal) = prepare_during(chief, "2026-01", [`{"milk":null}`, `{"milk":1.08}`])
+    if preparation.status() != 201 {
+      expect office.conflict(preparation) is "overtaken" | "missing_price"
+    } else if removal.status() == 204 {
+      bulletin = chief.post("/embargo/{preparation.text_at("id")}/look", "")
+      expect bulletin.json_at("headline.monthly_change") == "4.50"
+    }
+  })
+}
+
+test "a correction, an earlier removal or that of another price doesn't stop a preparation" {
+  with_server(() => {
+    chief = log_in("chief")
+    draft_january(chief)
+    for prices in [`{"milk":null}`, `{"milk":1}`] { set_prices(chief, "2026-01", prices) }
+    set_prices(chief, "2026-02", `{"milk":1}`)
+    (month, prices) = each(("2026-01", `{"milk":1.08}`), ("2026-02", `{"milk":null}`))
+    (preparation, change) = prepare_during(chief, month, [prices])
+    expect (preparation.status(), change.status()) == (201, 204)
   })
 }
 
