@@ -67,6 +67,8 @@ None.
   someone who is locked out is invited again under a new name.
 - A chief may dismiss only a chief who was appointed before them. Trying a later one gets 403
   `later_chief` and changes nothing, even if that one has already been dismissed.
+- A chief is appointed the first time that the server starts with their name. Those from before
+  appointments were saved come first, in the order that the server's clock gave them.
 - Dismissing a chief ends every open invitation. Inviting the same name again gives a new code.
 - A dismissed chief's decisions stand: their time of publication, their named officials and the people
   who have joined. The new chief has to go through those.

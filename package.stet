@@ -12,4 +12,6 @@ limits src/main.stet
   only src/accounts, src/public_routes may use http.Anyone.admit, http.IfSignedIn.admit, http.Visitor.admit
   // Figures leave the embargo only by a logged look, or for the archive.
   only src/state may use src/embargo.Embargo.lift, src/archive.Archive.add
+  // A chief comes only from the server's settings.
+  only src/main may use src/state.State.appoint
   nobody may use saved_state.Tx.skip_proof

@@ -71,16 +71,36 @@ fn invite(chief: Chief, request: Request, form: Invitation) -> Response {
 
 // The account is kept, so that its name can't pass to someone else.
 fn dismiss(chief: Chief, request: Request, id: Str) -> Response {
-  database.write(request, chief.caller, (_, tx) => {
+  database.write(request, chief.caller, (state, tx) => {
     member = error.found(tx.members.get(id))
     if id == tx.user_id {
       fail error.conflict("you can't dismiss yourself", code: "yourself")
     }
 
-    if member.role == access.chief_rank and not member.disabled { end_invitations(edit tx) }
+    if member.role == access.chief_rank {
+      require_earlier(chiefs_in_order(tx.members.list().items, state.appointed), id, tx.user_id)
+      if not member.disabled { end_invitations(edit tx) }
+    }
+
     members.disable(edit tx, id, members.allowed_by_app(), database)
     http.empty(204)
   })
+}
+
+// Every chief's id, earliest first. The list of members follows the clock, which can be set back,
+// so it orders only the chiefs from before appointments were saved.
+fn chiefs_in_order(people: [members.Member], appointed: [Text]) -> List<Text> {
+  chiefs = people.filter(member => member.role == access.chief_rank).map(member => member.id)
+  chiefs.filter(id => not appointed.has(id)) + appointed
+}
+
+// A chief whose password was stolen mustn't be able to dismiss their replacement.
+fn require_earlier(chiefs: [Text], dismissed: Str, by: Str) {
+  is_earlier =
+    chiefs.find_last_where(id => id == dismissed) is some(at) and chiefs[at + 1..].has(by)
+  if not is_earlier {
+    fail error.forbidden("that chief was appointed after you", code: "later_chief")
+  }
 }
 
 // A chief who leaves may have kept the codes that they were to hand over. Ending a member's

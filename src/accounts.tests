@@ -1,6 +1,7 @@
 import json
 import tasks
-import server/scenarios { Reply, TestClient, anonymous, start, kill }
+import server/saved_state_disk
+import server/scenarios { Reply, TestClient, anonymous, kill, move_clock, start }
 import ./main
 import ./office { chief_settings, conflict, hire, put_category }
 
@@ -70,9 +71,7 @@ test "a password can be changed" {
 
 // Returns the new chief, and the old one's path.
 fn add_next_chief() -> (TestClient, Text) {
-  kill()
-  start(["CHIEF_NAME=next", "CHIEF_PASSWORD=next's password"])
-  next = office.log_in("next")
+  next = office.appoint("next").client
   (next, "/people/{next.get("/people").text_at("people.0.id")}")
 }
 
@@ -118,4 +117,91 @@ test "nothing that a chief got before or during their dismissal works after it" 
     for path in [old_chief, "/people/{other.id}"] { expect next.delete(path).status() == 204 }
     expect join_by(again) == 204
   })
+}
+
+test "a chief can dismiss only an earlier one, whatever their names and the clock say" {
+  with_server(() => {
+    var chiefs: List<office.Colleague> = [office.appoint("chief")]
+    for name in ["zoe", "abe"] {
+      move_clock(-1h)
+      chiefs.push(office.appoint(name))
+    }
+
+    // Starting with an earlier chief's name doesn't appoint them again.
+    _ = office.appoint("chief")
+    invitation = invitation_by(chiefs[2].client, "ann", "analyst")
+    (by, whom) = (each(0..3), each(0..3))
+    reply = chiefs[by].client.delete("/people/{chiefs[whom].id}")
+    if whom < by {
+      expect reply.status() == 204
+    } else {
+      expect (reply.status(), reply.text_at("error"))
+        == if whom == by { (409, "yourself") } else { (403, "later_chief") }
+    }
+
+    expect (chiefs[whom].client.get("/people").status(), join_by(invitation))
+      == if whom < by { (401, 403) } else { (200, 204) }
+  })
+}
+
+test "an earlier chief can dismiss later staff, but can't touch a later chief, even a dismissed one" {
+  with_server(() => {
+    (first, second, third) =
+      (office.log_in("chief"), office.appoint("second"), office.appoint("third"))
+    for role in ["analyst", "official"] {
+      expect first.delete("/people/{hire(third.client, role, role).id}").status() == 204
+    }
+
+    expect invitation_by(first, "third", "analyst").status() == 409
+    expect third.client.delete("/people/{second.id}").status() == 204
+    expect first.delete("/people/{second.id}").text_at("error") == "later_chief"
+  })
+}
+
+test "when two chiefs dismiss each other at once, the later one stays" {
+  with_server(() => {
+    (first, second) = (office.appoint("chief"), office.appoint("second"))
+    statuses = simulate(only: [], () => {
+      tasks.all(
+        () => first.client.delete("/people/{second.id}").status(),
+        () => second.client.delete("/people/{first.id}").status(),
+      )
+    })
+
+    expect statuses is (401, 204) | (403, 204)
+    expect second.client.get("/people").status() == 200
+  })
+}
+
+// Adds a chief as the program did before it saved appointments.
+fn add_unrecorded_chief() {
+  with saved_state.Store = saved_state_disk.open(database) {
+    members.add_admin_from_env("OLD_NAME", "OLD_PASSWORD", database, role: access.chief_rank)
+    database.close()
+  }
+}
+
+fn main_with_older_data() -> u8 {
+  add_unrecorded_chief() catch _ { return 1 }
+  main.main()
+}
+
+test "chiefs in older data keep their order, and come before any new one" {
+  scenarios.run(
+    main_with_older_data,
+    settings: ["OLD_NAME=zoe", "OLD_PASSWORD=zoe's password"],
+    () => {
+      kill()
+      start(["OLD_NAME=abe", "OLD_PASSWORD=abe's password"])
+
+      // They're chiefs already, so these restarts record nothing.
+      (second, first) = (office.appoint("abe"), office.appoint("zoe"))
+      expect first.client.delete("/people/{second.id}").text_at("error") == "later_chief"
+      move_clock(-1h)
+      third = office.appoint("new")
+      expect second.client.delete("/people/{third.id}").text_at("error") == "later_chief"
+      expect second.client.delete("/people/{first.id}").status() == 204
+      expect third.client.delete("/people/{second.id}").status() == 204
+    },
+  )
 }

@@ -43,7 +43,13 @@ fn main() {
   // Check the settings first, since opening the data may upgrade it, and that can't be undone.
   http_config.validate(host)
   with saved_state.Store = saved_state_disk.open(database) {
-    members.add_admin_from_env("CHIEF_NAME", "CHIEF_PASSWORD", database, role: access.chief_rank)
+    members.add_admin_from_env_with(
+      "CHIEF_NAME",
+      "CHIEF_PASSWORD",
+      database,
+      access.chief_rank,
+      (change, chief) => change.state.appoint(chief.id),
+    )
     cores.each(config.core_count(port), _ => {
       http.serve(
         host,

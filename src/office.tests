@@ -1,14 +1,16 @@
 // Steps that the scenes share. A scene runs the real server on a simulated network, disk and clock,
 // which starts on 2027-03-01.
 import json
-import server/scenarios { Reply, TestClient, anonymous, as_user, checkpoint, wait }
+import server/scenarios { Reply, TestClient, anonymous, as_user, checkpoint, kill, start, wait }
 
 pub const chief_settings: List<Text> = ["CHIEF_NAME=chief", "CHIEF_PASSWORD=chief's password"]
 
-pub fn log_in(name: Str) -> TestClient {
+pub fn try_to_log_in(name: Str) -> Reply {
   login = json.object().put("name", name).put("password", "{name}'s password").finish()
-  as_user(name).with_login(anonymous().post("/login", login))
+  anonymous().post("/login", login)
 }
+
+pub fn log_in(name: Str) -> TestClient { as_user(name).with_login(try_to_log_in(name)) }
 
 pub data Colleague { id: Text, client: TestClient }
 
@@ -18,6 +20,13 @@ pub fn hire(chief: TestClient, name: Str, role: Str) -> Colleague {
   form = json.object().put("code", invited.text_at("code")).put("password", "{name}'s password")
   expect anonymous().post("/join", form.finish()).status() == 204
   Colleague { id: invited.text_at("id"), client: log_in(name) }
+}
+
+// Restarts the server with a new chief, who logs in.
+pub fn appoint(name: Str) -> Colleague {
+  kill()
+  start(["CHIEF_NAME={name}", "CHIEF_PASSWORD={name}'s password"])
+  Colleague { id: try_to_log_in(name).text_at("id"), client: log_in(name) }
 }
 
 pub fn put_category(analyst: TestClient, code: Str, kind: Str, parent: Str) -> Reply {

@@ -17,6 +17,7 @@ pub type State {
   pub draft: Draft = Draft.new(),
   pub embargo: Embargo = Embargo.new(),
   pub archive: Archive = Archive.new(),
+  pub readonly appointed: List<Text> = [],  // chiefs' member ids, earliest first
 }
 
 pub State is store.Tables
@@ -31,6 +32,8 @@ pub fn ask(request: http.Request, question: Question) -> http.Response {
 pub fn State.answer(self, question: Question) -> http.Response {
   public_replies.answer(@archive, question)
 }
+
+pub fn State.appoint(edit self, chief: Str) { @appointed.push(chief) }
 
 // Those of `items` whose price in `month` the latest release or the embargoed one uses.
 fn State.prices_in_use(self, items: [Code], month: YearMonth) -> List<Code> {
@@ -69,7 +72,8 @@ pub State is saved_state.Stored {
   // This runs after every change, whichever route or job made it. If a rule is broken, nothing is
   // saved.
   fn rules(before: State, after: State, edit tx: Tx) {
-    State { draft, embargo, archive } = after  // A new part won't compile until it's listed here.
+    // A new part won't compile until it's listed here.
+    State { draft, embargo, archive, appointed } = after
 
     is_analyst = tx.role >= access.analyst_rank
     by_analysts = is_analyst or draft.is_unchanged(before.draft)
@@ -139,5 +143,9 @@ pub State is saved_state.Stored {
     log_is_fixed = embargo.log.all_old_rows(before.embargo.log, _ => false)
     kept_log_is_fixed = tx.keeps_rule("the access log only grows", log_is_fixed)
     proved require kept_log_is_fixed
+
+    order_is_fixed = appointed.first_items(before.appointed.size) == before.appointed
+    kept_order_is_fixed = tx.keeps_rule("chiefs keep their order of appointment", order_is_fixed)
+    proved require kept_order_is_fixed
   }
 }

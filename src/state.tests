@@ -239,3 +239,12 @@ test "a price is kept just if its release couldn't be prepared again without it"
     }
   }
 }
+
+test "chiefs keep their order of appointment" {
+  before = State { appointed: ["a", "b"] }
+  (order, is_allowed) =
+    each(("a b", true), ("a b c", true), ("b a", false), ("a c b", false), ("a", false))
+  var tx = saved_state.fake_tx("a", due, access.chief_rank)
+  saved_state.run_rules(before, State { appointed: order.words().map(id => "{id}") }, edit tx)
+  expect (tx.broken_rule is none) == is_allowed
+}
