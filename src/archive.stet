@@ -8,10 +8,16 @@ import ./release { Bulletin, History, Release }
 // `id` is the one that the release had under embargo, by which the access log knows it.
 pub data Edition { id: Text, month: YearMonth, published_at: Moment }
 
+pub data EditionIndexes { id: store.Index<Text> }
+
+pub EditionIndexes is store.Indexes<Int, Edition> {
+  fn add_keys(edit self, _number: Int, edition: Edition) { @id.add_unique(edition.id) }
+}
+
 // Releases are numbered from 1, as they're published. Each is stored in pieces, so that a request
 // reads only what it shows.
 pub type Archive {
-  pub readonly editions: store.Table<Int, Edition> = store.Table(),
+  pub readonly editions: store.Table<Int, Edition, store.InMemory, EditionIndexes> = store.Table(),
   pub readonly bulletins: store.Table<Int, Bulletin, store.OnDisk> = store.Table(),
   pub readonly weightings: store.Table<Int, Weighting, store.OnDisk> = store.Table(),
   pub readonly histories: store.Table<(Int, Code), History, store.OnDisk> = store.Table(),
@@ -25,6 +31,9 @@ pub fn Archive.new() -> Archive { Archive {} }
 pub fn Archive.latest_number(self) -> Int { @editions.size() }
 
 pub fn Archive.latest_id(self) -> Text? { @editions.get(@latest_number())?.id }
+
+// The public number of the release that had this id under embargo, if it's been published.
+pub fn Archive.number_of(self, id: Str) -> Int? { (try @editions.find(it => it.id, id)).0 }
 
 pub fn Archive.add(edit self, id: Str, take release: Release, now: Moment) {
   spec next = old @editions.count_in(:all) + 1

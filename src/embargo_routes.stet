@@ -153,18 +153,30 @@ fn look(caller: SignedIn<Text>, request: Request, id: Str) -> Response {
 }
 
 data Wanted is http.Query { from: Text = "" }
-data LogEntry { release: Text, month: YearMonth, person: Text, name: Text, role: Role, at: Moment }
+
+data LogEntry {
+  release: Text,
+  month: YearMonth,
+  person: Text,
+  name: Text,
+  role: Role,
+  at: Moment,
+  number: Int?,
+}
+
 data LogPage is Json { looks: List<LogEntry>, next: Text? }
 
 fn access_log(_: Chief, request: Request, wanted: Wanted) -> LogPage {
   page = database.read(request, state => {
-    state.embargo.log.all().reversed().page(wanted.from, 200, (_, entry) => entry)
+    state.embargo.log.all()
+      .reversed()
+      .page(wanted.from, 200, (_, entry) => { (entry, state.archive.number_of(entry.release)) })
   })
 
   people = database.members()
-  looks = page.items.map(entry => {
+  looks = page.items.map(((entry, number)) => {
     embargo.Look { release, month, person, role, at } = entry
-    LogEntry { release, month, person, name: name_of(people, person), role, at }
+    LogEntry { release, month, person, name: name_of(people, person), role, at, number }
   })
 
   LogPage { looks, next: page.next }

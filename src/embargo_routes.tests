@@ -84,6 +84,15 @@ test "the chief can read the whole of a long log" {
     oldest = chief.get("/access-log?from={newest.text_at("next")}")
     expect newest.int_at("looks.size") == 200 and oldest.int_at("looks.size") == 1
     expect oldest.text_at("looks.0.name") == "ann"
+
+    // Publication adds its number to each page, and changes nothing else there.
+    expect office.schedule(chief, path, 1s).status() == 204
+    wait(2s)
+    for (from, was) in [("", newest), (newest.text_at("next"), oldest)] {
+      page = chief.get("/access-log?from={from}")
+      expect page.body.count(`,"number":1`) == was.int_at("looks.size")
+      expect page.body.replace(`,"number":1`, "") == was.body
+    }
   })
 }
 
@@ -269,6 +278,9 @@ test "what's looked at and published under an id is what was prepared under it" 
     for at, look in looks.reversed() {
       expect (log.text_at("looks.{at}.release"), log.text_at("looks.{at}.role")) == look
     }
+
+    expect office.logged_numbers(chief) == looks.reversed()
+      .map(((id, _)) => published.find_where(it => it.id == id).map(at => at + 1))
   })
 }
 

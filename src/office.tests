@@ -1,6 +1,6 @@
 // Steps that the scenes share. A scene runs the real server on a simulated network, disk and clock,
 // which starts on 2027-03-01.
-import json
+import json { Json }
 import server/scenarios { Reply, TestClient, anonymous, as_user, checkpoint, kill, start, wait }
 
 pub const chief_settings: List<Text> = ["CHIEF_NAME=chief", "CHIEF_PASSWORD=chief's password"]
@@ -82,6 +82,14 @@ pub fn publish(chief: TestClient, month: Str) -> Reply {
   wait(6s)
   expect chief.get("/embargo").int_at("releases.size") == 0
   anonymous().get("/releases/latest")
+}
+
+data Numbered { number: Int? }
+data NumberedLog is Json { looks: List<Numbered> }
+
+// The `number` of each entry on the access log's first page.
+pub fn logged_numbers(chief: TestClient) -> List<Int?> {
+  json.decode<NumberedLog>(chief.get("/access-log").body).looks.map(look => look.number)
 }
 
 // Returns the code of a 409.
