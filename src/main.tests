@@ -2,8 +2,10 @@
 import tasks
 import server/access_test { Customer }
 import server/request_search
-import server/scenarios { Reply, TestClient, anonymous, becomes_true, wait }
-import ./office { chief_settings, draft_january, hire, log_in, prepare, schedule, set_prices }
+import server/scenarios { Reply, TestClient, anonymous, becomes_true, kill, start, wait }
+import ./office {
+  chief_settings, draft_january, hire, in_use, log_in, prepare, remove_price, schedule, set_prices,
+}
 
 with scenarios
 
@@ -99,7 +101,7 @@ test "of a preparation and the removal of a price that it uses, just one succeed
     draft_january(chief)
     (preparation, removal) = prepare_during(chief, "2026-01", [`{"milk":null}`])
     if preparation.status() == 201 {
-      expect office.in_use(removal) == "prices.milk"
+      expect in_use(removal) == "prices.milk"
     } else {
       expect removal.status() == 204
 
@@ -190,4 +192,94 @@ test "each role is refused by the routes that are above it" {
 test "no sequence of requests breaks a rule" (seed: request_search.Seed) {
   set_time_limit(5m)
   request_search.run(open_office, seed, set_up_people)
+}
+
+fn prepare_and_look(chief: TestClient) -> Text {
+  path = prepare(chief, "2026-01")
+  expect chief.post("{path}/look", "").status() == 200
+  path
+}
+
+fn publish_held(chief: TestClient, path: Str) -> Reply {
+  expect schedule(chief, path, 1s).status() == 204
+  wait(2s)
+  anonymous().get("/releases/latest")
+}
+
+test "January is withdrawn, published and corrected, and then the chief is replaced" {
+  with_server(() => {
+    chief = log_in("chief")
+    for item in ["bread", "milk", "rent"] {
+      expect office.put_category(chief, item, "item", "all").status() == 204
+    }
+
+    office.set_weights(chief, 2026, `{"bread":1,"milk":1,"rent":2}`)
+    set_prices(chief, "2025-11", `{"milk":1}`)
+    set_prices(chief, "2025-12", `{"bread":2,"milk":1,"rent":800}`)
+    for month in ["2026-01", "2026-02"] {
+      set_prices(chief, month, `{"bread":2.2,"milk":1.1,"rent":800}`)
+    }
+
+    // An embargoed release keeps its prices until it's withdrawn.
+    withdrawn = prepare_and_look(chief)
+    expect in_use(remove_price(chief, "2026-01", "milk")) == "prices.milk"
+    expect chief.delete(withdrawn).status() == 204
+    expect remove_price(chief, "2026-01", "milk").status() == 204
+    set_prices(chief, "2026-01", `{"milk":1.1}`)
+
+    // A published one keeps those from last December through its own month.
+    first = prepare_and_look(chief)
+    expect publish_held(chief, first).json_at("headline.index") == "105.000000"
+    batch = `{"prices":{"rent":null,"bread":3,"milk":null}}`
+    expect in_use(chief.patch("/draft/prices/2026-01", batch)) == "prices.milk"
+    expect chief.get("/draft/prices/2026-01").json_at("prices")
+      == `{"bread":2.2000,"rent":800.0000,"milk":1.1000}`
+    expect in_use(remove_price(chief, "2025-12", "milk")) == "prices.milk"
+    for month in ["2025-11", "2026-02", "2026-02"] {
+      expect remove_price(chief, month, "milk").status() == 204
+    }
+
+    // Its own weights decide that, and not the draft's.
+    set_prices(chief, "2026-01", `{"milk":1.2}`)
+    office.set_weights(chief, 2026, `{"bread":1,"rent":3}`)
+    expect in_use(remove_price(chief, "2026-01", "milk")) == "prices.milk"
+    kill()
+    start([])
+    expect in_use(remove_price(chief, "2026-01", "milk")) == "prices.milk"
+
+    // The log numbers a release once it's published, and the public never learns its id.
+    second = prepare_and_look(chief)
+    expect office.logged_numbers(chief) == [none, 1, none]
+    correction = publish_held(chief, second)
+    expect office.logged_numbers(chief) == [2, 1, none]
+    steps = ["before", "late_data", "new_weights", "after"]
+    expect steps.map(step => correction.json_at("headline_revisions.months.0.index.{step}"))
+      == ["105.000000", "2.500000", "-5.000000", "102.500000"]
+    ids = [withdrawn, first, second].map(path => path.trim_prefix("/embargo/"))
+    for path in ["/releases", "/releases/1", "/releases/2"] {
+      reply = anonymous().get(path)
+      expect not ids.any(id => reply.contains(id))
+    }
+
+    // Only the latest release keeps its prices.
+    for month in ["2026-01", "2025-12"] {
+      expect remove_price(chief, month, "milk").status() == 204
+    }
+
+    expect chief.delete("/draft/categories/milk").status() == 204
+    expect anonymous().get("/releases/1/categories/milk").json_at("months.1.index") == "110.000000"
+    expect in_use(remove_price(chief, "2026-01", "bread")) == "prices.bread"
+
+    // Of two chiefs, only the later can dismiss the other.
+    first_id = chief.get("/people").text_at("people.0.id")
+    next = office.appoint("second")
+    code = next.client.post("/people", `{"name":"ann","role":"analyst"}`).text_at("code")
+    refused = chief.delete("/people/{next.id}")
+    expect refused.status() == 403 and refused.text_at("error") == "later_chief"
+    expect next.client.get("/people").status() == 200
+    acceptance = "\{\"code\":\"{code}\",\"password\":\"a long password\"}"
+    expect anonymous().post("/join", acceptance).status() == 204
+    expect office.conflict(next.client.delete("/people/{next.id}")) == "yourself"
+    expect next.client.delete("/people/{first_id}").status() == 204
+  })
 }

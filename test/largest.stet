@@ -88,12 +88,25 @@ fn set_prices(api: web.Client, at: Int, offset: Int) {
   _ = send(api, "PATCH", "/draft/prices/{month}", prices)
 }
 
+fn check_prices_stay(api: web.Client) {
+  nulls: Map<Text, Int?> = Map.of_pairs(List.filled_by(items, number => (item_code(number), none)))
+  removal = web.Request {
+    method: "PATCH",
+    body: :json(json.object().put("prices", nulls).finish()),
+  }
+
+  started = Clock.now()
+  check(api.send("/draft/prices/{last_year}-12", removal).status() == some(409), "its prices stay")
+  Log.line("refused a removal in {Clock.now() - started}")
+}
+
 fn publish(api: web.Client) {
   started = Clock.now()
   prepared = send(api, "POST", "/embargo", json.object().put("month", "{last_year}-12").finish())
   id = json.parse(prepared).at("id").text()
   Log.line("prepared in {Clock.now() - started}")
   _ = api.request("/embargo/{id}/look", web.Request { method: "POST" })
+  check_prices_stay(api)
 
   publish_at = Clock.now() + 3s
   _ = send(
@@ -135,6 +148,9 @@ fn main() {
   _ = exec.stop(server, :kill, 0s)
   server = start()
   check(public.get("/releases/1").body == first, "the first release is as it was")
+  check_prices_stay(chief)
+  newest = read(chief, "/access-log").at("looks").item(0).at("number").int()
+  check(newest == 2, "the log has the release's number")
   revised = read(public, "/releases/2").at("revised_categories").items().count()
   check(revised == 1 + groups + items, "every category is revised")
   history = read(public, "/releases/2/categories/all")
