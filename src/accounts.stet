@@ -69,33 +69,61 @@ fn invite(chief: Chief, request: Request, form: Invitation) -> Response {
   response.with_token("code", code)
 }
 
-// The account is kept, so that its name can't pass to someone else.
 fn dismiss(chief: Chief, request: Request, id: Str) -> Response {
   database.write(request, chief.caller, (state, tx) => {
-    member = error.found(tx.members.get(id))
-    if id == tx.user_id {
-      fail error.conflict("you can't dismiss yourself", code: "yourself")
-    }
-
-    if member.role == access.chief_rank {
-      require_earlier(chiefs_in_order(tx.members.list().items, state.appointed), id, tx.user_id)
-      if not member.disabled { end_invitations(edit tx) }
-    }
-
-    members.disable(edit tx, id, members.allowed_by_app(), database)
+    dismiss_member(edit tx, state.appointed, id)
     http.empty(204)
   })
+}
+
+// The account is kept, so that its name can't pass to someone else.
+fn dismiss_member(edit tx: Tx, appointed: [Text], id: Str) {
+  // Whoever asks, the chief who was appointed last stays.
+  claim if last_chief((old tx).members.list().items, appointed) is some(last)
+      and last == id
+      and (old tx).members.get(id)?.role == access.chief_rank {
+    fails
+  }
+
+  claim before members.disable(_, dismissed, _, _) { dismissed == id }
+
+  member = error.found(tx.members.get(id))
+  if id == tx.user_id {
+    fail error.conflict("you can't dismiss yourself", code: "yourself")
+  }
+
+  if member.role == access.chief_rank {
+    require_earlier(chiefs_in_order(tx.members.list().items, appointed), id, tx.user_id)
+    if not member.disabled { end_invitations(edit tx) }
+  }
+
+  members.disable(edit tx, id, members.allowed_by_app(), database)
+}
+
+spec fn last_chief(people: [members.Member], appointed: [Text]) -> Text? {
+  appointed.last() else people.last_where(member => member.role == access.chief_rank)?.id
 }
 
 // Every chief's id, earliest first. The list of members follows the clock, which can be set back,
 // so it orders only the chiefs from before appointments were saved.
 fn chiefs_in_order(people: [members.Member], appointed: [Text]) -> List<Text> {
+  claim result.last() == last_chief(people, appointed)
+
   chiefs = people.filter(member => member.role == access.chief_rank).map(member => member.id)
   chiefs.filter(id => not appointed.has(id)) + appointed
 }
 
 // A chief whose password was stolen mustn't be able to dismiss their replacement.
 fn require_earlier(chiefs: [Text], dismissed: Str, by: Str) {
+  // Nobody can dismiss the last chief, who can dismiss any other.
+  claim if chiefs.last() is some(last) and last == dismissed { fails }
+  claim if chiefs.last() is some(last)
+      and last == by
+      and by != dismissed
+      and chiefs.has(dismissed) {
+    succeeds
+  }
+
   is_earlier =
     chiefs.find_last_where(id => id == dismissed) is some(at) and chiefs[at + 1..].has(by)
   if not is_earlier {

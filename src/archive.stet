@@ -33,7 +33,13 @@ pub fn Archive.latest_number(self) -> Int { @editions.size() }
 pub fn Archive.latest_id(self) -> Text? { @editions.get(@latest_number())?.id }
 
 // The public number of the release that had this id under embargo, if it's been published.
-pub fn Archive.number_of(self, id: Str) -> Int? { (try @editions.find(it => it.id, id)).0 }
+pub fn Archive.number_of(self, id: Str) -> Int? {
+  claim every number: Int {
+    (result == number) == (@editions.row(number) is some(edition) and edition.id == id)
+  }
+
+  (try @editions.find(it => it.id, id)).0
+}
 
 pub fn Archive.add(edit self, id: Str, take release: Release, now: Moment) {
   spec next = old @editions.count_in(:all) + 1
@@ -85,8 +91,18 @@ pub fn Archive.latest(self) -> Release? {
   }
 }
 
+pub spec fn Archive.latest_uses_price(self, item: Code, month: YearMonth) -> Bool {
+  @editions.row(@editions.count_in(:all)) is some(edition)
+    and @weightings.row(@editions.count_in(:all)) is some(weighting)
+    and weighting.uses_price(edition.month, item, month)
+}
+
 // Those of `items` whose price in `month` the latest release uses.
 pub fn Archive.prices_in_use(self, items: [Code], month: YearMonth) -> List<Code> {
+  claim every item: Code {
+    result.has(item) == (items.has(item) and @latest_uses_price(item, month))
+  }
+
   number = @latest_number()
   edition = @editions.get(number) else return []
   weighting = @weightings.get(number) else panic("a release's pieces are saved together")

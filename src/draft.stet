@@ -126,6 +126,15 @@ pub fn Draft.remove_weights(edit self, year: Year) {
 // Changes only the prices that are listed, so that several analysts can share a month. A none
 // removes one. Returns the items that have lost their price.
 pub fn Draft.change_prices(edit self, month: YearMonth, changes: Map<Code, Price?>) -> List<Code> {
+  claim @prices.differs_only_at(old @prices, month)
+  claim if succeeds {
+    every item: Code {
+      result.has(item)
+        == ((old @prices).row(month)?.get(item) is not none
+          and @prices.row(month)?.get(item) is none)
+    }
+  }
+
   is_link = month.month == 12 and Year.of(month.year + 1) is not none
   if Year.of(month.year) is none and not is_link {
     fail error.not_found("months run from 1899-12 to 2199-12")
@@ -133,6 +142,12 @@ pub fn Draft.change_prices(edit self, month: YearMonth, changes: Map<Code, Price
 
   var prices = @prices.get(month) else Map<Code, Price>(), removed = List<Code>()
   for code, change in changes {
+    invariant every item: Code {
+      was = @prices.row(month)?.get(item)
+      removed.has(item) == (was is not none and not prices.has(item))
+        and (not _rest.has(item) or prices.get(item) == was)
+    }
+
     @require_item(code, "prices")
     if change is some(price) {
       prices[code] = price

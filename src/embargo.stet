@@ -104,8 +104,18 @@ pub fn Embargo.remove_official(edit self, id: Str, official: Str) {
   @pending.put(id, pending)
 }
 
+pub spec fn Embargo.uses_price(self, item: Code, month: YearMonth) -> Bool {
+  any id: Text {
+    @figures.row(id) is some(held) and held.uses_price(item, month)
+  }
+}
+
 // Those of `items` whose price in `month` the embargoed release uses.
 pub fn Embargo.prices_in_use(self, items: [Code], month: YearMonth) -> List<Code> {
+  claim every item: Code {
+    result.has(item) == (items.has(item) and @uses_price(item, month))
+  }
+
   ids = @figures.all().keys()
   items.filter(
     item => ids.any(id => @figures.read(id, held => held.uses_price(item, month)) == true)

@@ -27,6 +27,12 @@ pub fn Weighting.base(self) -> YearMonth { december_before(@first_year) }
 
 // Whether a release of these weights, whose own month is `last`, uses an item's price in `month`.
 pub fn Weighting.uses_price(self, last: YearMonth, item: Code, month: YearMonth) -> Bool {
+  // Each year's weights use the prices from the December before through their own December.
+  claim result == any at, weights in @years {
+    weights.has(item)
+      and 12 * at <= @months_through(month) <= min(12 * at + 12, @months_through(last))
+  }
+
   is_link = month.month == 12 and @has_weight(item, month.year + 1)
   month <= last and (@has_weight(item, month.year) or is_link)
 }

@@ -18,6 +18,9 @@ import ./public_routes
 import ./secrecy
 import ./state { database }
 
+// Any other way to dismiss someone could miss the rule that protects the last chief.
+claim never uses members.disable except [accounts.dismiss_member]
+
 fn add_routes(edit router: http.Router<Text>) {
   accounts.add_routes(edit router)
   draft_routes.add_routes(edit router)

@@ -35,8 +35,18 @@ pub fn State.answer(self, question: Question) -> http.Response {
 
 pub fn State.appoint(edit self, chief: Str) { @appointed.push(chief) }
 
+spec fn State.uses_price(self, item: Code, month: YearMonth) -> Bool {
+  @archive.latest_uses_price(item, month) or @embargo.uses_price(item, month)
+}
+
 // Those of `items` whose price in `month` the latest release or the embargoed one uses.
 fn State.prices_in_use(self, items: [Code], month: YearMonth) -> List<Code> {
+  claim every item: Code {
+    result.has(item) == (items.has(item) and @uses_price(item, month))
+  }
+
+  claim result.is_empty() == every item in items { not @uses_price(item, month) }
+
   if items.is_empty() { return [] }  // Most changes remove nothing, and needn't read the disk.
   @archive.prices_in_use(items, month) + @embargo.prices_in_use(items, month)
 }
