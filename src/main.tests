@@ -120,9 +120,10 @@ test "no release is held with a price that was removed and replaced as it was pr
     (preparation, removal) = prepare_during(chief, "2026-01", [`{"milk":null}`, `{"milk":1.08}`])
     if preparation.status() != 201 {
       expect office.conflict(preparation) is "overtaken" | "missing_price"
-    } else if removal.status() == 204 {
+    } else {
       bulletin = chief.post("/embargo/{preparation.text_at("id")}/look", "")
-      expect bulletin.json_at("headline.monthly_change") == "4.50"
+      outcome = (removal.status(), bulletin.json_at("headline.monthly_change"))
+      expect outcome is (409, "3.50") | (409, "4.50") | (204, "4.50")
     }
   })
 }
