@@ -16,16 +16,40 @@ None.
 8. No request removes a price that the latest published release or the embargoed one uses.
 9. No request dismisses the chief who was appointed last.
 10. A log entry's number is that of the release whose figures were looked at, and never another's.
+11. An estimate never replaces a reported price, and each one counts in its month's
+    `estimated_weight`, for the item and every group above it.
+12. An estimate equals the month before's price if its donors' prices are unchanged, whatever the
+    weights.
+13. If prices are as they were when the last release was prepared, no revision has any late data.
 
 ## Other rules
 - The index is a weighted mean of each item's price relative to last December, chained at every
   December. Each item's term, which is the category's December level times that relative, is rounded
   to 6 places before the mean. The December before the first year of weights is 100, and that base
   can't move once a release is published.
-- The service estimates nothing. If a price or a year's weights are missing, it refuses to prepare the
-  release and names them. Analysts enter an estimate, and its later correction is a revision.
+- If a year's weights are missing, the service refuses to prepare the release and names them. So it
+  does for a missing price, unless it's asked to `estimate`. A *reported* price is one in the draft.
+  Estimates never enter the draft, but count in all of a release's figures, and in its December links.
+- Estimates go month by month, with the release's tree and the weights of that month's own year. A
+  *donor* has a weight that year, reported prices for that month and the one before, and a price of
+  either kind for the December before that year. An item takes all the donors, at any depth, under the
+  nearest group above it that has any.
+- An estimate is the item's price the month before, of either kind, times the donors' sum of weight ×
+  relative for this month, over their sum for the month before. A relative is a price over that
+  December's, rounded to 8 places. Nothing else is rounded but the result, to 4. Ties round up.
+- There's no estimate for an item with no weight that year, no price the month before, no donors, or
+  estimates in all twelve months before. Nor is there if the result is outside a price's limits, or the
+  donors' earlier sum is 0. Preparing then gets `missing_price`, for the earliest month's first code.
+- The missing list goes by the draft's weights alone, for any month, even a published one. It runs
+  newest month first, then by code, and stops at 1,000 entries, though `total` counts them all.
+- `estimated_weight` is the percentage of a category's own weight, in that month's year, whose prices
+  for that month were estimated. It's left out only where none was, so a tiny one is 0.0000. A change
+  in it isn't a revision. No public reply has a price.
 - Late data is measured first, with the last release's weights and tree, and the rest of a revision is
   due to new weights. So moving an item to another group counts as new weights.
+- To measure it, those of the last release's estimates that still have no reported price are made
+  afresh, even if the new release asks for none. If one can't be, or older data lacks a price that the
+  last release used, preparing gets `missing_price` until it's entered, whatever the missing list says.
 - Index levels and averages have 6 decimal places, weights 4, and rates and contributions 2. A tie is
   rounded away from zero. Rates and averages come from the published levels. Contributions come from
   the headline's move, split to within a millionth of a point in each year.
@@ -44,7 +68,8 @@ None.
 - If new weights leave a category out of a published year, its figures there are `withdrawn`. The
   next release still needs its prices, to measure late data.
 - A release uses an item's prices for each year in which its own weights have the item: from the
-  December before, through that year's December or the release's month, whichever is earlier.
+  December before, through that year's December or the release's month, whichever is earlier. It
+  doesn't use one that it estimated, so that price can be entered and removed again.
 - Removing a price that rule 8 protects gets 409 `in_use`, even for the chief, and none of that
   request's changes is made. Its field is `prices.CODE`, for the first such code. A request that also
   names something other than an item gets `not_an_item` instead.
