@@ -16,7 +16,19 @@ pub data Weighting {
   tree: Map<Code, Category>,
 }
 
-pub type Prices = Map<YearMonth, Map<Code, Price>>
+pub type PriceTable = Map<YearMonth, Map<Code, Price>>
+
+// The reported prices are borrowed, since a release and the rerun of the one before it share them.
+// Each has estimates of its own.
+pub data Prices { reported: read PriceTable, estimated: PriceTable = Map() }
+
+pub fn Prices.get_reported(self, item: Code, month: YearMonth) -> Price? {
+  @reported.get(month)?.get(item)
+}
+
+pub fn Prices.get(self, item: Code, month: YearMonth) -> Price? {
+  @get_reported(item, month) else @estimated.get(month)?.get(item)
+}
 
 pub data MissingPrice { item: Code, month: YearMonth }
 
@@ -75,7 +87,7 @@ pub spec fn Weighting.months_through(self, last: YearMonth) -> Int {
 spec fn Weighting.price(self, prices: Prices, item: Code, at: Int) -> Price? {
   (year, month) = (@first_year + (at + 11) / 12 - 1, (at + 11) % 12 + 1)
   if at < 0 or not 0 <= year <= 9999 { return none }
-  (try prices.get(YearMonth { year, month })).get(item)
+  prices.get(item, YearMonth { year, month })
 }
 
 spec fn Weighting.is_under(self, item: Code, code: Code) -> Bool {
@@ -118,7 +130,7 @@ fn Weighting.basket(self, prices: Prices, year: time.Year, last: YearMonth) -> B
   prove every at, month in months { 12 * month.year + month.month == 12 * year + at }
   prove every code: Code {
     every at, month in months {
-      @price(prices, code, 12 * (year - @first_year) + at) == prices.get(month)?.get(code)
+      @price(prices, code, 12 * (year - @first_year) + at) == prices.get(code, month)
     }
   }
 
@@ -134,10 +146,9 @@ fn Weighting.basket(self, prices: Prices, year: time.Year, last: YearMonth) -> B
 }
 
 fn price_of(prices: Prices, item: Code, month: YearMonth) -> Price {
-  claim if succeeds { prices.get(month)?.get(item) == some(result) }
+  claim if succeeds { prices.get(item, month) == some(result) }
 
-  of_month = prices.get(month) else fail MissingPrice { item, month }
-  of_month.get(item) else fail MissingPrice { item, month }
+  prices.get(item, month) else fail MissingPrice { item, month }
 }
 
 // The items at or below each category, for the categories that have any.

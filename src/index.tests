@@ -6,14 +6,15 @@ test "new weights take over at December without a jump" {
   prices = prices_of(
     List.filled(12, [100, 100, 100]) + [[120, 100, 100], [120, 100, 100], [120, 100, 110]]
   )
-  all = weighting_of([[1, 1, 2], [8, 1, 1]]).compile(prices, month_at(14))
+  all = weighting_of([[1, 1, 2], [8, 1, 1]]).compile(Prices { reported: prices }, month_at(14))
   expect all["all"].levels[11..] == [100, 105, 105, 106.05]
   expect all["food"].levels[11..] == [100, 110, 110, 110]
 }
 
 test "an item that leaves has no levels, and one that returns goes on from its last" {
   prices = prices_of(List.filled_by(26, at => [100, 100 + at, 100]))
-  milk = weighting_of([[1, 1, 1], [1, 0, 1], [1, 1, 1]]).compile(prices, month_at(25))["milk"]
+  milk = weighting_of([[1, 1, 1], [1, 0, 1], [1, 1, 1]])
+    .compile(Prices { reported: prices }, month_at(25))["milk"]
   expect milk.levels[12] == 112 and milk.levels[13..24].all(level => level is none)
   expect milk.levels[24..] == [112, 112.903226]
 }
@@ -21,7 +22,8 @@ test "an item that leaves has no levels, and one that returns goes on from its l
 test "a missing price is named" {
   var prices = prices_of(List.filled(3, [1, 1, 1]))
   _ = prices[month_at(1)].swap_remove("milk")
-  expect weighting_of([[1, 1, 1]]).compile(prices, month_at(2)) fails MissingPrice(missing)
+  expect weighting_of([[1, 1, 1]])
+      .compile(Prices { reported: prices }, month_at(2)) fails MissingPrice(missing)
     and missing == MissingPrice { item: "milk", month: month_at(1) }
 }
 
@@ -78,8 +80,9 @@ test "levels and contributions match a plain model" (months: Months, seed: u64) 
     ]),
   }
 
-  (weighting, prices, last) =
+  (weighting, reported, last) =
     (weighting_of(model.weights), prices_of(model.prices), month_at(months))
+  prices = Prices { reported }
   all = weighting.compile(prices, last)
   monthly = weighting.explain(prices, all["all"].levels, last, 1)
   annual = weighting.explain(prices, all["all"].levels, last, 12)

@@ -4,7 +4,7 @@ import time { YearMonth }
 import ./categories { Category, Code }
 import ./chain { Weight }
 import ./draft { Draft }
-import ./index { Prices, Weighting }
+import ./index { PriceTable, Prices, Weighting }
 import ./release { Bulletin, Note, Release }
 
 pub const max_years = 100
@@ -14,7 +14,7 @@ pub fn prepare(draft: Draft, previous: Release?, month: YearMonth, note: Note) -
   claim if succeeds {
     every code, history in result.histories {
       result.weighting.has_no_jump(
-        prices_through(draft, result.weighting.base(), month),
+        Prices { reported: prices_through(draft, result.weighting.base(), month) },
         code,
         history.figures.series.levels,
       )
@@ -22,8 +22,9 @@ pub fn prepare(draft: Draft, previous: Release?, month: YearMonth, note: Note) -
   }
 
   claim if succeeds and previous is some(last) {
-    last.rerun(prices_through(draft, result.weighting.base(), month)) returns rerun
-      and release.account_for(result.histories, last, rerun)
+    last.rerun(Prices {
+      reported: prices_through(draft, result.weighting.base(), month),
+    }) returns rerun and release.account_for(result.histories, last, rerun)
   }
 
   // A release is built from no price after its own month, and from no later year's weights.
@@ -49,7 +50,7 @@ pub fn prepare(draft: Draft, previous: Release?, month: YearMonth, note: Note) -
   }
 }
 
-fn prices_through(draft: Draft, base: YearMonth, last: YearMonth) -> Prices {
+fn prices_through(draft: Draft, base: YearMonth, last: YearMonth) -> PriceTable {
   claim every month: YearMonth {
     identical(result.get(month), if base <= month <= last { draft.prices.row(month) } else { none })
   }

@@ -4,7 +4,7 @@ import time { YearMonth }
 import ./categories { Code, Name, headline }
 import ./chain { Level }
 import ./contributions { Breakdown }
-import ./index { Prices, Weighting }
+import ./index { PriceTable, Prices, Weighting }
 import ./rates { Percent, Share }
 import ./revisions { Account, Baseline, Revision, Vintage }
 import ./series { Series, is_growth }
@@ -71,7 +71,7 @@ pub fn Release.uses_price(self, item: Code, month: YearMonth) -> Bool {
 
 pub fn build(
   take weighting: Weighting,
-  prices: Prices,
+  reported: PriceTable,
   month: YearMonth,
   note: Note,
   previous: Release? = none,
@@ -87,14 +87,15 @@ pub fn build(
   // In every series that's published, a level moves only when one of that category's prices does.
   claim if succeeds {
     every code, history in result.histories {
-      result.weighting.has_no_jump(prices, code, history.figures.series.levels)
+      result.weighting.has_no_jump(Prices { reported }, code, history.figures.series.levels)
     }
   }
 
   claim if succeeds and previous is some(last) {
-    last.rerun(prices) returns rerun and account_for(result.histories, last, rerun)
+    last.rerun(Prices { reported }) returns rerun and account_for(result.histories, last, rerun)
   }
 
+  prices = Prices { reported }
   shares = weighting.years.map(weights => shares_of(weighting, weights))
   var histories = Map<Code, History>()
   compiled = weighting.compile(prices, month)

@@ -2,7 +2,7 @@
 import time { YearMonth }
 import ./categories { Category, Code }
 import ./chain { Amount, Price, Weight }
-import ./index { Prices, Weighting }
+import ./index { PriceTable, Weighting }
 
 const items: List<Code> = ["bread", "milk", "rent"]
 
@@ -31,7 +31,7 @@ pub fn weighting_of(rows: [[Int; 3]]) -> Weighting {
   Weighting { first_year: 2025, years, tree }
 }
 
-pub fn prices_of(rows: [[Int; 3]]) -> Prices {
+pub fn prices_of(rows: [[Int; 3]]) -> PriceTable {
   var prices = Map<YearMonth, Map<Code, Price>>()
   for month, row in rows {
     for at, code in items {
