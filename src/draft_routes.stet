@@ -8,6 +8,7 @@ import ./access { Analyst }
 import ./categories { Code, Kind, Name }
 import ./chain { Price, Weight }
 import ./draft { Year }
+import ./preparing { MissingList }
 import ./state { database }
 
 pub fn add_routes(edit router: http.Router<Text>) {
@@ -19,6 +20,11 @@ pub fn add_routes(edit router: http.Router<Text>) {
   router.write("DELETE /draft/weights/:year", remove_weights)
   router.read("GET /draft/prices/:month", prices_in)
   router.write("PATCH /draft/prices/:month", change_prices)
+
+  // This estimates as much as preparing a release does.
+  router.with(http.Options { cpu: 30s, memory: 1 << 30, time_limit: 120s }, group => {
+    group.read("GET /draft/missing/:month", list_missing)
+  })
 }
 
 data CategoryLine { code: Code, name: Name, kind: Kind, parent: Code? }
@@ -93,4 +99,8 @@ fn change_prices(
     state.change_prices(month, form.prices)
     http.empty(204)
   })
+}
+
+fn list_missing(_: Analyst, request: Request, month: YearMonth) -> MissingList {
+  database.read(request, state => preparing.list_missing(state.draft, month))
 }

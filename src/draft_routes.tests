@@ -134,3 +134,27 @@ test "a refused removal names the first price by code, whichever release uses it
     office.set_prices(chief, "2026-01", "\{\"{published}\":3}")
   })
 }
+
+test "the missing list covers a published month, and is refused for weights as preparing is" {
+  with_server(() => {
+    chief = log_in("chief")
+    office.draft_january(chief)
+    office.set_prices(chief, "2026-02", `{"bread":2.2,"milk":1,"rent":816}`)
+    _ = office.publish(chief, "2026-02")
+    expect chief.get("/draft/missing/2026-01").body == `{"total":0,"missing":[]}`
+
+    office.set_prices(chief, "2026-03", `{"bread":3.3,"rent":816}`)
+    expect chief.get("/draft/missing/2026-03").body
+      == `{"total":1,"missing":[{"month":"2026-03","code":"milk","estimate":1.5000}]}`
+
+    for (month, code) in [
+      ("0000-01", "missing_weights"),
+      ("2025-12", "missing_weights"),
+      ("2125-12", "missing_weights"),
+      ("2126-01", "too_long"),
+    ] {
+      refused = chief.get("/draft/missing/{month}")
+      expect conflict(refused) == code and refused.body == office.try_to_prepare(chief, month).body
+    }
+  })
+}

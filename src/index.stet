@@ -8,12 +8,17 @@ import ./contributions { Breakdown, Move }
 import ./rates
 import ./series { Series }
 
+// Some items, and for each month from the base on, whether that item's price was missing.
+pub type Gaps = Map<Code, List<Bool>>
+
 // All that goes into an index apart from its prices. `years` has the weights of each year from
-// `first_year` on, and `tree` has their items and all that are above those.
+// `first_year` on, and `tree` has their items and all that are above those. `gaps` says which
+// prices it estimates.
 pub data Weighting {
   first_year: time.Year,
   years: List<Map<Code, Weight>>,
   tree: Map<Code, Category>,
+  gaps: Gaps = Map(),
 }
 
 pub type PriceTable = Map<YearMonth, Map<Code, Price>>
@@ -37,8 +42,8 @@ fn december_before(year: time.Year) -> YearMonth { YearMonth { year: year - 1, m
 // The month in which the index is 100.
 pub fn Weighting.base(self) -> YearMonth { december_before(@first_year) }
 
-// Whether a release of these weights, whose own month is `last`, uses an item's price in `month`.
-pub fn Weighting.uses_price(self, last: YearMonth, item: Code, month: YearMonth) -> Bool {
+// Whether a release of these weights, whose own month is `last`, needs an item's price in `month`.
+pub fn Weighting.needs_price(self, last: YearMonth, item: Code, month: YearMonth) -> Bool {
   // Each year's weights use the prices from the December before through their own December.
   claim result == any at, weights in @years {
     weights.has(item)
@@ -47,6 +52,19 @@ pub fn Weighting.uses_price(self, last: YearMonth, item: Code, month: YearMonth)
 
   is_link = month.month == 12 and @has_weight(item, month.year + 1)
   month <= last and (@has_weight(item, month.year) or is_link)
+}
+
+pub fn Weighting.has_gap(self, item: Code, month: YearMonth) -> Bool {
+  @gaps.get(item) is some(lacks) and lacks.get(@base().months_until(month)) == true
+}
+
+pub fn Weighting.gaps_in(self, month: YearMonth) -> List<Code> {
+  @gaps.keys().filter(item => @has_gap(item, month))
+}
+
+// A release doesn't use a price that it estimated, even if that's been reported since.
+pub fn Weighting.uses_price(self, last: YearMonth, item: Code, month: YearMonth) -> Bool {
+  @needs_price(last, item, month) and not @has_gap(item, month)
 }
 
 fn Weighting.has_weight(self, item: Code, year: Int) -> Bool {

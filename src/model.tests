@@ -11,8 +11,15 @@ pub const items: List<Code> = ["bread", "fuel", "milk", "rent", "tea"]
 pub const groups: List<Code> = ["all", "food", "dairy", "0-home"]
 
 // `weights` is by year and `prices` by month, and then both are by item. A weight of 0 leaves its
-// item out of that year.
-pub data Model { parents: List<Code>, weights: List<List<Int>>, prices: List<List<Int>> }
+// item out of that year. `gaps` has the item and month of each price that hasn't been reported, and
+// `estimates` are in ten-thousandths.
+pub data Model {
+  parents: List<Code>,
+  weights: List<List<Int>>,
+  prices: List<List<Int>>,
+  gaps: Set<(Int, Int)> = Set(),
+  estimates: Map<(Int, Int), Int> = Map(),
+}
 
 pub fn draw_parent(edit rng: Rng) -> Code { groups[rng.below(groups.size)] }
 
@@ -38,6 +45,17 @@ pub fn draw(edit rng: Rng) -> Model {
   }
 }
 
+// Some prices are late, and some are missing for a season or for over a year.
+pub fn Model.draw_gaps(edit self, edit rng: Rng) {
+  for _ in 0..=rng.below(30) {
+    (item, from) = (rng.below(items.size), rng.below(12 * years + 1))
+    length = if rng.below(4) == 0 { 1 + rng.below(15) } else { 1 }
+    for at in from..min(from + length, 12 * years + 1) { @gaps.add((item, at)) }
+  }
+}
+
+pub fn Model.is_reported(self, item: Int, at: Int) -> Bool { not @gaps.has((item, at)) }
+
 pub fn year_of(at: Int) -> Int { (at - 1) / 12 }
 
 // The draft has the prices and the weights through month `last`.
@@ -59,7 +77,10 @@ pub fn Model.draft(self, last: Int = 12 * years) -> Draft {
 
   for at in 0..=last {
     var prices = Map<Code, Price?>()
-    for item, price in @prices[at] { prices[items[item]] = some(Amount(price)) }
+    for item, price in @prices[at] {
+      if @is_reported(item, at) { prices[items[item]] = some(Amount(price)) }
+    }
+
     _ = draft.change_prices(month_at(at), prices)
   }
 
@@ -81,8 +102,8 @@ pub fn Model.basket(self, code: Code, year: Int) -> List<Int> {
     .filter(item => @weights[year][item] > 0 and @is_under(items[item], code))
 }
 
-// Whether a release whose month is `last` uses an item's price in month `at`.
-pub fn Model.uses_price(self, item: Int, at: Int, last: Int) -> Bool {
+// Whether a release whose month is `last` needs an item's price in month `at`.
+pub fn Model.needs_price(self, item: Int, at: Int, last: Int) -> Bool {
   for year in 0..=year_of(last) {
     if @weights[year][item] > 0 and 12 * year <= at <= min(12 * year + 12, last) { return true }
   }
@@ -90,10 +111,59 @@ pub fn Model.uses_price(self, item: Int, at: Int, last: Int) -> Bool {
   false
 }
 
+pub fn Model.uses_price(self, item: Int, at: Int, last: Int) -> Bool {
+  @needs_price(item, at, last) and @is_reported(item, at)
+}
+
+// A price, reported or estimated, in ten-thousandths.
+fn Model.price(self, item: Int, at: Int) -> Int? {
+  if @is_reported(item, at) { 10_000 * @prices[at][item] } else { @estimates.get((item, at)) }
+}
+
+fn Model.known_price(self, item: Int, at: Int) -> Int { @price(item, at) else panic("it has one") }
+
+fn Model.donors_under(self, group: Code, at: Int) -> List<Int> {
+  @basket(group, year_of(at)).filter(item => {
+    @is_reported(item, at)
+      and @is_reported(item, at - 1)
+      and @price(item, 12 * year_of(at)) is not none
+  })
+}
+
+fn Model.sum_of_relatives(self, donors: [Int], year: Int, at: Int) -> Int {
+  donors.sum(item => {
+    relative = @known_price(item, at).mul_div(100_000_000, @known_price(item, 12 * year), :half_up)
+    @weights[year][item] * (relative else panic("drawn prices are small"))
+  })
+}
+
+// This is in whole numbers, since a float could round a tie the wrong way.
+fn Model.estimate_of(self, item: Int, at: Int) -> Int? {
+  year = year_of(at)
+  if at == 0 or @weights[year][item] == 0 { return none }
+  if List.filled_by(12, back => at - 1 - back).all(month => @estimates.has((item, month))) {
+    return none
+  }
+
+  var group = copy @parents[item]
+  while @donors_under(group, at).is_empty() { group = try @parent(group) }
+  donors = @donors_under(group, at)
+  (now, before) = (@sum_of_relatives(donors, year, at), @sum_of_relatives(donors, year, at - 1))
+  (try @price(item, at - 1)).mul_div(now, before, :half_up)
+}
+
+// Makes every estimate that can be made, afresh.
+pub fn Model.estimate(edit self) {
+  @estimates = Map()
+  for (item, at) in @gaps.keys().sorted_by(gap => gap.1) {
+    if @estimate_of(item, at) is some(units) { @estimates[(item, at)] = units }
+  }
+}
+
 // What a category's items cost in month `at`, if they cost their weights in the year's link month.
 fn Model.cost(self, code: Code, year: Int, at: Int) -> F64 {
   @basket(code, year).sum(item => {
-    F64(@weights[year][item]) * F64(@prices[at][item]) / F64(@prices[12 * year][item])
+    F64(@weights[year][item]) * F64(@known_price(item, at)) / F64(@known_price(item, 12 * year))
   })
 }
 

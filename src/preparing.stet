@@ -1,13 +1,16 @@
 // Turns the draft into a release, or says what the analysts have to mend first.
 import error
+import json { Json }
 import time { YearMonth }
 import ./categories { Category, Code }
-import ./chain { Weight }
+import ./chain { Price, Weight }
 import ./draft { Draft }
+import ./estimates
 import ./index { PriceTable, Prices, Weighting }
 import ./release { Bulletin, Note, Release }
 
 pub const max_years = 100
+const max_listed = 1_000
 
 pub fn prepare(draft: Draft, previous: Release?, month: YearMonth, note: Note) -> Release {
   claim if succeeds { result.bulletin.explains_its_headline() }
@@ -48,6 +51,28 @@ pub fn prepare(draft: Draft, previous: Release?, month: YearMonth, note: Note) -
       )
     }
   }
+}
+
+pub data Missing { month: YearMonth, code: Code, estimate: Price? }
+pub data MissingList is Json { total: Int, missing: List<Missing> }
+
+// The prices that a release for `last` would lack under the draft's weights, newest first.
+pub fn list_missing(draft: Draft, last: YearMonth) -> MissingList {
+  var weighting = weighting_through(draft, last.year)
+  reported = prices_through(draft, weighting.base(), last)
+  weighting.gaps = estimates.find_gaps(weighting, reported, last)
+  prices = estimates.fill(weighting, reported, last)
+
+  var total = 0, missing = List<Missing>()
+  for month in reverse weighting.base().through(last) {
+    codes = weighting.gaps_in(month).sorted()
+    total += codes.size
+    for code in codes.first_items(max_listed - missing.size) {
+      missing.push(Missing { month, code, estimate: prices.get(code, month) })
+    }
+  }
+
+  MissingList { total, missing }
 }
 
 fn prices_through(draft: Draft, base: YearMonth, last: YearMonth) -> PriceTable {

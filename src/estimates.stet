@@ -1,0 +1,102 @@
+// Finds the prices that a release lacks, and estimates them month by month.
+import time { YearMonth }
+import ./categories { Code }
+import ./chain { Price, Weight }
+import ./donors { Donor, Trend }
+import ./index { Gaps, PriceTable, Prices, Weighting }
+
+const max_months_estimated = 12
+
+// The prices that a release for `last` needs, and that haven't been reported.
+pub fn find_gaps(weighting: Weighting, reported: PriceTable, last: YearMonth) -> Gaps {
+  months = weighting.base().through(last)
+  var gaps = Gaps()
+  for code, _ in weighting.tree {
+    lacks = months.map(month => {
+      reported.get(month)?.get(code) is none and weighting.needs_price(last, code, month)
+    })
+
+    if lacks.has(true) { gaps[code] = lacks }
+  }
+
+  gaps
+}
+
+// The items whose gap in `month` has no price of either kind.
+fn unfilled(weighting: Weighting, prices: Prices, month: YearMonth) -> List<Code> {
+  weighting.gaps_in(month).filter(item => prices.get(item, month) is none)
+}
+
+// Estimates each of the weighting's gaps that has no reported price, where that can be done.
+pub fn fill(weighting: Weighting, reported: PriceTable, last: YearMonth) -> Prices {
+  var prices = Prices { reported }
+  for month in weighting.base().through(last) {
+    wanted = unfilled(weighting, prices, month)
+    if not wanted.is_empty() {
+      prices.estimated[month] = estimate_month(weighting, prices, wanted, month)
+    }
+  }
+
+  prices
+}
+
+fn estimate_month(
+  weighting: Weighting,
+  prices: Prices,
+  wanted: [Code],
+  month: YearMonth,
+) -> Map<Code, Price> {
+  var made = Map<Code, Price>()
+  weights = weighting.years.get(month.year - weighting.first_year) else return made
+  trends = trends_by_group(weighting, prices, weights, month)
+  for item in wanted {
+    if not weights.has(item) or is_stale(prices, item, month) { continue }
+    previous = prices.get(item, months_before(month, 1)) else continue
+    above = categories.find(weighting.tree, item).ancestors
+    nearest = above.last_where(group => trends.has(group)) else continue
+    if trends[nearest].apply(previous) is some(price) { made[item] = price }
+  }
+
+  made
+}
+
+// Whether an item's last reported price is too old to estimate from.
+fn is_stale(prices: Prices, item: Code, month: YearMonth) -> Bool {
+  for back in 1..=max_months_estimated {
+    if prices.get_reported(item, months_before(month, back)) is not none { return false }
+  }
+
+  true
+}
+
+// Totals the month's donors up the tree. A group that has none is left out.
+fn trends_by_group(
+  weighting: Weighting,
+  prices: Prices,
+  weights: Map<Code, Weight>,
+  month: YearMonth,
+) -> Map<Code, Trend> {
+  var trends = Map<Code, Trend>()
+  for item, weight in weights {
+    donor = donor_of(prices, item, weight, month) else continue
+    own = donor.trend()
+    for group in categories.find(weighting.tree, item).ancestors {
+      trends[group] = trends.get(group)?.plus(own) else own
+    }
+  }
+
+  trends
+}
+
+fn donor_of(prices: Prices, item: Code, weight: Weight, month: YearMonth) -> Donor? {
+  Donor {
+    weight,
+    now: try prices.get_reported(item, month),
+    before: try prices.get_reported(item, months_before(month, 1)),
+    link: try prices.get(item, months_before(month, month.month)),
+  }
+}
+
+fn months_before(month: YearMonth, count: Int) -> YearMonth {
+  month.plus_months(-count) else panic("a year that has weights is well inside the calendar")
+}
