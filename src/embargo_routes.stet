@@ -74,12 +74,13 @@ fn list(caller: SignedIn<Text>) -> Statuses {
   Statuses { releases: rows.map(((id, pending)) => status_of(people, id, pending)) }
 }
 
-data Preparation is Json { month: YearMonth, note: Note = "" }
+data Preparation is Json { month: YearMonth, note: Note = "", estimate: Bool = false }
 
 // The figures are worked out first, from the draft at one moment, so that other writers don't wait.
 fn prepare(caller: Analyst, request: Request, form: Preparation) -> Response {
   (release, follows, removals) = database.read(request, state => {
-    prepared = preparing.prepare(state.draft, state.archive.latest(), form.month, form.note)
+    prepared =
+      preparing.prepare(state.draft, state.archive.latest(), form.month, form.note, form.estimate)
     (prepared, state.archive.latest_number(), state.draft.removals_so_far())
   })
 

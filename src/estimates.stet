@@ -3,7 +3,7 @@ import time { YearMonth }
 import ./categories { Code }
 import ./chain { Price, Weight }
 import ./donors { Donor, Trend }
-import ./index { Gaps, PriceTable, Prices, Weighting }
+import ./index { Gaps, MissingPrice, PriceTable, Prices, Weighting }
 
 const max_months_estimated = 12
 
@@ -35,6 +35,16 @@ pub fn fill(weighting: Weighting, reported: PriceTable, last: YearMonth) -> Pric
     if not wanted.is_empty() {
       prices.estimated[month] = estimate_month(weighting, prices, wanted, month)
     }
+  }
+
+  prices
+}
+
+// Fills every gap, or fails with the earliest month's first code that can't be estimated.
+pub fn complete(weighting: Weighting, reported: PriceTable, last: YearMonth) -> Prices {
+  prices = fill(weighting, reported, last)
+  for month in weighting.base().through(last) {
+    if unfilled(weighting, prices, month).min() is some(item) { fail MissingPrice { item, month } }
   }
 
   prices

@@ -54,6 +54,14 @@ pub fn Model.draw_gaps(edit self, edit rng: Rng) {
   }
 }
 
+// An index that can be released, if need be with estimates.
+pub fn draw_releasable(edit rng: Rng, has_gaps: Bool) -> Model {
+  var world = draw(edit rng)
+  if has_gaps { world.draw_gaps(edit rng) }
+  world.report_the_rest()
+  world
+}
+
 pub fn Model.is_reported(self, item: Int, at: Int) -> Bool { not @gaps.has((item, at)) }
 
 pub fn year_of(at: Int) -> Int { (at - 1) / 12 }
@@ -158,6 +166,22 @@ pub fn Model.estimate(edit self) {
   for (item, at) in @gaps.keys().sorted_by(gap => gap.1) {
     if @estimate_of(item, at) is some(units) { @estimates[(item, at)] = units }
   }
+}
+
+// Reports the earliest price that's needed and can't be estimated, until there are no more of
+// those.
+pub fn Model.report_the_rest(edit self) {
+  @estimate()
+  while @first_unestimated(12 * years) is some(gap) {
+    _ = @gaps.swap_remove(gap)
+    @estimate()
+  }
+}
+
+pub fn Model.first_unestimated(self, last: Int) -> (Int, Int)? {
+  @gaps.keys()
+    .filter(((item, at)) => @needs_price(item, at, last) and @price(item, at) is none)
+    .min_by(((item, at)) => (at, item))
 }
 
 // What a category's items cost in month `at`, if they cost their weights in the year's link month.

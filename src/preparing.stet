@@ -6,28 +6,31 @@ import ./categories { Category, Code }
 import ./chain { Price, Weight }
 import ./draft { Draft }
 import ./estimates
-import ./index { PriceTable, Prices, Weighting }
+import ./index { PriceTable, Weighting }
 import ./release { Bulletin, Note, Release }
 
 pub const max_years = 100
 const max_listed = 1_000
 
-pub fn prepare(draft: Draft, previous: Release?, month: YearMonth, note: Note) -> Release {
+pub fn prepare(
+  draft: Draft,
+  previous: Release?,
+  month: YearMonth,
+  note: Note,
+  estimate: Bool = false,
+) -> Release {
   claim if succeeds { result.bulletin.explains_its_headline() }
   claim if succeeds {
-    every code, history in result.histories {
-      result.weighting.has_no_jump(
-        Prices { reported: prices_through(draft, result.weighting.base(), month) },
-        code,
-        history.figures.series.levels,
-      )
-    }
+    result.prices_from(prices_through(draft, result.weighting.base(), month)) returns used
+      and every code, history in result.histories {
+        result.weighting.has_no_jump(used, code, history.figures.series.levels)
+      }
   }
 
   claim if succeeds and previous is some(last) {
-    last.rerun(Prices {
-      reported: prices_through(draft, result.weighting.base(), month),
-    }) returns rerun and release.account_for(result.histories, last, rerun)
+    last.prices_from(prices_through(draft, result.weighting.base(), month)) returns repriced
+      and last.rerun(repriced) returns rerun
+      and release.account_for(result.histories, last, rerun)
   }
 
   // A release is built from no price after its own month, and from no later year's weights.
@@ -36,9 +39,13 @@ pub fn prepare(draft: Draft, previous: Release?, month: YearMonth, note: Note) -
       and every priced, _ in prices { priced <= month }
   }
 
-  weighting = weighting_through(draft, month.year)
+  var weighting = weighting_through(draft, month.year)
   if previous is some(last) { require_sequel(last.bulletin, weighting.base(), month) }
   prices = prices_through(draft, weighting.base(), month)
+  if estimate {
+    weighting.gaps = estimates.find_gaps(weighting, prices, month)
+  }
+
   release.build(weighting, prices, month, note, previous) catch failure {
     match failure {
       index.MissingPrice(missing) => fail error.with_field(

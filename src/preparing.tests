@@ -10,13 +10,13 @@ import ./sample { month_at }
 
 type Month = Int where 1 <= it <= 48
 
-fn publish(edit archive: Archive, draft: Draft, last: Int) {
-  archive.add("any", prepare(draft, archive.latest(), month_at(last), ""), Moment.epoch())
+fn publish(edit archive: Archive, draft: Draft, last: Int, estimate: Bool = false) {
+  archive.add("any", prepare(draft, archive.latest(), month_at(last), "", estimate), Moment.epoch())
 }
 
-fn first_release(draft: Draft, last: Int) -> Archive {
+fn first_release(draft: Draft, last: Int, estimate: Bool = false) -> Archive {
   var archive = Archive.new()
-  publish(edit archive, draft, last)
+  publish(edit archive, draft, last, estimate)
   archive
 }
 
@@ -89,10 +89,10 @@ fn is_near<D: Decimal>(shown: D?, exact: F64?, places: Int) -> Bool {
 
 data PeriodReply is Json { change: Figure, average: Figure }
 
-test "every public figure matches a plain model" (last: Month, seed: u64) {
+test "every public figure matches a plain model" (last: Month, has_gaps: Bool, seed: u64) {
   var rng = random.new(seed)
-  world = model.draw(edit rng)
-  archive = first_release(world.draft(), last)
+  world = model.draw_releasable(edit rng, has_gaps)
+  archive = first_release(world.draft(), last, has_gaps)
   var unchecked = figures_in(archive)
   for code in groups + items {
     levels = List.filled_by(last + 1, at => world.level(code, at, last))
@@ -127,11 +127,12 @@ test "every public figure matches a plain model" (last: Month, seed: u64) {
 
 test "a bulletin has its month's figures, and the contributions of a plain model" (
   last: Month,
+  has_gaps: Bool,
   seed: u64,
 ) {
   var rng = random.new(seed)
-  world = model.draw(edit rng)
-  archive = first_release(world.draft(), last)
+  world = model.draw_releasable(edit rng, has_gaps)
+  archive = first_release(world.draft(), last, has_gaps)
   bulletin = ask<Bulletin>(archive, :bulletin("1")) else panic("it's published")
   (figures, month, codes) = (figures_in(archive), "{month_at(last)}", (groups + items).sorted())
 
@@ -212,11 +213,15 @@ test "once prices stop moving, no category's index moves again" (stop: Month, se
 }
 
 // A correction may be published while the draft already has next month's prices.
-test "later prices and weights in the draft leave no trace in a release" (last: Month, seed: u64) {
+test "later prices and weights in the draft leave no trace in a release" (
+  last: Month,
+  has_gaps: Bool,
+  seed: u64,
+) {
   var rng = random.new(seed)
-  world = model.draw(edit rng)
-  expect prepare(world.draft(), none, month_at(last), "")
-    == prepare(world.draft(last), none, month_at(last), "")
+  world = model.draw_releasable(edit rng, has_gaps)
+  expect prepare(world.draft(), none, month_at(last), "", has_gaps)
+    == prepare(world.draft(last), none, month_at(last), "", has_gaps)
 }
 
 test "any year that can have weights can be released" (year: draft.Year) {
@@ -246,7 +251,15 @@ test "the list's pages have every release, newest first" {
 }
 
 // What the analysts do between two releases.
-type Edit = late_price | new_weights | drop_or_add_item | move_item | next_month | next_year
+type Edit =
+  | late_price
+  | gaps_reported
+  | new_weights
+  | drop_or_add_item
+  | move_item
+  | next_month
+  | next_year
+
 type Edits = List<Edit> where it.size <= 3
 type Releases = List<Edits> where 1 <= it.size <= 3
 
@@ -254,6 +267,7 @@ fn apply(edit world: Model, edit last: Int, change: Edit, edit rng: random.Rng) 
   (item, year) = (rng.below(items.size), rng.below(year_of(last) + 1))
   match change {
     :late_price => world.prices[rng.below(last + 1)][item] = model.draw_price(edit rng)
+    :gaps_reported => world.gaps.retain(_ => rng.below(2) == 0)
     :new_weights => world.weights[year] = model.draw_weights(edit rng)
     :drop_or_add_item => {
       edit weights = world.weights[year]
@@ -328,21 +342,23 @@ fn differences(
 test "the account is just the figures that changed, each under its true cause" (
   first_month: Month,
   releases: Releases,
+  has_gaps: Bool,
   seed: u64,
 ) {
   var rng = random.new(seed), last: Int = first_month
-  var world = model.draw(edit rng)
-  var archive = first_release(world.draft(), last)
+  var world = model.draw_releasable(edit rng, has_gaps)
+  var archive = first_release(world.draft(), last, has_gaps)
   for edits in releases {
     (old_world, old_last) = (copy world, last)
     for change in edits { apply(edit world, edit last, change, edit rng) }
+    world.report_the_rest()
     earlier = figures_to_compare(archive, last)
-    publish(edit archive, world.draft(), last)
+    publish(edit archive, world.draft(), last, has_gaps)
 
     // Neither of these knows of any release before it.
-    repriced = Model { ..old_world, prices: world.prices }
-    rerun = figures_to_compare(first_release(repriced.draft(), old_last), last)
-    later = figures_to_compare(first_release(world.draft(), last), last)
+    repriced = Model { ..old_world, prices: world.prices, gaps: world.gaps }
+    rerun = figures_to_compare(first_release(repriced.draft(), old_last, has_gaps), last)
+    later = figures_to_compare(first_release(world.draft(), last, has_gaps), last)
     expect figures_to_compare(archive, last) == later
 
     listed = fields<Listed>(archive, code => :revisions("latest", code))
@@ -353,4 +369,38 @@ test "the account is just the figures that changed, each under its true cause" (
     expect ask<revisions.Account>(archive, :revisions("latest", "all"))
       == bulletin.headline_revisions
   }
+}
+
+// Every item stays in the basket, so the new weights need no further price.
+test "if no price has changed, no revision has late data" (first_month: Month, seed: u64) {
+  var rng = random.new(seed)
+  var world = model.draw(edit rng)
+  world.weights = world.weights.map(_ => items.map(_ => 1 + rng.below(99)))
+  world.draw_gaps(edit rng)
+  world.report_the_rest()
+  var archive = first_release(world.draft(), first_month, estimate: true)
+
+  world.weights = world.weights.map(_ => items.map(_ => 1 + rng.below(99)))
+  world.parents = items.map(_ => model.draw_parent(edit rng))
+  publish(edit archive, world.draft(), min(first_month + rng.below(2), 48), estimate: true)
+  for _, listed in fields<Listed>(archive, code => :revisions("latest", code)) {
+    // A move can empty a group, whose figures are then withdrawn.
+    expect listed.late_data == if listed.kind == "withdrawn" { none } else { some(Figure(0)) }
+  }
+}
+
+test "a refusal names the earliest month that can't be estimated, and its first code" (
+  last: Month,
+  seed: u64,
+) {
+  var rng = random.new(seed), refused: Text? = none
+  var world = model.draw(edit rng)
+  world.draw_gaps(edit rng)
+  world.estimate()
+  _ = prepare(world.draft(), none, month_at(last), "", estimate: true) catch refusal {
+    refused = error.field_of(refusal)
+  }
+
+  expect refused
+    == world.first_unestimated(last).map(((item, at)) => "prices.{month_at(at)}.{items[item]}")
 }

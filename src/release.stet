@@ -4,6 +4,7 @@ import time { YearMonth }
 import ./categories { Code, Name, headline }
 import ./chain { Level }
 import ./contributions { Breakdown }
+import ./estimates
 import ./index { PriceTable, Prices, Weighting }
 import ./rates { Percent, Share }
 import ./revisions { Account, Baseline, Revision, Vintage }
@@ -86,16 +87,18 @@ pub fn build(
 
   // In every series that's published, a level moves only when one of that category's prices does.
   claim if succeeds {
-    every code, history in result.histories {
-      result.weighting.has_no_jump(Prices { reported }, code, history.figures.series.levels)
+    result.prices_from(reported) returns used and every code, history in result.histories {
+      result.weighting.has_no_jump(used, code, history.figures.series.levels)
     }
   }
 
   claim if succeeds and previous is some(last) {
-    last.rerun(Prices { reported }) returns rerun and account_for(result.histories, last, rerun)
+    last.prices_from(reported) returns repriced
+      and last.rerun(repriced) returns rerun
+      and account_for(result.histories, last, rerun)
   }
 
-  prices = Prices { reported }
+  prices = estimates.complete(weighting, reported, month)
   shares = weighting.years.map(weights => shares_of(weighting, weights))
   var histories = Map<Code, History>()
   compiled = weighting.compile(prices, month)
@@ -114,7 +117,7 @@ pub fn build(
 
   var bulletin = bulletin_of(weighting, prices, histories, month, note)
   if previous is some(last) {
-    add_baselines(edit histories, bulletin, last, prices)
+    add_baselines(edit histories, bulletin, last, last.prices_from(reported))
     bulletin.headline_revisions = histories[headline].account()
     bulletin.revised_categories =
       histories.keys().filter(code => histories[code].baseline is not none).sorted()
@@ -155,6 +158,11 @@ pub spec fn account_for(
       and previous.histories.get(code) is some(was)
       and history.is_compared_with(was.figures, series)
   }
+}
+
+// Today's reported prices, with those of this release's estimates that still have none made afresh.
+pub fn Release.prices_from(self, reported: PriceTable) -> Prices {
+  estimates.complete(@weighting, reported, @bulletin.month)
 }
 
 // Works a release out again with today's prices, which tells late data from new weights.

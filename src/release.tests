@@ -85,3 +85,16 @@ test "two items that each add 0.125 points are both shown as 0.13" {
   expect parts.map(part => "{part.code} {part.contribution}")
     == ["food 0.46", "rent 0.13", "bread 0.33", "milk 0.13"]
 }
+
+test "a correction is refused if the last release's estimate can't be made afresh" {
+  var prices = prices_of(List.filled(2, [1, 1_000_000_000_000, 1]))
+  _ = prices[month_at(1)].swap_remove("milk")
+  var weighting = weighting_of([[1, 1, 1]])
+  weighting.gaps = estimates.find_gaps(weighting, prices, month_at(1))
+  first = build(weighting, prices, month_at(1), "")
+
+  prices[month_at(1)]["bread"] = 2
+  expect build(weighting_of([[1, 0, 1]]), prices, month_at(1), "", first) fails index.MissingPrice(
+    missing
+  ) and missing == index.MissingPrice { item: "milk", month: month_at(1) }
+}

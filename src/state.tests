@@ -248,3 +248,30 @@ test "chiefs keep their order of appointment" {
   saved_state.run_rules(before, State { appointed: order.words().map(id => "{id}") }, edit tx)
   expect (tx.broken_rule is none) == is_allowed
 }
+
+test "a price that a release estimated can be entered and removed again" (
+  last: Month,
+  is_published: Bool,
+  seed: u64,
+) {
+  var rng = random.new(seed), tx = saved_state.fake_tx("chief", due, access.chief_rank)
+  world = model.draw_releasable(edit rng, has_gaps: true)
+  var state = State { draft: world.draft() }
+  prepared = preparing.prepare(state.draft, none, month_at(last), "", estimate: true)
+  if is_published {
+    state.archive.add("any", prepared, due)
+  } else {
+    _ = state.embargo.hold(edit tx, prepared)
+  }
+
+  item = rng.below(model.items.size)
+  removal: Map<Code, Price?> = Map.of_pairs([(model.items[item], none)])
+  for at in 0..=12 * model.years {
+    state.change_prices(month_at(at), Map.of_pairs([(model.items[item], 1)]))
+    if world.uses_price(item, at, last) {
+      expect state.change_prices(month_at(at), removal) fails error.Error { status: 409, .. }
+    } else {
+      state.change_prices(month_at(at), removal)
+    }
+  }
+}
