@@ -215,6 +215,13 @@ pub fn Model.weight(self, code: Code, year: Int) -> F64? {
   100.0 * @cost(code, year, 12 * year) / @cost("all", year, 12 * year)
 }
 
+pub fn Model.estimated_weight(self, code: Code, at: Int) -> F64? {
+  (weights, basket) = (@weights[year_of(at)], @basket(code, year_of(at)))
+  estimated = basket.filter(item => @estimates.has((item, at)))
+  if estimated.is_empty() { return none }
+  100.0 * F64(estimated.sum(item => weights[item])) / F64(basket.sum(item => weights[item]))
+}
+
 // The percentage points that a category added to the headline after month `from`, or none if it was
 // out of the basket all that time.
 pub fn Model.contribution(self, code: Code, from: Int, last: Int) -> F64? {

@@ -101,6 +101,7 @@ test "every public figure matches a plain model" (last: Month, has_gaps: Bool, s
       exact.push(("{month_at(at)}", "index", level, 6))
       exact.push(("{month_at(at)}", "monthly_change", growth(levels, at - 1, at), 2))
       exact.push(("{month_at(at)}", "annual_change", growth(levels, at - 12, at), 2))
+      exact.push(("{month_at(at)}", "estimated_weight", world.estimated_weight(code, at), 4))
     }
 
     averages =
@@ -146,6 +147,8 @@ test "a bulletin has its month's figures, and the contributions of a plain model
     expect figures.get((line.code, month, "monthly_change")) == figure(line.monthly_change)
     expect figures.get((line.code, month, "annual_change"))
       == line.annual_change.map(it => figure(it))
+    expect figures.get((line.code, month, "estimated_weight"))
+      == line.estimated_weight.map(it => figure(it))
   }
 
   expect bulletin.monthly_contributions[0].total == bulletin.headline.monthly_change
@@ -291,6 +294,7 @@ data Listed is Json {
 // All the latest release's figures that a release for month `next` gives again.
 fn figures_to_compare(archive: Archive, next: Int) -> Figures {
   var figures = figures_in(archive)
+  figures.retain((key, _) => key.2 != "estimated_weight")  // A change in that isn't a revision.
 
   // A new field won't compile until it's listed here. Those that are ignored have no new figures.
   Bulletin {

@@ -60,7 +60,14 @@ fn find_history(archive: Archive, release: Str, code: Code) -> (Int, History) {
   (number, error.found(archive.histories.get((number, code))))
 }
 
-data MonthRow { month: YearMonth, index: Level, monthly_change: Percent?, annual_change: Percent? }
+data MonthRow {
+  month: YearMonth,
+  index: Level,
+  monthly_change: Percent?,
+  annual_change: Percent?,
+  estimated_weight: Share?,
+}
+
 data YearRow { year: Int, weight: Share, average: Level?, average_change: Percent? }
 
 data HistoryReply is Json {
@@ -72,13 +79,15 @@ data HistoryReply is Json {
 }
 
 fn show_history(archive: Archive, release: Str, code: Code) -> HistoryReply {
-  (number, History { name, figures, .. }) = find_history(archive, release, code)
+  (number, history) = find_history(archive, release, code)
+  History { name, figures, .. } = history
   series = figures.series
   months = series.months().filter_map(month => MonthRow {
     month,
     index: try series.level(month),
     monthly_change: series.monthly_change(month),
     annual_change: series.annual_change(month),
+    estimated_weight: history.estimated_weight(month),
   })
 
   years = series.years().filter_map(year => YearRow {

@@ -2,7 +2,7 @@
 import json { Json }
 import time { YearMonth }
 import ./categories { Code, Name, headline }
-import ./chain { Level }
+import ./chain { Level, Weight }
 import ./contributions { Breakdown }
 import ./estimates
 import ./index { PriceTable, Prices, Weighting }
@@ -21,6 +21,7 @@ pub data Line {
   index: Level,
   monthly_change: Percent,
   annual_change: Percent?,
+  estimated_weight: Share? = none,
 }
 
 // `annual_contributions` is empty until the index is a year old.
@@ -60,7 +61,18 @@ spec fn Line.is_end_of(self, levels: [Level?]) -> Bool {
 }
 
 // A category's whole past, as this release has it. It has a baseline only if it's been revised.
-pub data History { name: Name, figures: Vintage, baseline: Baseline? = none }
+// `estimated_weights` aren't among its figures, since a change in one isn't a revision. They line
+// up with its levels, or are empty if nothing was estimated.
+pub data History {
+  name: Name,
+  figures: Vintage,
+  baseline: Baseline? = none,
+  estimated_weights: List<Share?> = [],
+}
+
+pub fn History.estimated_weight(self, month: YearMonth) -> Share? {
+  try @estimated_weights.get(@figures.series.base.months_until(month))
+}
 
 pub fn History.account(self) -> Account { @baseline?.account(@figures) else Account {} }
 
@@ -99,7 +111,8 @@ pub fn build(
   }
 
   prices = estimates.complete(weighting, reported, month)
-  shares = weighting.years.map(weights => shares_of(weighting, weights))
+  totals = weighting.years.map(weights => totals_of(weighting, weights))
+  estimated = estimated_weights_of(weighting, totals, prices.estimated, month)
   var histories = Map<Code, History>()
   compiled = weighting.compile(prices, month)
   for code, series in compiled {
@@ -111,8 +124,12 @@ pub fn build(
         and weighting.has_no_jump(prices, other, history.figures.series.levels)
     }
 
-    figures = Vintage { series, weights: shares.map(year => year.get(code)) }
-    histories[code] = History { name: categories.find(weighting.tree, code).name, figures }
+    weights = totals.map(year => year.get(code).map(total => share_of(total, year[headline])))
+    histories[code] = History {
+      name: categories.find(weighting.tree, code).name,
+      figures: Vintage { series, weights },
+      estimated_weights: estimated.get(code) else [],
+    }
   }
 
   var bulletin = bulletin_of(weighting, prices, histories, month, note)
@@ -227,7 +244,7 @@ fn add_baselines(
 }
 
 // Totals one year's weights up the tree.
-fn shares_of(weighting: Weighting, weights: Map<Code, chain.Weight>) -> Map<Code, Share> {
+fn totals_of(weighting: Weighting, weights: Map<Code, Weight>) -> Map<Code, i128> {
   var totals = Map<Code, i128>()
   for item, weight in weights {
     for code in categories.find(weighting.tree, item).ancestors + [item] {
@@ -235,10 +252,35 @@ fn shares_of(weighting: Weighting, weights: Map<Code, chain.Weight>) -> Map<Code
     }
   }
 
-  whole = totals[headline]
-  Map.of_pairs(totals.map((code, total) => {
-    (code, Share.units(Int((2 * total * Share(100).units + whole) / (2 * whole))))
-  }))
+  totals
+}
+
+fn share_of(part: i128, whole: i128) -> Share {
+  Share.units(Int((2 * part * Share(100).units + whole) / (2 * whole)))
+}
+
+// How much of a category's own weight was estimated in each month, for those that have an estimate.
+// `totals` has each year's.
+fn estimated_weights_of(
+  weighting: Weighting,
+  totals: [Map<Code, i128>],
+  estimated: PriceTable,
+  last: YearMonth,
+) -> Map<Code, List<Share?>> {
+  months = weighting.base().through(last)
+  var found = Map<Code, List<Share?>>()
+  for at, month in months {
+    made = estimated.get(month) else continue
+    year = month.year - weighting.first_year
+    var weights = copy weighting.years[year]
+    weights.retain((item, _) => made.has(item))
+    for code, part in totals_of(weighting, weights) {
+      edit shares = found.get_or_insert_by(code, () => List.filled(months.size, none))
+      shares[at] = share_of(part, totals[year][code])
+    }
+  }
+
+  found
 }
 
 // Returns none for a category that's out of this year's basket.
@@ -255,6 +297,7 @@ fn History.line(self, code: Code, take parent: Code?) -> Line? {
     index: series.level(month) else panic("a category that has a weight has a level"),
     monthly_change: series.monthly_change(month) else panic("a level follows its link"),
     annual_change: series.annual_change(month),
+    estimated_weight: @estimated_weight(month),
   }
 }
 

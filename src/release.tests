@@ -98,3 +98,13 @@ test "a correction is refused if the last release's estimate can't be made afres
     missing
   ) and missing == index.MissingPrice { item: "milk", month: month_at(1) }
 }
+
+test "an estimated weight that rounds to 0 is still shown" {
+  var prices = prices_of(List.filled(2, [1, 1, 1]))
+  _ = prices[month_at(1)].swap_remove("milk")
+  var weighting = weighting_of([[1_999_999, 1, 1]])
+  weighting.gaps = estimates.find_gaps(weighting, prices, month_at(1))
+  bulletin = build(weighting, prices, month_at(1), "").bulletin
+  expect bulletin.headline.estimated_weight == 0
+  expect bulletin.categories.map(line => line.estimated_weight) == [none, 0.0001, 100, none]
+}
