@@ -1,5 +1,6 @@
 // Runs the largest index that the limits allow through the built server: 1,000 categories, 8 levels
 // deep, over 100 years. It's published, revised from its first month on, and read after a kill.
+// That's done with every price reported, with the most donors, and with the most estimates.
 //
 // This starts in an empty folder, with the program's path in PROGRAM and its address in URL.
 import exec
@@ -20,12 +21,13 @@ fn check(holds: Bool, what: Str) {
 }
 
 // Starts the server, and waits until it says that it's ready.
-fn start() -> exec.Child {
+fn start(folder: Setting) -> exec.Child {
   program = settings.program("PROGRAM") else panic("PROGRAM isn't set")
   options = exec.Start {
     output: :pipe,
     overrides: exec.any_environment(),
     settings: [
+      exec.EnvVar { name: "DATA", value: folder },
       exec.EnvVar { name: "CHIEF_NAME", value: "chief" },
       exec.EnvVar { name: "CHIEF_PASSWORD", value: password },
     ],
@@ -45,9 +47,9 @@ fn read(api: web.Client, path: Url) -> json.Doc { json.parse(api.get(path).body)
 
 fn item_code(number: Int) -> Text { "item-{number.zero_pad(35)}" }
 
-// A body that gives every item a number.
-fn for_every_item(field: Str, value: fn(Int) -> Int) -> Text {
-  values = Map.of_pairs(List.filled_by(items, number => (item_code(number), value(number))))
+// A body that gives a number to each of the first `count` items.
+fn for_items(count: Int, field: Str, value: fn(Int) -> Int) -> Text {
+  values = Map.of_pairs(List.filled_by(count, number => (item_code(number), value(number))))
   json.object().put(field, values).finish()
 }
 
@@ -73,7 +75,8 @@ fn add_tree(api: web.Client) {
 
 fn set_weights(api: web.Client, spread: Int) {
   for year in first_year..=last_year {
-    weights = for_every_item(
+    weights = for_items(
+      items,
       "weights",
       number => 1_000_000_000_000 - (number + year) % spread * 1_000_000_000,
     )
@@ -81,10 +84,12 @@ fn set_weights(api: web.Client, spread: Int) {
   }
 }
 
-// Sets the prices of the month that's `at` months after the base.
-fn set_prices(api: web.Client, at: Int, offset: Int) {
+// Sets the prices of the month that's `at` months after the base. The last `late` items have one
+// only when they've been estimated for twelve months.
+fn set_prices(api: web.Client, at: Int, offset: Int, late: Int) {
   month = YearMonth { year: first_year - 1, month: 12 }.plus_months(at) else panic("that's a month")
-  prices = for_every_item("prices", number => (offset + at * (1 + number % 90)) * 1_000_000)
+  count = if at % 13 == 0 { items } else { items - late }
+  prices = for_items(count, "prices", number => (offset + at * (1 + number % 90)) * 1_000_000)
   _ = send(api, "PATCH", "/draft/prices/{month}", prices)
 }
 
@@ -100,9 +105,18 @@ fn check_prices_stay(api: web.Client) {
   Log.line("refused a removal in {Clock.now() - started}")
 }
 
-fn publish(api: web.Client) {
+fn check_missing(api: web.Client, total: Int) {
   started = Clock.now()
-  prepared = send(api, "POST", "/embargo", json.object().put("month", "{last_year}-12").finish())
+  listed = read(api, "/draft/missing/{last_year}-12")
+  check(listed.at("total").int() == total, "every missing price is counted")
+  check(listed.at("missing").items().count() == min(total, 1_000), "at most 1,000 are listed")
+  Log.line("found {total} missing prices in {Clock.now() - started}")
+}
+
+fn publish(api: web.Client, estimate: Bool) {
+  form = json.object().put("month", "{last_year}-12").put("estimate", estimate)
+  started = Clock.now()
+  prepared = send(api, "POST", "/embargo", form.finish())
   id = json.parse(prepared).at("id").text()
   Log.line("prepared in {Clock.now() - started}")
   _ = api.request("/embargo/{id}/look", web.Request { method: "POST" })
@@ -123,10 +137,10 @@ fn publish(api: web.Client) {
   Log.line("published {Clock.now() - publish_at} after its time")
 }
 
-fn main() {
+fn run(folder: Setting, late: Int) {
   url = settings.url("URL") else panic("URL isn't set")
   public = web.Client { site: web.site(url), timeout: 120s }
-  var chief = copy public, server = start()
+  var chief = copy public, server = start(folder)
   login = json.object().put("name", "chief").put("password", password).finish()
   token = json.parse(send(public, "POST", "/login", login)).at("token").text()
   chief.auth = web.bearer_from_secret(copy token, url)
@@ -137,16 +151,18 @@ fn main() {
   check(refused.status() == some(409), "one more category is refused")
 
   set_weights(chief, 900)
-  for at in 0..=12 * (last_year - first_year + 1) { set_prices(chief, at, 1_000) }
-  publish(chief)
+  check_missing(chief, 1_201 * items)
+  for at in 0..=12 * (last_year - first_year + 1) { set_prices(chief, at, 1_000, late) }
+  check_missing(chief, 1_108 * late)
+  publish(chief, estimate: late > 0)
   first = public.get("/releases/1").body
 
-  set_prices(chief, 0, 1_001)
+  set_prices(chief, 0, 1_001, late)
   set_weights(chief, 700)
-  publish(chief)
+  publish(chief, estimate: late > 0)
 
   _ = exec.stop(server, :kill, 0s)
-  server = start()
+  server = start(folder)
   check(public.get("/releases/1").body == first, "the first release is as it was")
   check_prices_stay(chief)
   newest = read(chief, "/access-log").at("looks").item(0).at("number").int()
@@ -155,9 +171,18 @@ fn main() {
   check(revised == 1 + groups + items, "every category is revised")
   history = read(public, "/releases/2/categories/all")
   check(history.at("years").items().count() == 100, "every year is there")
+  estimated =
+    history.at("months").items().filter(row => row.at("estimated_weight").opt_float() is not none)
+  check(estimated.size == if late > 0 { 1_108 } else { 0 }, "every month with estimates says so")
   account = read(public, "/releases/2/categories/all/revisions")
   check(account.at("months").items().count() == 1_200, "every month is revised")
 
   _ = public.get("/releases/2/categories/all/period?from={first_year}-01&to={last_year}-12")
   check(exec.stop(server, :term, 30s) is :exited(0), "the server stops cleanly")
+}
+
+fn main() {
+  run("all-reported", late: 0)
+  run("most-donors", late: 1)
+  run("most-estimates", late: items - 1)
 }
