@@ -1,4 +1,5 @@
 // Tests of the whole server: crashes, races, and generated requests to every route.
+import json
 import tasks
 import server/access_test { Customer }
 import server/request_search
@@ -6,6 +7,8 @@ import server/scenarios { Reply, TestClient, anonymous, becomes_true, kill, star
 import ./office {
   chief_settings, draft_january, hire, in_use, log_in, prepare, remove_price, schedule, set_prices,
 }
+import ./preparing
+import ./sample { month_at }
 
 with scenarios
 
@@ -282,5 +285,193 @@ test "January is withdrawn, published and corrected, and then the chief is repla
     expect anonymous().post("/join", acceptance).status() == 204
     expect office.conflict(next.client.delete("/people/{next.id}")) == "yourself"
     expect next.client.delete("/people/{first_id}").status() == 204
+  })
+}
+
+fn try_to_estimate(analyst: TestClient, month: Str) -> Reply {
+  analyst.post("/embargo", json.object().put("month", month).put("estimate", true).finish())
+}
+
+// Returns the release's path.
+fn estimate(analyst: TestClient, month: Str) -> Text {
+  "/embargo/{try_to_estimate(analyst, month).text_at("id")}"
+}
+
+// Returns the field of a 409 `missing_price`.
+fn missing_price(reply: Reply) -> Text {
+  expect office.conflict(reply) == "missing_price"
+  reply.text_at("field")
+}
+
+fn missing_list(analyst: TestClient, month: Str) -> List<Text> {
+  listed = json.decode<preparing.MissingList>(analyst.get("/draft/missing/{month}").body)
+  expect listed.total == listed.missing.size
+  listed.missing.map(it => "{it.month} {it.code} {it.estimate.map(price => "{price}") else "-"}")
+}
+
+// The latest release's revision of a category's index, in one row of its account.
+fn revised_index(code: Str, row: Int) -> Text {
+  account = anonymous().get("/releases/latest/categories/{code}/revisions")
+  steps = ["before", "late_data", "new_weights", "after"]
+  figures = steps.map(step => account.json_at("months.{row}.index.{step}"))
+  "{account.text_at("months.{row}.month")} {figures.join(" ")}"
+}
+
+// The `estimated_weight` of each row in one of a reply's lists.
+fn estimated_weights(reply: Reply, list: Str) -> List<F64?> {
+  json.parse(reply.body).at(list).items().map(row => row.at("estimated_weight").opt_float())
+}
+
+fn history(code: Str) -> Reply { anonymous().get("/releases/latest/categories/{code}") }
+
+test "milk and plums are estimated, and then arrive, are reweighted and leave" {
+  with_server(() => {
+    chief = log_in("chief")
+    (ann, minister) = (hire(chief, "ann", "analyst"), hire(chief, "minister", "official"))
+    office.add_tree(chief)
+    expect office.put_category(chief, "fruit", "group", "food").status() == 204
+    expect office.put_category(chief, "plums", "item", "fruit").status() == 204
+    codes = ["all", "bread", "food", "fruit", "milk", "plums", "rent"]
+    office.set_weights(chief, 2026, `{"bread":3,"milk":1,"plums":1,"rent":5}`)
+    set_prices(chief, "2025-12", `{"bread":2,"milk":1,"plums":4,"rent":800}`)
+    set_prices(chief, "2026-01", `{"bread":2.2,"rent":808}`)
+    set_prices(chief, "2026-02", `{"bread":2.31,"milk":1.5,"rent":808}`)
+
+    // The office sees what's missing, and what can be estimated.
+    estimable: List<Text> = ["2026-02 plums 4.6200", "2026-01 milk 1.1000", "2026-01 plums 4.4000"]
+    expect missing_list(ann.client, "2026-02") == estimable
+    march = missing_list(chief, "2026-03")
+    expect march[..4] == ["bread", "milk", "plums", "rent"].map(code => "2026-03 {code} -")
+    expect march[4..] == estimable
+    expect chief.get("/draft/missing/2026-03").json_at("missing.0")
+      == `{"month":"2026-03","code":"bread"}`
+    expect office.conflict(chief.get("/draft/missing/2027-01")) == "missing_weights"
+    expect minister.client.get("/draft/missing/2026-02").status() == 403
+    expect anonymous().get("/draft/missing/2026-02").status() == 401
+    expect missing_price(office.try_to_prepare(chief, "2026-01")) == "prices.2026-01.milk"
+    expect missing_price(try_to_estimate(chief, "2026-03")) == "prices.2026-03.bread"
+
+    // A look and the public see how much was estimated, and the draft is left alone.
+    path = estimate(ann.client, "2026-01")
+    expect chief.post("{path}/look", "").json_at("headline.estimated_weight") == "20.0000"
+    first = publish_held(chief, path)
+    expect first.json_at("headline.index") == "105.500000"
+    expect first.json_at("headline.monthly_change") == "5.50"
+    expect first.json_at("monthly_contributions.0.parts")
+      == `[{"code":"food","contribution":5.00},{"code":"rent","contribution":0.50}]`
+    expect first.json_at("headline.estimated_weight") == "20.0000"
+    expect estimated_weights(first, "categories") == [none, 40.0, 100.0, 100.0, 100.0, none]
+    expect codes.all(code => estimated_weights(history(code), "months")[0] is none)
+    expect chief.get("/draft/prices/2026-01").json_at("prices")
+      == `{"bread":2.2000,"rent":808.0000}`
+
+    // A late price can be removed until a release uses it, and then counts as late data.
+    set_prices(chief, "2026-01", `{"milk":1.2}`)
+    expect remove_price(chief, "2026-01", "milk").status() == 204
+    set_prices(chief, "2026-01", `{"milk":1.2}`)
+    held = estimate(chief, "2026-02")
+    expect in_use(remove_price(chief, "2026-01", "milk")) == "prices.milk"
+    expect publish_held(chief, held).json_at("headline.index") == "112.562500"
+    expect missing_list(chief, "2026-02") == ["2026-02 plums 4.9650", "2026-01 plums 4.5000"]
+    expect estimated_weights(history("all"), "months") == [none, 10.0, 10.0]
+    expect revised_index("all", 0) == "2026-01 105.500000 1.250000 0.000000 106.750000"
+    expect anonymous().get("/releases/1").body == first.body
+
+    // An estimate that only the weights change counts as new weights.
+    office.set_weights(chief, 2026, `{"bread":1,"milk":3,"plums":1,"rent":5}`)
+    expect publish_held(chief, estimate(chief, "2026-02")).int_at("number") == 3
+    expect revised_index("plums", 1) == "2026-02 124.125000 0.000000 17.250000 141.375000"
+    expect revised_index("all", 1) == "2026-02 112.562500 0.000000 8.625000 121.187500"
+
+    // A price that's just what was estimated revises nothing.
+    set_prices(chief, "2026-01", `{"plums":4.7}`)
+    fourth = publish_held(chief, estimate(chief, "2026-02"))
+    expect fourth.json_at("revised_categories") == "[]"
+    headline = history("all")
+    expect estimated_weights(headline, "months") == [none, none, 10.0]
+    kill()
+    start([])
+    expect anonymous().get("/releases/4").body == fourth.body
+      and history("all").body == headline.body
+
+    // The last release's estimates are made afresh, even for one that asks for none.
+    office.set_weights(chief, 2026, `{"bread":1,"milk":3,"rent":6}`)
+    expect missing_list(chief, "2026-02").is_empty()
+    expect not office.publish(chief, "2026-02").contains("estimated_weight")
+    for code in ["plums", "fruit"] {
+      expect anonymous().get("/releases/5/categories/{code}/revisions").json_at("months.2.index")
+        == `{"kind":"withdrawn","before":141.375000}`
+    }
+
+    expect revised_index("all", 1) == "2026-02 121.187500 0.000000 -4.037500 117.150000"
+    expect not codes.any(code => history(code).contains("estimated_weight"))
+  })
+}
+
+test "plums are estimated for twelve months at most, and tea not before it has a weight" {
+  with_server(() => {
+    chief = log_in("chief")
+    for item in ["bread", "plums"] {
+      expect office.put_category(chief, item, "item", "all").status() == 204
+    }
+
+    office.set_weights(chief, 2025, `{"bread":1,"plums":1}`)
+    office.set_weights(chief, 2026, `{"bread":1,"plums":3}`)
+    set_prices(chief, "2024-12", `{"bread":2,"plums":4}`)
+    for at in 1..=13 { set_prices(chief, "{month_at(at)}", `{"bread":2.5}`) }
+
+    year = List.filled_by(12, back => "{month_at(12 - back)} plums 5.0000")
+    expect missing_list(chief, "2026-01") == ["2026-01 plums -"] + year
+    expect missing_price(try_to_estimate(chief, "2026-01")) == "prices.2026-01.plums"
+    set_prices(chief, "2026-01", `{"plums":5}`)
+    first = publish_held(chief, estimate(chief, "2026-01"))
+    expect first.json_at("headline.index") == "125.000000"
+    expect first.json_at("headline.monthly_change") == "0.00"
+    expect estimated_weights(history("all"), "months")[12..] == [50.0, none]
+
+    expect office.put_category(chief, "tea", "item", "all").status() == 204
+    office.set_weights(chief, 2026, `{"bread":1,"plums":3,"tea":1}`)
+    for month in ["2025-11", "2026-01"] { set_prices(chief, month, `{"tea":3}`) }
+    expect missing_price(try_to_estimate(chief, "2026-01")) == "prices.2025-12.tea"
+    expect missing_list(chief, "2026-01") == year[..1] + ["2025-12 tea -"] + year[1..]
+  })
+}
+
+test "a price that arrives during a preparation is either used and kept, or estimated and free" {
+  with_server(() => {
+    chief = log_in("chief")
+    draft_january(chief)
+    set_prices(chief, "2026-01", `{"milk":null}`)
+    (path, _) = simulate(only: [], () => {
+      tasks.all(() => estimate(chief, "2026-01"), () => set_prices(chief, "2026-01", `{"milk":1}`))
+    })
+
+    bulletin = chief.post("{path}/look", "")
+    outcome = (
+      bulletin.json_at("headline.monthly_change"),
+      bulletin.contains("estimated_weight"),
+      remove_price(chief, "2026-01", "milk").status(),
+    )
+    expect outcome is ("3.50", false, 409) | ("4.75", true, 204)
+  })
+}
+
+test "a price that's removed during a preparation is estimated, or one of the two is refused" {
+  with_server(() => {
+    chief = log_in("chief")
+    draft_january(chief)
+    (preparation, removal) = simulate(only: [], () => {
+      tasks.all(
+        () => try_to_estimate(chief, "2026-01"),
+        () => remove_price(chief, "2026-01", "milk"),
+      )
+    })
+
+    if preparation.status() == 201 {
+      bulletin = chief.post("/embargo/{preparation.text_at("id")}/look", "")
+      expect (removal.status(), bulletin.contains("estimated_weight")) is (409, false) | (204, true)
+    } else {
+      expect removal.status() == 204 and office.conflict(preparation) == "overtaken"
+    }
   })
 }
