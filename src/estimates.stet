@@ -1,4 +1,6 @@
 // Finds the prices that a release lacks, and estimates them month by month.
+part estimates_spec
+
 import time { YearMonth }
 import ./categories { Code }
 import ./chain { Price, Weight }
@@ -9,12 +11,29 @@ const max_months_estimated = 12
 
 // The prices that a release for `last` needs, and that haven't been reported.
 pub fn find_gaps(weighting: Weighting, reported: PriceTable, last: YearMonth) -> Gaps {
+  claim every code, lacks in result {
+    every month, items in reported {
+      not (items.has(code) and lacks.get(weighting.months_through(month)) == true)
+    }
+  }
+
   months = weighting.base().through(last)
+  prove every at, month in months { weighting.months_through(month) == at }
   var gaps = Gaps()
   for code, _ in weighting.tree {
+    invariant every item, found in gaps {
+      every month, items in reported {
+        not (items.has(item) and found.get(weighting.months_through(month)) == true)
+      }
+    }
+
     lacks = months.map(month => {
       reported.get(month)?.get(code) is none and weighting.needs_price(last, code, month)
     })
+
+    prove every month, items in reported {
+      not (items.has(code) and lacks.get(weighting.months_through(month)) == true)
+    }
 
     if lacks.has(true) { gaps[code] = lacks }
   }
@@ -29,11 +48,20 @@ fn unfilled(weighting: Weighting, prices: Prices, month: YearMonth) -> List<Code
 
 // Estimates each of the weighting's gaps that has no reported price, where that can be done.
 pub fn fill(weighting: Weighting, reported: PriceTable, last: YearMonth) -> Prices {
+  claim identical(result.reported, reported) and are_sound(weighting, result)
+
   var prices = Prices { reported }
-  for month in weighting.base().through(last) {
+  months = weighting.base().through(last)
+  prove every at, month in months { weighting.months_through(month) == at }
+  for at, month in months {
+    invariant identical(prices.reported, reported) and are_sound(weighting, prices)
+    invariant every done, _ in prices.estimated { weighting.months_through(done) < at }
+
     wanted = unfilled(weighting, prices, month)
     if not wanted.is_empty() {
+      spec before = prices
       prices.estimated[month] = estimate_month(weighting, prices, wanted, month)
+      proof stay_sound(weighting, before, prices, month)
     }
   }
 
@@ -42,6 +70,10 @@ pub fn fill(weighting: Weighting, reported: PriceTable, last: YearMonth) -> Pric
 
 // Fills every gap, or fails with the earliest month's first code that can't be estimated.
 pub fn complete(weighting: Weighting, reported: PriceTable, last: YearMonth) -> Prices {
+  claim if succeeds {
+    identical(result.reported, reported) and are_sound(weighting, result)
+  }
+
   prices = fill(weighting, reported, last)
   for month in weighting.base().through(last) {
     if unfilled(weighting, prices, month).min() is some(item) { fail MissingPrice { item, month } }
@@ -56,6 +88,12 @@ fn estimate_month(
   wanted: [Code],
   month: YearMonth,
 ) -> Map<Code, Price> {
+  claim every item, estimate in result {
+    wanted.has(item)
+      and weighting.has_weight(item, month.year)
+      and moves_only_with_donors(weighting, prices, item, month, estimate)
+  }
+
   var made = Map<Code, Price>()
   weights = weighting.years.get(month.year - weighting.first_year) else return made
   trends = trends_by_group(weighting, prices, weights, month)
@@ -86,16 +124,49 @@ fn trends_by_group(
   weights: Map<Code, Weight>,
   month: YearMonth,
 ) -> Map<Code, Trend> {
+  proved require identical(weighting.years.get(month.year - weighting.first_year), some(weights))
+  claim every group: Code {
+    result.has(group) == has_donors(weighting, prices, group, month)
+  }
+
+  claim every group, trend in result {
+    if donors_stand_still(weighting, prices, group, month) { trend.is_flat() }
+  }
+
   var trends = Map<Code, Trend>()
   for item, weight in weights {
-    donor = donor_of(prices, item, weight, month) else continue
-    own = donor.trend()
-    for group in categories.find(weighting.tree, item).ancestors {
-      trends[group] = trends.get(group)?.plus(own) else own
+    invariant every group, trend in trends {
+      has_donors(weighting, prices, group, month)
+        and if donors_stand_still(weighting, prices, group, month) { trend.is_flat() }
     }
+
+    invariant every other: Code {
+      every group: Code {
+        if is_donor(weighting, prices, other, group, month) {
+          _rest.has(other) or trends.has(group)
+        }
+      }
+    }
+
+    donor = donor_of(prices, item, weight, month) else continue
+    add_up(edit trends, categories.find(weighting.tree, item).ancestors, donor.trend())
   }
 
   trends
+}
+
+fn add_up(edit trends: Map<Code, Trend>, groups: [Code], own: Trend) {
+  claim every group: Code {
+    trends.has(group) == ((old trends).has(group) or groups.has(group))
+  }
+
+  claim every group, trend in trends {
+    trend.is_flat()
+      or (groups.has(group) and not own.is_flat())
+      or ((old trends).get(group) is some(was) and not was.is_flat())
+  }
+
+  for group in groups { trends[group] = trends.get(group)?.plus(own) else own }
 }
 
 fn donor_of(prices: Prices, item: Code, weight: Weight, month: YearMonth) -> Donor? {

@@ -64,10 +64,13 @@ pub fn Weighting.gaps_in(self, month: YearMonth) -> List<Code> {
 
 // A release doesn't use a price that it estimated, even if that's been reported since.
 pub fn Weighting.uses_price(self, last: YearMonth, item: Code, month: YearMonth) -> Bool {
+  claim result
+    == (@needs_price(last, item, month) and @gaps.get(item)?.get(@months_through(month)) != true)
+
   @needs_price(last, item, month) and not @has_gap(item, month)
 }
 
-fn Weighting.has_weight(self, item: Code, year: Int) -> Bool {
+pub fn Weighting.has_weight(self, item: Code, year: Int) -> Bool {
   @years.get(year - @first_year) is some(weights) and weights.has(item)
 }
 
@@ -108,7 +111,7 @@ spec fn Weighting.price(self, prices: Prices, item: Code, at: Int) -> Price? {
   prices.get(item, YearMonth { year, month })
 }
 
-spec fn Weighting.is_under(self, item: Code, code: Code) -> Bool {
+pub spec fn Weighting.is_under(self, item: Code, code: Code) -> Bool {
   item == code or (@tree.get(item) is some(category) and category.ancestors.has(code))
 }
 

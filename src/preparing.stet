@@ -33,6 +33,14 @@ pub fn prepare(
       and release.account_for(result.histories, last, rerun)
   }
 
+  // Nothing is estimated unless that's asked for, and no reported price is taken for a gap.
+  claim if succeeds and not estimate { result.weighting.gaps.is_empty() }
+  claim if succeeds {
+    every priced, items in prices_through(draft, result.weighting.base(), month) {
+      every item, _ in items { not result.weighting.has_gap(item, priced) }
+    }
+  }
+
   // A release is built from no price after its own month, and from no later year's weights.
   claim before release.build(weighting, prices, _, _, _) {
     weighting.first_year + weighting.years.size - 1 == month.year

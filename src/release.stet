@@ -104,6 +104,32 @@ pub fn build(
     }
   }
 
+  // No estimate replaces a reported price, or moves unless its donors do.
+  claim if succeeds {
+    result.prices_from(reported) returns used
+      and identical(used.reported, reported)
+      and estimates.are_sound(result.weighting, used)
+  }
+
+  // Each category says just how much of its weight was estimated in each month.
+  claim if succeeds {
+    result.prices_from(reported) returns used and every code, _ in result.weighting.tree {
+      result.histories.get(code) is some(history)
+        and counts_estimates(
+          result.weighting, used.estimated, month, code, history.estimated_weights,
+        )
+    }
+  }
+
+  // With the same prices, its rerun has the very same levels, which leaves no late data.
+  claim if succeeds {
+    result.prices_from(reported) returns used
+      and result.rerun(used) returns again
+      and every code, series in again {
+        result.histories.get(code) is some(history) and identical(history.figures.series, series)
+      }
+  }
+
   claim if succeeds and previous is some(last) {
     last.prices_from(reported) returns repriced
       and last.rerun(repriced) returns rerun
@@ -116,9 +142,15 @@ pub fn build(
   var histories = Map<Code, History>()
   compiled = weighting.compile(prices, month)
   for code, series in compiled {
-    invariant _rest.has(headline)
-      or (histories.get(headline) is some(top)
-        and identical(top.figures.series, compiled[headline]))
+    invariant every other, own in compiled {
+      _rest.has(other)
+        or (histories.get(other) is some(history)
+          and identical(history.figures.series, own)
+          and counts_estimates(
+            weighting, prices.estimated, month, other, history.estimated_weights,
+          ))
+    }
+
     invariant every other, history in histories {
       history.baseline is none
         and weighting.has_no_jump(prices, other, history.figures.series.levels)
@@ -148,6 +180,7 @@ spec fn keeps_figures(before: Map<Code, History>, after: Map<Code, History>) -> 
   (every code, _ in before { after.has(code) }) and every code, history in after {
     if before.get(code) is some(was) {
       identical(history.figures, was.figures)
+        and identical(history.estimated_weights, was.estimated_weights)
     } else {
       every level in history.figures.series.levels { level is none }
     }
@@ -245,9 +278,24 @@ fn add_baselines(
 
 // Totals one year's weights up the tree.
 fn totals_of(weighting: Weighting, weights: Map<Code, Weight>) -> Map<Code, i128> {
+  claim every code: Code {
+    result.has(code) == any item, _ in weights { weighting.is_under(item, code) }
+  }
+
   var totals = Map<Code, i128>()
   for item, weight in weights {
-    for code in categories.find(weighting.tree, item).ancestors + [item] {
+    invariant every code: Code {
+      totals.has(code)
+        == any done, _ in weights { not _rest.has(done) and weighting.is_under(done, code) }
+    }
+
+    spec before = totals
+    codes = categories.find(weighting.tree, item).ancestors + [item]
+    for at, code in codes {
+      invariant every other: Code {
+        totals.has(other) == (before.has(other) or codes[..at].has(other))
+      }
+
       totals.get_or_insert(code, 0) += weight.units
     }
   }
@@ -259,6 +307,32 @@ fn share_of(part: i128, whole: i128) -> Share {
   Share.units(Int((2 * part * Share(100).units + whole) / (2 * whole)))
 }
 
+spec fn has_estimate(
+  weighting: Weighting,
+  estimated: PriceTable,
+  code: Code,
+  month: YearMonth,
+) -> Bool {
+  estimated.get(month) is some(made) and any item, _ in made { weighting.is_under(item, code) }
+}
+
+// Whether a category has a share in just those months in which one of its items was estimated.
+spec fn counts_estimates(
+  weighting: Weighting,
+  estimated: PriceTable,
+  last: YearMonth,
+  code: Code,
+  shares: [Share?],
+) -> Bool {
+  every at, month in weighting.base().through(last) {
+    (shares.get(at) is some(some(_))) == has_estimate(weighting, estimated, code, month)
+  }
+}
+
+spec fn has_share(found: Map<Code, List<Share?>>, code: Code, at: Int) -> Bool {
+  found.get(code) is some(shares) and shares.get(at) is some(some(_))
+}
+
 // How much of a category's own weight was estimated in each month, for those that have an estimate.
 // `totals` has each year's.
 fn estimated_weights_of(
@@ -267,14 +341,43 @@ fn estimated_weights_of(
   estimated: PriceTable,
   last: YearMonth,
 ) -> Map<Code, List<Share?>> {
+  proved require every month, made in estimated {
+    every item, _ in made { weighting.has_weight(item, month.year) }
+  }
+
+  claim every code: Code {
+    counts_estimates(weighting, estimated, last, code, result.get(code) else [])
+  }
+
   months = weighting.base().through(last)
   var found = Map<Code, List<Share?>>()
   for at, month in months {
+    invariant every code: Code {
+      every other in 0..months.size {
+        has_share(found, code, other)
+          == (other < at and has_estimate(weighting, estimated, code, months[other]))
+      }
+    }
+
     made = estimated.get(month) else continue
     year = month.year - weighting.first_year
     var weights = copy weighting.years[year]
     weights.retain((item, _) => made.has(item))
-    for code, part in totals_of(weighting, weights) {
+    parts = totals_of(weighting, weights)
+    prove every item: Code { weights.has(item) == made.has(item) }
+    prove every code: Code {
+      parts.has(code) == has_estimate(weighting, estimated, code, month)
+    }
+
+    for code, part in parts {
+      invariant every category: Code {
+        every other in 0..months.size {
+          has_share(found, category, other)
+            == ((other < at or (other == at and not _rest.has(category)))
+              and has_estimate(weighting, estimated, category, months[other]))
+        }
+      }
+
       edit shares = found.get_or_insert_by(code, () => List.filled(months.size, none))
       shares[at] = share_of(part, totals[year][code])
     }
