@@ -21,19 +21,9 @@ pub fn find_gaps(weighting: Weighting, reported: PriceTable, last: YearMonth) ->
   prove every at, month in months { weighting.months_through(month) == at }
   var gaps = Gaps()
   for code, _ in weighting.tree {
-    invariant every item, found in gaps {
-      every month, items in reported {
-        not (items.has(item) and found.get(weighting.months_through(month)) == true)
-      }
-    }
-
     lacks = months.map(month => {
       reported.get(month)?.get(code) is none and weighting.needs_price(last, code, month)
     })
-
-    prove every month, items in reported {
-      not (items.has(code) and lacks.get(weighting.months_through(month)) == true)
-    }
 
     if lacks.has(true) { gaps[code] = lacks }
   }

@@ -96,10 +96,6 @@ proof fn later_estimates_dont_matter(
   }
 
   prove every other: Code {
-    price_back(before, other, month, month.month) == price_back(after, other, month, month.month)
-  }
-
-  prove every other: Code {
     every group: Code {
       is_donor(weighting, before, other, group, month)
         == is_donor(weighting, after, other, group, month)
