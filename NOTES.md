@@ -1,7 +1,10 @@
 # Notes
 
 ## Open questions
-None.
+- Should an analyst be able to replace a release that has a time or a named official? The ticket lets
+  whoever prepares releases replace one. But an analyst would then stop a release that the chief had
+  scheduled, against rule 4, or give officials figures that the chief never named them for, against
+  rule 7. The ticket doesn't lift those rules, so for now only the chief can replace such a release.
 
 ## Rules that must always hold
 1. Published contributions add up exactly to the displayed headline change, with the rounding
@@ -21,6 +24,8 @@ None.
 12. An estimate equals the month before's price if its donors' prices are unchanged, whatever the
     weights.
 13. If prices are as they were when the last release was prepared, no revision has any late data.
+14. A replacement that's refused, for whatever reason, leaves the embargoed release just as it was.
+15. A release that has been replaced is never published.
 
 ## Other rules
 - The index is a weighted mean of each item's price relative to last December, chained at every
@@ -78,7 +83,15 @@ None.
 - A preparation gets 409 `overtaken` if a price that it uses is removed meanwhile, even if that price
   is then entered again.
 - One release is under embargo at a time. It keeps the figures that it was prepared with. To change
-  them, withdraw it and prepare another, which has no time and no officials.
+  them, replace it, or withdraw it and prepare another, which has no time and no officials.
+- A replacement has a new id, and the time and officials that the old release has at the moment when it
+  takes its place. If that time has just come, it's published at once. The old id counts as withdrawn.
+- A replacement gets 404 `not_found` if its id isn't under embargo, then 409 `different_month`, then
+  any refusal about the draft, and 409 `overtaken` if the old release leaves the embargo meanwhile.
+  After all those, an analyst gets 403 `scheduled` if the old release has a time, or else 403
+  `officials_named` if it has an official. A chief who replaces it thereby names them for the new one.
+- A null `replaces` is the same as none. A replacement that's sent again with its `idempotency-key`
+  gets its first reply, though the old id has gone.
 - A release may repeat the last one's month, as a correction, but can't go back before it.
 - A time of publication has to be in the future. A release that falls due while the server is down is
   published as it starts, and `published_at` is when that really happened.
