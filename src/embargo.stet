@@ -43,7 +43,7 @@ pub PendingIndexes is store.Indexes<Text, Pending> {
 pub data Look { release: Text, month: YearMonth, person: Text, role: access.Role, at: Moment }
 
 // `pending` and `figures` are keyed by an id that's new each time a release is prepared. So what
-// the chief decides about one set of figures can't pass to the set that replaces it.
+// the chief decides about one set of figures passes to another only if the chief replaces them.
 pub type Embargo {
   pub readonly pending: store.Table<Text, Pending, store.InMemory, PendingIndexes> = store.Table(),
   figures: store.Table<Text, Release> = store.Table(),
@@ -79,6 +79,37 @@ pub fn Embargo.withdraw(edit self, tx: Tx, id: Str) {
 
   @pending.remove(id)
   @figures.remove(id)
+}
+
+// Puts `release` in place of the one that it was prepared to replace, and returns its new id. Only
+// the chief may pass on a time or an official, since those were set for the old figures.
+pub fn Embargo.replace(edit self, edit tx: Tx, old_id: Str, take release: Release) -> Text {
+  replaced = @pending.get(old_id)
+    else fail error.conflict("that release left the embargo meanwhile", code: "overtaken")
+
+  if tx.role < access.chief_rank {
+    if replaced.publish_at is not none {
+      fail error.forbidden("only the chief can replace a scheduled release", code: "scheduled")
+    }
+
+    if not replaced.officials.is_empty() {
+      fail error.forbidden("only the chief can pass on early access", code: "officials_named")
+    }
+  }
+
+  id = tx.new_id()
+  @pending.insert(id, Pending {
+    month: release.bulletin.month,
+    prepared_by: tx.user_id,
+    prepared_at: tx.now,
+    publish_at: replaced.publish_at,
+    officials: replaced.officials,
+  })
+
+  @figures.insert(id, release)
+  @pending.remove(old_id)
+  @figures.remove(old_id)
+  id
 }
 
 // A time that has passed is refused, since a slip in a date would otherwise publish at once.

@@ -74,11 +74,23 @@ fn list(caller: SignedIn<Text>) -> Statuses {
   Statuses { releases: rows.map(((id, pending)) => status_of(people, id, pending)) }
 }
 
-data Preparation is Json { month: YearMonth, note: Note = "", estimate: Bool = false }
+data Preparation is Json {
+  month: YearMonth,
+  note: Note = "",
+  estimate: Bool = false,
+  replaces: Text? = none,
+}
+
+fn require_held(state: State, id: Str, month: YearMonth) {
+  if error.found(state.embargo.pending.get(id)).month != month {
+    fail error.conflict("that release is for another month", code: "different_month")
+  }
+}
 
 // The figures are worked out first, from the draft at one moment, so that other writers don't wait.
 fn prepare(caller: Analyst, request: Request, form: Preparation) -> Response {
   (release, follows, removals) = database.read(request, state => {
+    if form.replaces is some(old_id) { require_held(state, old_id, form.month) }
     prepared =
       preparing.prepare(state.draft, state.archive.latest(), form.month, form.note, form.estimate)
     (prepared, state.archive.latest_number(), state.draft.removals_so_far())
@@ -93,7 +105,11 @@ fn prepare(caller: Analyst, request: Request, form: Preparation) -> Response {
       fail error.conflict("a price that it uses was removed meanwhile", code: "overtaken")
     }
 
-    id = state.embargo.hold(edit tx, release)
+    id = match form.replaces {
+      some(old_id) => state.embargo.replace(edit tx, old_id, release)
+      none => state.embargo.hold(edit tx, release)
+    }
+
     http.json_of(201, status_of(tx.members, id, error.found(state.embargo.pending.get(id))))
   })
 }

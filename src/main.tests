@@ -5,7 +5,8 @@ import server/access_test { Customer }
 import server/request_search
 import server/scenarios { Reply, TestClient, anonymous, becomes_true, kill, start, wait }
 import ./office {
-  chief_settings, draft_january, hire, in_use, log_in, prepare, remove_price, schedule, set_prices,
+  chief_settings, draft_january, hire, in_use, log_in, path_of, prepare, remove_price, schedule,
+  set_prices, try_to_replace,
 }
 import ./preparing
 import ./sample { month_at }
@@ -473,5 +474,105 @@ test "a price that's removed during a preparation is estimated, or one of the tw
     } else {
       expect removal.status() == 204 and office.conflict(preparation) == "overtaken"
     }
+  })
+}
+
+// Checks that the only release under embargo is just as the reply to its preparation gave it.
+fn expect_held(chief: TestClient, prepared: Reply) {
+  expect chief.get("/embargo").json_at("releases") == "[{prepared.body}]"
+}
+
+fn headline_at(client: TestClient, path: Str) -> Text {
+  client.post("{path}/look", "").json_at("headline.index")
+}
+
+test "January is replaced four times on release morning, and only the last is published" {
+  with_server(() => {
+    chief = log_in("chief")
+    (ann, minister) = (hire(chief, "ann", "analyst").client, hire(chief, "minister", "official"))
+    for item in ["bread", "rent"] {
+      expect office.put_category(ann, item, "item", "all").status() == 204
+    }
+
+    office.set_weights(ann, 2026, `{"bread":1,"rent":1}`)
+    set_prices(ann, "2025-12", `{"bread":2,"rent":800}`)
+    set_prices(ann, "2026-01", `{"bread":220,"rent":808}`)
+
+    // A replacement has its own id, figures and note.
+    a = path_of(ann.post("/embargo", `{"month":"2026-01","note":"First try"}`))
+    expect headline_at(ann, a) == "5550.500000"
+    set_prices(ann, "2026-01", `{"bread":2.2}`)
+    mended = try_to_replace(ann, a)
+    b = path_of(mended)
+    expect b != a and not mended.contains("publish_at") and mended.json_at("officials") == "[]"
+    expect_held(chief, mended)
+    seen = ann.post("{b}/look", "")
+    expect seen.json_at("headline.index") == "105.500000" and seen.text_at("note") == ""
+    expect ann.post("{a}/look", "").status() == 404
+
+    // The id and the month are checked before the draft, which has no prices for February.
+    for month in ["2026-01", "2026-02"] {
+      gone = try_to_replace(ann, a, month)
+      expect gone.status() == 404 and gone.text_at("error") == "not_found"
+    }
+
+    expect office.conflict(try_to_replace(ann, b, "2026-02")) == "different_month"
+    expect office.conflict(office.try_to_prepare(ann, "2026-01")) == "already_prepared"
+    expect try_to_replace(minister.client, b).status() == 403
+    expect try_to_replace(anonymous(), b).status() == 401
+    expect_held(chief, mended)
+
+    // A refusal leaves the release, its time and its official.
+    expect schedule(chief, b, 1h).status() == 204
+    expect chief.put("{b}/officials/{minister.id}", `{"minutes_before":120}`).status() == 204
+    expect office.put_category(ann, "milk", "item", "all").status() == 204
+    office.set_weights(ann, 2026, `{"bread":1,"rent":1,"milk":2}`)
+    set_prices(ann, "2025-12", `{"milk":1}`)
+    listed = chief.get("/embargo")
+    expect missing_price(try_to_replace(chief, b)) == "prices.2026-01.milk"
+    expect chief.get("/embargo").body == listed.body
+    expect headline_at(minister.client, b) == "105.500000"
+
+    // The time and the official pass to the new release.
+    wait(1m)
+    estimated = try_to_replace(chief, b, estimate: true)
+    c = path_of(estimated)
+    expect estimated.text_at("prepared_by") == "chief"
+    expect estimated.text_at("prepared_at") > mended.text_at("prepared_at")
+    expect estimated.int_at("officials.0.minutes_before") == 120
+    early = minister.client.post("{c}/look", "")
+    expect early.json_at("headline.index") == "105.500000"
+    expect early.json_at("headline.estimated_weight") == "50.0000"
+    expect minister.client.post("{b}/look", "").status() == 404
+
+    // The new release keeps its own prices, and outlasts a restart.
+    set_prices(ann, "2026-01", `{"milk":1.02}`)
+    reported = try_to_replace(chief, c)
+    d = path_of(reported)
+    whole = chief.post("{d}/look", "")
+    expect whole.json_at("headline.index") == "103.750000"
+      and not whole.contains("estimated_weight")
+    expect in_use(remove_price(ann, "2026-01", "milk")) == "prices.milk"
+    kill()
+    start([])
+    expect_held(chief, reported)
+    for term in ["publish_at", "officials"] {
+      expect estimated.json_at(term) == listed.json_at("releases.0.{term}")
+      expect reported.json_at(term) == listed.json_at("releases.0.{term}")
+    }
+
+    // Only the last one is published, with no further request.
+    set_prices(ann, "2026-01", `{"rent":816}`)
+    expect schedule(chief, d, 3s).status() == 204
+    e = path_of(try_to_replace(chief, d))
+    expect headline_at(chief, e) == "104.000000"
+    wait(4s)
+    published = anonymous().get("/releases/1")
+    expect published.json_at("headline.index") == "104.000000"
+    expect published.json_at("revised_categories") == "[]"
+    expect office.logged_numbers(chief) == [1, none, none, none, none, none]
+    expect try_to_replace(chief, e).text_at("error") == "not_found"
+    wait(1h)
+    expect anonymous().get("/releases").int_at("releases.size") == 1
   })
 }

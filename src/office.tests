@@ -71,6 +71,26 @@ pub fn prepare(analyst: TestClient, month: Str) -> Text {
   "/embargo/{try_to_prepare(analyst, month).text_at("id")}"
 }
 
+// Tries to put a new release in place of the one at `path`.
+pub fn try_to_replace(
+  analyst: TestClient,
+  path: Str,
+  month: Str = "2026-01",
+  estimate: Bool = false,
+) -> Reply {
+  form = json.object().put("month", month).put("replaces", path.trim_prefix("/embargo/"))
+  analyst.post(
+    "/embargo",
+    if estimate { form.put("estimate", true).finish() } else { form.finish() },
+  )
+}
+
+// Returns the path of the release in a 201.
+pub fn path_of(reply: Reply) -> Text {
+  expect reply.status() == 201
+  "/embargo/{reply.text_at("id")}"
+}
+
 pub fn schedule(chief: TestClient, path: Str, from_now: Duration) -> Reply {
   time = Moment.from_ms(checkpoint().at) + from_now
   chief.put("{path}/schedule", json.object().put("publish_at", "{time}").finish())
