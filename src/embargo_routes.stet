@@ -94,7 +94,10 @@ fn prepare(caller: Analyst, request: Request, form: Preparation) -> Response {
     prepared =
       preparing.prepare(state.draft, state.archive.latest(), form.month, form.note, form.estimate)
     (prepared, state.archive.latest_number(), state.draft.removals_so_far())
-  })
+  }) catch error.Error { status: 404, .. } {
+    // This may be a repeat of the request that replaced that id, and only `write` has its reply.
+    return database.write(request, caller, (_, _) => fail error.not_found())
+  }
 
   database.write(request, caller, (state, tx) => {
     if state.archive.latest_number() != follows {

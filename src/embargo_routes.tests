@@ -237,6 +237,19 @@ test "a replacement revises the last published release, and frees the replaced o
   })
 }
 
+test "a replacement that's sent again with its key gets the first reply" {
+  with_server(() => {
+    chief = log_in("chief")
+    draft_january(chief)
+    path = office.prepare(chief, "2026-01")
+    keyed = chief.with_header("idempotency-key", "k")
+    (first, again) = (try_to_replace(keyed, path), try_to_replace(keyed, path))
+    expect again.status() == 201 and again.body == first.body
+    expect try_to_replace(chief.with_header("idempotency-key", "other"), path).status() == 404
+    expect chief.get("/embargo").json_at("releases") == "[{first.body}]"
+  })
+}
+
 // A plain model of a release under embargo. Its time is set 150 s ahead, and the official gets the
 // last 60 s of that. Time passes a minute at a time, so no step falls on a boundary.
 data Held { id: Text, note: Text, rent: Int, seconds_left: Int? = none, is_named: Bool = false }
