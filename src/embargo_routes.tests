@@ -1,3 +1,4 @@
+import json
 import random
 import tasks
 import time
@@ -254,7 +255,17 @@ test "a replacement that's sent again with its key gets the first reply" {
 // last 60 s of that. Time passes a minute at a time, so no step falls on a boundary.
 data Held { id: Text, note: Text, rent: Int, seconds_left: Int? = none, is_named: Bool = false }
 
-type Step = reprice | prepare | withdraw | schedule | name | unname | look | pass_time | restart
+type Step =
+  | reprice
+  | prepare
+  | replace
+  | withdraw
+  | schedule
+  | name
+  | unname
+  | look
+  | pass_time
+  | restart
 
 const usual_steps: List<Step> = [:prepare, :schedule, :name, :look, :look, :pass_time, :pass_time]
 
@@ -291,6 +302,16 @@ test "what's looked at and published under an id is what was prepared under it" 
           expect reply.status() == if held is none { 201 } else { 409 }
           if held is none {
             held = Held { id: reply.text_at("id"), note: "turn {turn}", rent }
+          }
+        }
+        :replace => {
+          form = json.object().put("month", "2026-01").put("note", "turn {turn}")
+          reply = staff.post("/embargo", form.put("replaces", id).finish())
+          may = by_chief or (left is none and held?.is_named != true)
+          expect reply.status() == if held is none { 404 } else if may { 201 } else { 403 }
+          if may and held is some(was) {
+            expect staff.post("/embargo/{id}/look", "").status() == 404
+            held = Held { ..was, id: reply.text_at("id"), note: "turn {turn}", rent }
           }
         }
         :withdraw => {

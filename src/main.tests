@@ -167,7 +167,7 @@ fn set_up_people(name: Str) -> Customer {
   expect chief.delete("/draft/weights/2027").status() == 204
   expect chief.get("/releases/1/categories/all/period?from=2025-12&to=2026-01").status() == 200
   expect chief.delete("/embargo/{chief.get("/embargo").text_at("releases.0.id")}").status() == 204
-  path = prepare(chief, "2026-01")
+  path = path_of(try_to_replace(chief, prepare(chief, "2026-01")))
   expect schedule(chief, path, 1h).status() == 204
   expect chief.put("{path}/officials/{official.id}", `{"minutes_before":90}`).status() == 204
   expect official.client.post("{path}/look", "").status() == 200
@@ -574,5 +574,142 @@ test "January is replaced four times on release morning, and only the last is pu
     expect try_to_replace(chief, e).text_at("error") == "not_found"
     wait(1h)
     expect anonymous().get("/releases").int_at("releases.size") == 1
+  })
+}
+
+// The old release isn't found if it left before the replacement began.
+fn expect_too_late(replacement: Reply) {
+  expect (replacement.status(), replacement.text_at("error")) is (409, "overtaken")
+    | (404, "not_found")
+}
+
+test "a replacement at the last moment is either published in the old one's place or refused" {
+  with_server(() => {
+    chief = log_in("chief")
+    draft_january(chief)
+    path = prepare(chief, "2026-01")
+    set_prices(chief, "2026-01", `{"milk":1.08}`)
+    expect schedule(chief, path, 1s).status() == 204
+    delay = each(990ms, 1s, 1010ms)
+    replacement = simulate(only: [], () => {
+      wait(delay)
+      try_to_replace(chief, path)
+    })
+
+    wait(5s)
+    is_replaced = replacement.status() == 201
+    if not is_replaced { expect_too_late(replacement) }
+    expect anonymous().get("/releases/1").json_at("headline.monthly_change")
+      == if is_replaced { "4.50" } else { "3.50" }
+    expect anonymous().get("/releases").int_at("releases.size") == 1
+    expect chief.get("/embargo").int_at("releases.size") == 0
+  })
+}
+
+test "of two replacements and a withdrawal at once, just one succeeds" {
+  with_server(() => {
+    chief = log_in("chief")
+    draft_january(chief)
+    path = prepare(chief, "2026-01")
+    (replacements, withdrawal) = simulate(only: [], () => {
+      tasks.all(
+        () => tasks.map_index(2, _ => try_to_replace(chief, path)),
+        () => chief.delete(path),
+      )
+    })
+
+    made = replacements.count(reply => reply.status() == 201)
+    expect (made, withdrawal.status()) is (1, 404) | (0, 204)
+    expect chief.get("/embargo").int_at("releases.size") == made
+    for reply in replacements {
+      if reply.status() == 201 { expect_held(chief, reply) } else { expect_too_late(reply) }
+    }
+  })
+}
+
+test "a postponement or the end of an official's access isn't lost to a replacement under way" {
+  with_server(() => {
+    chief = log_in("chief")
+    minister = hire(chief, "minister", "official")
+    draft_january(chief)
+    path = prepare(chief, "2026-01")
+    terms = "{path}/officials/{minister.id}"
+    expect schedule(chief, path, 1m).status() == 204
+    expect chief.put(terms, `{"minutes_before":90}`).status() == 204
+    (replacement, (postponement, removal)) = simulate(only: [], () => {
+      tasks.all(
+        () => try_to_replace(chief, path),
+        () => tasks.all(
+          () => schedule(chief, path, 1h).status(),
+          () => chief.delete(terms).status(),
+        ),
+      )
+    })
+
+    look = minister.client.post("{path_of(replacement)}/look", "")
+    expect (removal, look.status()) is (204, 404) | (404, 200)
+    wait(2m)
+    expect (postponement, anonymous().get("/releases/1").status()) is (204, 404) | (404, 200)
+  })
+}
+
+test "of an analyst's replacement and the chief's scheduling, just one succeeds" {
+  with_server(() => {
+    chief = log_in("chief")
+    ann = hire(chief, "ann", "analyst").client
+    draft_january(ann)
+    path = prepare(ann, "2026-01")
+    statuses = simulate(only: [], () => {
+      tasks.all(() => try_to_replace(ann, path).status(), () => schedule(chief, path, 1h).status())
+    })
+
+    expect statuses is (201, 404) | (403, 204)
+  })
+}
+
+test "of a replacement and the removal of a price that only it uses, just one succeeds" {
+  with_server(() => {
+    chief = log_in("chief")
+    draft_january(chief)
+    set_prices(chief, "2026-01", `{"milk":null}`)
+    first = try_to_estimate(chief, "2026-01")
+    set_prices(chief, "2026-01", `{"milk":1}`)
+    (replacement, removal) = simulate(only: [], () => {
+      tasks.all(
+        () => try_to_replace(chief, path_of(first)),
+        () => remove_price(chief, "2026-01", "milk"),
+      )
+    })
+
+    if replacement.status() == 201 {
+      expect in_use(removal) == "prices.milk"
+    } else {
+      expect removal.status() == 204
+      expect office.conflict(replacement) is "overtaken" | "missing_price"
+      expect_held(chief, first)
+    }
+  })
+}
+
+test "whatever fails, a replacement is made whole or not at all, and can be sent again" {
+  set_time_limit(5m)
+  with_server(() => {
+    chief = log_in("chief")
+    draft_january(chief)
+    path = prepare(chief, "2026-01")
+    expect schedule(chief, path, 24h).status() == 204
+    set_prices(chief, "2026-01", `{"milk":1.08}`)
+    (before, keyed) = (chief.get("/embargo"), chief.with_header("idempotency-key", "k"))
+    reply = simulate(() => try_to_replace(keyed, path))
+
+    is_as_it_was = chief.get("/embargo").body == before.body
+    if is_as_it_was { expect headline_at(chief, path) == "103.500000" }
+    if reply.end is :status(201) { expect_held(chief, reply) }
+    if reply.end is :status(400..=499 | 507) { expect is_as_it_was }
+
+    again = try_to_replace(keyed, path)
+    expect_held(chief, again)
+    expect again.text_at("publish_at") == before.text_at("releases.0.publish_at")
+    expect headline_at(chief, path_of(again)) == "104.500000"
   })
 }
