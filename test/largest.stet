@@ -1,6 +1,7 @@
 // Runs the largest index that the limits allow through the built server: 1,000 categories, 8 levels
 // deep, over 100 years. It's published, revised from its first month on, and read after a kill.
-// That's done with every price reported, with the most donors, and with the most estimates.
+// Each release is replaced once under embargo. Every price is reported, unless the argument is
+// `estimates`, which runs it with the most donors and with the most estimates.
 //
 // This starts in an empty folder, with the program's path in PROGRAM and its address in URL.
 import exec
@@ -113,12 +114,18 @@ fn check_missing(api: web.Client, total: Int) {
   Log.line("found {total} missing prices in {Clock.now() - started}")
 }
 
-fn publish(api: web.Client, estimate: Bool) {
+// Returns the release's id.
+fn prepare(api: web.Client, estimate: Bool, replaces: Text?) -> Text {
   form = json.object().put("month", "{last_year}-12").put("estimate", estimate)
   started = Clock.now()
-  prepared = send(api, "POST", "/embargo", form.finish())
-  id = json.parse(prepared).at("id").text()
+  prepared = send(api, "POST", "/embargo", form.put("replaces", replaces).finish())
   Log.line("prepared in {Clock.now() - started}")
+  json.parse(prepared).at("id").text()
+}
+
+fn publish(api: web.Client, estimate: Bool) {
+  first_try = prepare(api, estimate, replaces: none)
+  id = prepare(api, estimate, replaces: first_try)
   _ = api.request("/embargo/{id}/look", web.Request { method: "POST" })
   check_prices_stay(api)
 
@@ -182,7 +189,7 @@ fn run(folder: Setting, late: Int) {
 }
 
 fn main() {
-  run("all-reported", late: 0)
+  if not Env.args().any(arg => arg == "estimates") { return run("all-reported", late: 0) }
   run("most-donors", late: 1)
   run("most-estimates", late: items - 1)
 }
