@@ -84,6 +84,33 @@ pub fn Embargo.withdraw(edit self, tx: Tx, id: Str) {
 // Puts `release` in place of the one that it was prepared to replace, and returns its new id. Only
 // the chief may pass on a time or an official, since those were set for the old figures.
 pub fn Embargo.replace(edit self, edit tx: Tx, old_id: Str, take release: Release) -> Text {
+  spec was = (old @pending).row(old_id)
+  claim succeeds
+    == (was is some(row)
+      and (tx.role >= access.chief_rank or (row.publish_at is none and row.officials.is_empty())))
+
+  // A refusal leaves the embargo as it was.
+  claim if fails { identical(self, old self) }
+
+  // Nothing is left under the old id to publish, or to look at.
+  claim if succeeds {
+    @pending.row(old_id) is none and @figures.row(old_id) is none
+  }
+
+  // The office is left with neither two releases nor none.
+  claim @pending.count_in(:all) == old @pending.count_in(:all)
+
+  // The new figures are held on the old terms.
+  claim if succeeds {
+    identical(@figures.row(result), some(old release))
+      and was is some(row)
+      and @pending.row(result) is some(now)
+      and now.publish_at == row.publish_at
+      and identical(now.officials, row.officials)
+      and now.prepared_by == tx.user_id
+      and now.prepared_at == tx.now
+  }
+
   replaced = @pending.get(old_id)
     else fail error.conflict("that release left the embargo meanwhile", code: "overtaken")
 

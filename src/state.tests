@@ -135,6 +135,30 @@ test "only the chief stops a scheduled release" {
     == if role is :chief { none } else { some("only the chief stops a scheduled release") }
 }
 
+test "the rules refuse an analyst's replacement of a scheduled release, even if a route doesn't" {
+  role = each(access.Role.all)
+  broken = broken_by(role, due, (state, _, id) => {
+    var chief = saved_state.fake_tx("chief", due, access.chief_rank)
+    _ = state.embargo.replace(edit chief, id, january())
+  })
+
+  expect (broken is none) == (role is :chief)
+}
+
+test "a release that has been replaced is never published" {
+  (held, id) = state_with(january(), january())
+  var before = held, tx = saved_state.fake_tx("chief", due, access.chief_rank)
+  _ = before.embargo.replace(edit tx, id, january())
+
+  var after = copy before
+  after.publish(edit tx, id)
+  expect after.archive.number_of(id) is none
+
+  after.archive.add(id, january(), due)
+  saved_state.run_rules(before, after, edit tx)
+  expect tx.broken_rule.map(rule => "{rule.text()}") == "nothing is published before its time"
+}
+
 test "a published release leaves the embargo, and so can't be published again" {
   expect broken_by(:chief, due, (state, tx, id) => state.archive.add(id, january(), tx.now))
     == "a published release leaves the embargo"
