@@ -634,7 +634,7 @@ test "a postponement or the end of an official's access isn't lost to a replacem
     draft_january(chief)
     path = prepare(chief, "2026-01")
     terms = "{path}/officials/{minister.id}"
-    expect schedule(chief, path, 1m).status() == 204
+    expect schedule(chief, path, 5s).status() == 204
     expect chief.put(terms, `{"minutes_before":90}`).status() == 204
     (replacement, (postponement, removal)) = simulate(only: [], () => {
       tasks.all(
@@ -648,7 +648,7 @@ test "a postponement or the end of an official's access isn't lost to a replacem
 
     look = minister.client.post("{path_of(replacement)}/look", "")
     expect (removal, look.status()) is (204, 404) | (404, 200)
-    wait(2m)
+    wait(6s)
     expect (postponement, anonymous().get("/releases/1").status()) is (204, 404) | (404, 200)
   })
 }
