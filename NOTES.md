@@ -1,10 +1,7 @@
 # Notes
 
 ## Open questions
-- Should an analyst be able to replace a release that has a time or a named official? The ticket lets
-  whoever prepares releases replace one. But an analyst would then stop a release that the chief had
-  scheduled, against rule 4, or give officials figures that the chief never named them for, against
-  rule 7. The ticket doesn't lift those rules, so for now only the chief can replace such a release.
+None.
 
 ## Rules that must always hold
 1. Published contributions add up exactly to the displayed headline change, with the rounding
