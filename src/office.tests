@@ -62,6 +62,17 @@ pub fn draft_january(analyst: TestClient) {
   set_prices(analyst, "2026-01", `{"bread":2.2,"milk":1,"rent":812.8}`)
 }
 
+// Bread and rent have equal weights, and the headline is 105.5 in January and February 2026.
+pub fn draft_bread_and_rent(analyst: TestClient) {
+  for item in ["bread", "rent"] {
+    expect put_category(analyst, item, "item", "all").status() == 204
+  }
+
+  set_weights(analyst, 2026, `{"bread":1,"rent":1}`)
+  set_prices(analyst, "2025-12", `{"bread":2,"rent":800}`)
+  for month in ["2026-01", "2026-02"] { set_prices(analyst, month, `{"bread":2.2,"rent":808}`) }
+}
+
 pub fn try_to_prepare(analyst: TestClient, month: Str) -> Reply {
   analyst.post("/embargo", json.object().put("month", month).finish())
 }
