@@ -252,7 +252,8 @@ test "a replacement that's sent again with its key gets the first reply" {
 }
 
 // A plain model of a release under embargo. Its time is set 150 s ahead, and the official gets the
-// last 60 s of that. Time passes a minute at a time, so no step falls on a boundary.
+// last 60 s of that. Time passes a minute at a time, so no step falls on a boundary. While
+// publication is on hold, a release stays past its time.
 data Held { id: Text, note: Text, rent: Int, seconds_left: Int? = none, is_named: Bool = false }
 
 type Step =
@@ -266,6 +267,7 @@ type Step =
   | look
   | pass_time
   | restart
+  | restart_on_hold
 
 const usual_steps: List<Step> = [:prepare, :schedule, :name, :look, :look, :pass_time, :pass_time]
 
@@ -284,7 +286,7 @@ test "what's looked at and published under an id is what was prepared under it" 
     for month in ["2025-12", "2026-01"] { set_prices(chief, month, `{"rent":100}`) }
 
     var rng = random.new(seed), rent = 100, held: Held? = none, due = Moment.epoch()
-    var published = List<Held>(), looks = List<(Text, Text)>()
+    var published = List<Held>(), looks = List<(Text, Text)>(), is_on_hold = false
     steps = usual_steps + Step.all
     for turn in 0..50 {
       id = held?.id else "none"
@@ -334,7 +336,8 @@ test "what's looked at and published under an id is what was prepared under it" 
         }
         :look => for (client, role) in [(staff, rank), (minister.client, "official")] {
           reply = client.post("/embargo/{id}/look", "")
-          if held is some(release) and (role != "official" or (release.is_named and left == 30)) {
+          is_open = left is some(seconds) and seconds <= 60
+          if held is some(release) and (role != "official" or (release.is_named and is_open)) {
             expect_figures(reply, release)
             looks.push((id, role))
           } else {
@@ -344,7 +347,7 @@ test "what's looked at and published under an id is what was prepared under it" 
         :pass_time => {
           wait(60s)
           if edit held is some(release) { release.seconds_left = left.map(seconds => seconds - 60) }
-          if left == 30 {
+          if left == 30 and not is_on_hold {
             published.push(held.take() else panic("it had a time"))
             stamp = time.parse(anonymous().get("/releases/latest").text_at("published_at"))
             expect stamp is some(at) and 0s <= at - due < 1s
@@ -352,7 +355,22 @@ test "what's looked at and published under an id is what was prepared under it" 
         }
         :restart => {
           kill()
-          start([])
+          start(["HOLD_PUBLICATION=0"])
+          is_on_hold = false
+          if left is some(seconds) and seconds < 0 {
+            wait(1s)
+            published.push(held.take() else panic("it had a time"))
+          }
+        }
+        :restart_on_hold => {
+          kill()
+          scenarios.move_clock(180s)
+          if edit held is some(release) {
+            release.seconds_left = left.map(seconds => seconds - 180)
+          }
+
+          start(["HOLD_PUBLICATION=1"])
+          is_on_hold = true
         }
       }
 
