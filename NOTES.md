@@ -23,6 +23,7 @@ None.
 13. If prices are as they were when the last release was prepared, no revision has any late data.
 14. A replacement that's refused, for whatever reason, leaves the embargoed release just as it was.
 15. A release that has been replaced is never published.
+16. While publication is held, nothing is published.
 
 ## Other rules
 - The index is a weighted mean of each item's price relative to last December, chained at every
@@ -82,7 +83,7 @@ None.
 - One release is under embargo at a time. It keeps the figures that it was prepared with. To change
   them, replace it, or withdraw it and prepare another, which has no time and no officials.
 - A replacement has a new id, and the time and officials that the old release has at the moment when it
-  takes its place. If that time has just come, it's published at once. The old id counts as withdrawn.
+  takes its place. If that time has come, it's due at once. The old id counts as withdrawn.
 - A replacement gets 404 `not_found` if its id isn't under embargo, then 409 `different_month`, then
   any refusal about the draft, and 409 `overtaken` if the old release leaves the embargo meanwhile.
   After all those, an analyst gets 403 `scheduled` if the old release has a time, or else 403
@@ -91,7 +92,7 @@ None.
   gets its first reply, though the old id has gone.
 - A release may repeat the last one's month, as a correction, but can't go back before it.
 - A time of publication has to be in the future. A release that falls due while the server is down is
-  published as it starts, and `published_at` is when that really happened.
+  published at the next start without a hold, and `published_at` is when that really happened.
 - Early access is counted back from the time of publication, so it moves with a postponement, and
   there's none until the release is scheduled. An official can be named only after they've joined.
 - Looks by analysts and the chief are logged too, but their reads of the draft aren't. Only the chief

@@ -26,7 +26,10 @@ pub fn add_routes(edit router: http.Router<Text>) {
   router.with(http.Options { cpu: 30s, memory: 1 << 30, time_limit: 120s }, group => {
     group.write("POST /embargo", prepare)
   })
+}
 
+// Starts the job that publishes each release when it's due. Nothing else publishes one.
+pub fn add_publisher(edit router: http.Router<Text>) {
   router.background(() => {
     jobs.when_due(database, state => state.embargo.pending.times(it => it.due), State.publish)
   })

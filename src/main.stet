@@ -12,6 +12,7 @@ import server/saved_state
 import server/saved_state_disk
 import ./access
 import ./accounts
+import ./archive
 import ./draft_routes
 import ./embargo_routes
 import ./public_routes
@@ -21,12 +22,23 @@ import ./state { database }
 // Any other way to dismiss someone could miss the rule that protects the last chief.
 claim never uses members.disable except [accounts.dismiss_member]
 
-fn add_routes(edit router: http.Router<Text>) {
+fn add_routes(edit router: http.Router<Text>, is_on_hold: Bool) {
+  // While publication is held, no route or job publishes anything.
+  claim if is_on_hold { archive.Archive.add never called }
+
   accounts.add_routes(edit router)
   draft_routes.add_routes(edit router)
   embargo_routes.add_routes(edit router)
   public_routes.add_routes(edit router)
   router.health("/healthz", () => true)
+  if not is_on_hold { embargo_routes.add_publisher(edit router) }
+}
+
+// An empty value is refused too. It may be a script's slip, and publishing can't be undone.
+fn read_hold() -> Bool {
+  value = Env.get("HOLD_PUBLICATION") else return false
+  if value != "0" and value != "1" { fail settings.invalid("HOLD_PUBLICATION", "must be 0 or 1") }
+  value == "1"
 }
 
 fn sign_in(request: http.SignInRequest) -> auth.SignIn<Text> {
@@ -37,6 +49,7 @@ fn main() {
   system.private_file_modes()  // so that this machine's other users can't read embargoed figures
   host = settings.host("HOST") else "127.0.0.1"
   port = settings.port("PORT") else 8080
+  is_on_hold = read_hold()
   http_config = http.Config {
     max_body: 131_072,  // A price or a weight for every category fits in this.
     staff_role: access.analyst_rank,
@@ -45,6 +58,10 @@ fn main() {
 
   // Check the settings first, since opening the data may upgrade it, and that can't be undone.
   http_config.validate(host)
+  if is_on_hold {
+    Log.line("publication is held, until a start without HOLD_PUBLICATION=1")
+  }
+
   with saved_state.Store = saved_state_disk.open(database) {
     members.add_admin_from_env_with(
       "CHIEF_NAME",
@@ -60,7 +77,7 @@ fn main() {
         http_config,
         sign_in,
         http.coded_errors,
-        add_routes,
+        router => add_routes(edit router, is_on_hold),
         store: database.upkeep(),
       )
     })

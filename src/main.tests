@@ -740,7 +740,7 @@ test "with publication held, the chief replaces an overdue release before it goe
     expect_held(chief, b)
 
     lifted = scenarios.checkpoint()
-    start(["HOLD_PUBLICATION=0"])
+    start(["HOLD_PUBLICATION="])  // In a scene, this unsets it.
     wait(1s)
     expect anonymous().get("/releases/1").json_at("headline.index") == "105.500000"
     expect count_published() == 1 and not lifted.was_logged("publication is held")
@@ -767,7 +767,7 @@ test "a hold changes nothing but publication, and a value that isn't understood 
     expect refused.status() == 403 and refused.text_at("error") == "scheduled"
 
     kill()
-    for value in ["maybe", "", "2", "1 "] {
+    for value in ["maybe", "2", "01"] {
       since = scenarios.checkpoint()
       start(["HOLD_PUBLICATION={value}"])
       expect since.exit_codes() == [2] and since.was_logged("HOLD_PUBLICATION")
