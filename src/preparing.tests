@@ -4,6 +4,7 @@ import random
 import ./archive { Archive }
 import ./contributions { Breakdown }
 import ./model { Model, groups, items, year_of }
+import ./older { Version }
 import ./public_replies { Question }
 import ./revisions
 import ./sample { month_at }
@@ -407,4 +408,72 @@ test "a refusal names the earliest month that can't be estimated, and its first 
 
   expect refused
     == world.first_unestimated(last).map(((item, at)) => "prices.{month_at(at)}.{items[item]}")
+}
+
+fn published_by(version: Version, world: Model, last: Int) -> Archive {
+  var archive = Archive.new()
+  archive.add("any", version.prepare(world, last), Moment.epoch())
+  archive
+}
+
+// Each revision in the latest release's account of a category, with its four steps.
+fn account_of(archive: Archive, code: Code) -> List<Text> {
+  fields<Listed>(archive, it => :revisions("latest", it)).filter_map((key, listed) => {
+    if key.0 != code { return none }
+    steps = [listed.before, try listed.late_data, try listed.new_weights, try listed.after]
+    "{key.1} {key.2} {steps.map(step => step.text().without_trailing_zeros()).join(" ")}"
+  })
+}
+
+fn revised_in(archive: Archive) -> List<Code> {
+  ask<Bulletin>(archive, :bulletin("latest"))?.revised_categories else panic("it's published")
+}
+
+// Bread rises by a tenth in 2025, is out of the basket in 2026, and is back in 2027.
+fn bread_returns() -> Model {
+  Model {
+    parents: items.map(_ => "all"),
+    weights: [[1, 0, 0, 1, 0], [0, 0, 0, 1, 0], [1, 0, 0, 1, 0]],
+    prices: List.filled_by(27, at => [if at == 0 { 200 } else { 220 }, 1, 1, 800, 1]),
+  }
+}
+
+test "a category that the first version restarted from 100 is relinked under new weights" {
+  world = bread_returns()
+  var archive = published_by(:at_8d5b093, world, 25)
+  publish(edit archive, world.draft(26), 26)
+  expect account_of(archive, "bread")
+    == ["2026-12 index 100 0 10 110", "2027-01 index 100 0 10 110"]
+  expect revised_in(archive) == ["bread"]
+  first = fields<Figure>(archive, code => :history("1", code))
+  expect ["2026-12", "2027-01"].all(month => first[("bread", month, "index")] == 100)
+
+  publish(edit archive, world.draft(26), 26)
+  expect revised_in(archive).is_empty()
+}
+
+test "a late price of that category moves it from the 100 that was published" {
+  var world = bread_returns()
+  var archive = published_by(:at_8d5b093, world, 25)
+  world.prices[25][0] = 242
+  publish(edit archive, world.draft(26), 26)
+  expect account_of(archive, "bread") == [
+    "2026-12 index 100 0 10 110",
+    "2027-01 index 100 10 11 121",
+    "2027-01 monthly_change 0 10 0 10",
+  ]
+  expect account_of(archive, "all")[0] == "2027-01 index 105 5.25 0 110.25"
+}
+
+test "a tie that the first version rounded down is put right under new weights" {
+  world = Model {
+    parents: ["food", "all", "food", "all", "all"],
+    weights: [[1, 0, 1, 1, 0]],
+    prices: [[800, 800, 800, 800, 800], [808, 800, 803, 803, 800]],
+  }
+
+  var archive = published_by(:at_8d5b093, world, 1)
+  publish(edit archive, world.draft(1), 1)
+  expect account_of(archive, "milk") == ["2025-01 monthly_contribution 0.12 0 0.01 0.13"]
+  expect revised_in(archive) == ["milk"]
 }
