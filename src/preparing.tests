@@ -174,14 +174,20 @@ fn expect_contributions(breakdowns: [Breakdown], world: Model, from: Int, last: 
   }
 }
 
-// Floats can't judge a tie. Here every level is 100 until the last month, when each price moves by
-// some eighths of a percent, so ties are common and whole numbers give the exact answer.
+// Every level is 100 until the last month, when each price moves by some eighths of a percent. So
+// ties are common, and whole numbers give the exact answer.
+fn draw_ties(edit rng: random.Rng, last: Int) -> Model {
+  var world = model.draw(edit rng)
+  world.weights = List.filled(model.years, items.map(_ => 1 + rng.below(2)))
+  world.prices = List.filled(last, items.map(_ => 800)) + [items.map(_ => 790 + rng.below(21))]
+  world
+}
+
+// Floats can't judge a tie.
 test "each contribution is rounded from its own exact value" (last: Month, seed: u64) {
   var rng = random.new(seed)
-  var world = model.draw(edit rng)
-  weights = items.map(_ => 1 + rng.below(2))
-  world.weights = List.filled(model.years, weights)
-  world.prices = List.filled(last, items.map(_ => 800)) + [items.map(_ => 790 + rng.below(21))]
+  world = draw_ties(edit rng, last)
+  weights = world.weights[0]
   bulletin = prepare(world.draft(last), none, month_at(last), "").bulletin
   for group in bulletin.monthly_contributions + bulletin.annual_contributions {
     for part in group.parts {
@@ -476,4 +482,84 @@ test "a tie that the first version rounded down is put right under new weights" 
   publish(edit archive, world.draft(1), 1)
   expect account_of(archive, "milk") == ["2025-01 monthly_contribution 0.12 0 0.01 0.13"]
   expect revised_in(archive) == ["milk"]
+}
+
+test "if no price has changed, no revision has late data, whichever version made the last release" (
+  version: Version,
+  first_month: Month,
+  edits: Edits,
+  seed: u64,
+) {
+  var rng = random.new(seed), last: Int = first_month
+  var world = model.draw(edit rng)
+  var archive = published_by(version, world, last)
+  for change in edits {
+    if change is not :late_price { apply(edit world, edit last, change, edit rng) }
+  }
+
+  earlier = figures_to_compare(archive, last)
+  publish(edit archive, world.draft(), last)
+  expect fields<Listed>(archive, code => :revisions("latest", code))
+    == differences(earlier, earlier, figures_to_compare(archive, last))
+}
+
+// Whether a figure is a contribution that the versions might round differently.
+fn is_near_tie(world: Model, key: (Code, Text, Text), last: Int) -> Bool {
+  months = match key.2 {
+    "monthly_contribution" => 1
+    "annual_contribution" => 12
+    else => return false
+  }
+
+  hundredths = 100.0 * (world.contribution(key.0, last - months, last) else panic("it's published"))
+  (hundredths - hundredths.floor() - 0.5).abs() < 0.001
+}
+
+test "late data is what the version that made the last release would make of today's prices" (
+  version: Version,
+  first_month: Month,
+  edits: Edits,
+  seed: u64,
+) {
+  var rng = random.new(seed), last: Int = first_month
+  old_world = model.draw(edit rng)
+  var world = copy old_world, archive = published_by(version, old_world, last)
+  for change in edits + [:late_price] { apply(edit world, edit last, change, edit rng) }
+  repriced = Model { ..old_world, prices: world.prices }
+
+  // If no category was seen to restart, the data can't show that any would.
+  looks_later = figures_in(archive) == figures_in(published_by(:at_3a1df6c, old_world, first_month))
+  apparent: Version = if version.restarts and looks_later { :at_3a1df6c } else { version }
+  rerun = figures_to_compare(published_by(apparent, repriced, first_month), last)
+
+  earlier = figures_to_compare(archive, last)
+  publish(edit archive, world.draft(), last)
+  var listed = fields<Listed>(archive, code => :revisions("latest", code))
+  var expected = differences(earlier, rerun, figures_to_compare(archive, last))
+  for key, _ in earlier {
+    if is_near_tie(old_world, key, last) or is_near_tie(repriced, key, last) {
+      _ = (listed.swap_remove(key), expected.swap_remove(key))  // The next test has the ties.
+    }
+  }
+
+  expect listed == expected
+}
+
+test "in older data, a tied contribution has late data only if one of its own prices changed" (
+  version: Version,
+  last: Month,
+  is_corrected: Bool,
+  seed: u64,
+) {
+  var rng = random.new(seed)
+  var world = draw_ties(edit rng, last)
+  world.weights = List.filled(model.years, [1, 1, 2, 1, 1])  // Sixths were rounded the wrong way.
+  var archive = published_by(version, world, last)
+  item = rng.below(items.size)
+  if is_corrected { world.prices[last][item] += 1 + rng.below(9) }
+  publish(edit archive, world.draft(last), last)
+  for key, listed in fields<Listed>(archive, code => :revisions("latest", code)) {
+    is_repriced = is_corrected and world.basket(key.0, 0).has(item)
+    expect (if is_repriced { listed.new_weights } else { listed.late_data }) == some(Figure(0))
+  }
 }
