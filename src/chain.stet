@@ -162,6 +162,18 @@ pub spec fn resumes_after_gaps(levels: [Level?]) -> Bool {
   }
 }
 
+pub fn jumps_across_a_gap(levels: [Level?]) -> Bool {
+  claim result == not resumes_after_gaps(levels)
+
+  for back in 1..levels.size {
+    if levels[back - 1] is not none or levels[back] is none { continue }
+    left = levels[..back].find_last_where(level => level is not none) else continue
+    if levels[left] != levels[back] { return true }
+  }
+
+  false
+}
+
 // The level at which a series left off, or 100 if it has never had one.
 fn link_of(levels: [Level?]) -> Level {
   for at in reverse 0..levels.size {
@@ -172,8 +184,9 @@ fn link_of(levels: [Level?]) -> Level {
 }
 
 // Joins a year to a series that ends in the December before it. A category that wasn't in last
-// year's basket has no level for that December, and is given its link there.
-pub fn add_year(edit levels: List<Level?>, basket: Basket) {
+// year's basket has no level for that December, and is given its link there. If it `restarts`, as
+// in the first version's releases, that's 100 even for a category that has had a level before.
+pub fn add_year(edit levels: List<Level?>, basket: Basket, restarts: Bool = false) {
   require levels.size > 0
   spec december = old levels.size - 1
 
@@ -195,9 +208,11 @@ pub fn add_year(edit levels: List<Level?>, basket: Basket) {
     }
   }
 
-  claim if succeeds and resumes_after_gaps(old levels) { resumes_after_gaps(levels) }
+  claim if succeeds and not restarts and resumes_after_gaps(old levels) {
+    resumes_after_gaps(levels)
+  }
 
-  link = link_of(levels)
+  link = if restarts { levels[levels.size - 1] else base_level } else { link_of(levels) }
   levels[levels.size - 1] = link
   for month in 1..basket.months + 1 { levels.push(basket.level(link, month)) }
 

@@ -209,13 +209,13 @@ fn Weighting.by_category(self, items: [Item]) -> Map<Code, List<Item>> {
 }
 
 // Adds a year to one category's series. It has no basket if none of its items has a weight.
-fn extend(edit levels: List<Level?>, own: Basket?, months: Int) {
+fn extend(edit levels: List<Level?>, own: Basket?, months: Int, restarts: Bool) {
   require levels.size > 0, months > 0
   require own is none or own?.months == months
-  claim if succeeds { is_extended(old levels, levels, own, months) }
+  claim if succeeds { is_extended(old levels, levels, own, months, restarts) }
 
   if own is some(basket) {
-    chain.add_year(edit levels, basket)
+    chain.add_year(edit levels, basket, restarts)
   } else {
     levels.grow_by(months, none)
   }
@@ -228,14 +228,15 @@ fn Weighting.add_year(
   prices: Prices,
   year: time.Year,
   last: YearMonth,
+  restarts: Bool,
 ) {
   spec done = 12 * (year - @first_year)
   spec added = if year == last.year { last.month } else { 12 }
-  proved require @are_sound(prices, all, done)
+  proved require @are_sound(prices, all, done, restarts)
   proved require @is_rooted()
     and all.get(headline) is some(top)
     and @is_chained(prices, last, top.levels, year)
-  claim if succeeds { @are_sound(prices, all, done + added) }
+  claim if succeeds { @are_sound(prices, all, done + added, restarts) }
   claim if succeeds {
     all.get(headline) is some(top) and @is_chained(prices, last, top.levels, year + 1)
   }
@@ -252,6 +253,7 @@ fn Weighting.add_year(
           other,
           series.levels,
           if _rest.has(other) { done } else { done + added },
+          restarts,
         )
     }
 
@@ -272,16 +274,17 @@ fn Weighting.add_year(
     }
 
     spec before = all[code].levels
-    extend(edit all[code].levels, own, months)
-    proof stays_sound(self, prices, code, year, before, all[code].levels, own, months)
+    extend(edit all[code].levels, own, months, restarts)
+    proof stays_sound(self, prices, code, year, before, all[code].levels, own, months, restarts)
     proof if code == headline {
-      stays_chained(self, prices, year, last, before, all[code].levels, whole)
+      stays_chained(self, prices, year, last, before, all[code].levels, whole, restarts)
     }
   }
 }
 
-// Returns each category's series, from the base month through `last`.
-pub fn Weighting.compile(self, prices: Prices, last: YearMonth) -> Map<Code, Series> {
+// Returns each category's series, from the base month through `last`. Only the rerun of an old
+// release `restarts` returning categories.
+pub fn Weighting.compile(self, prices: Prices, last: YearMonth, restarts: Bool = false) -> Map<Code, Series> {
   require last.year == @first_year + @years.size - 1, @years.size > 0
   require @is_rooted(), @tree.has(headline)
   claim if succeeds {
@@ -296,16 +299,16 @@ pub fn Weighting.compile(self, prices: Prices, last: YearMonth) -> Map<Code, Ser
     every code, series in result {
       @is_base(series.base)
         and series.levels.size == @months_through(last) + 1
-        and @has_no_jump(prices, code, series.levels)
+        and (restarts or @has_no_jump(prices, code, series.levels))
     }
   }
 
   var all = Map<Code, Series>()
   for code, _ in @tree { all[code] = Series { base: @base(), levels: [none] } }
   for year in @first_year..last.year + 1 {
-    invariant @are_sound(prices, all, min(12 * (year - @first_year), @months_through(last)))
+    invariant @are_sound(prices, all, min(12 * (year - @first_year), @months_through(last)), restarts)
 
-    @add_year(edit all, prices, year, last)
+    @add_year(edit all, prices, year, last, restarts)
   }
 
   all

@@ -215,9 +215,15 @@ pub fn Release.prices_from(self, reported: PriceTable) -> Prices {
   estimates.complete(@weighting, reported, @bulletin.month)
 }
 
-// Works a release out again with today's prices, which tells late data from new weights.
+// The first version restarted a returning category from 100, which shows unless it also left at 100.
+fn Release.restarts(self) -> Bool {
+  @histories.any((_, history) => chain.jumps_across_a_gap(history.figures.series.levels))
+}
+
+// Works a release out again as it was made, but with today's prices. That tells late data from the
+// rest of a revision.
 pub fn Release.rerun(self, prices: Prices) -> Map<Code, Series> {
-  @weighting.compile(prices, @bulletin.month)
+  @weighting.compile(prices, @bulletin.month, @restarts())
 }
 
 fn add_baselines(
