@@ -20,7 +20,8 @@ None.
     `estimated_weight`, for the item and every group above it.
 12. An estimate equals the month before's price if its donors' prices are unchanged, whatever the
     weights.
-13. If prices are as they were when the last release was prepared, no revision has any late data.
+13. If prices are as they were when the last release was prepared, no revision has any late data,
+    whichever version made that release.
 14. A replacement that's refused, for whatever reason, leaves the embargoed release just as it was.
 15. A release that has been replaced is never published.
 16. While publication is held, nothing is published.
@@ -48,8 +49,9 @@ None.
 - `estimated_weight` is the percentage of a category's own weight, in that month's year, whose prices
   for that month were estimated. It's left out only where none was, so a tiny one is 0.0000. A change
   in it isn't a revision. No public reply has a price.
-- Late data is measured first, with the last release's weights and tree, and the rest of a revision is
-  due to new weights. So moving an item to another group counts as new weights.
+- Late data is measured first, with the last release's weights, tree and formulas, and the rest of a
+  revision goes under new weights. So moving an item to another group counts as new weights, and so does
+  a formula that has changed since. README.md has the rule for releases that saved no version.
 - To measure it, those of the last release's estimates that still have no reported price are made
   afresh, even if the new release asks for none. If one can't be, or older data lacks a price that the
   last release used, preparing gets `missing_price` until it's entered, whatever the missing list says.

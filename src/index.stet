@@ -11,14 +11,19 @@ import ./series { Series }
 // Some items, and for each month from the base on, whether that item's price was missing.
 pub type Gaps = Map<Code, List<Bool>>
 
+// The version of the formulas. A change to any figure needs a new one, so that the rerun of an
+// older release doesn't take the difference for late data.
+pub const current_version = 1
+
 // All that goes into an index apart from its prices. `years` has the weights of each year from
 // `first_year` on, and `tree` has their items and all that are above those. `gaps` says which
-// prices it estimates.
+// prices it estimates. `version` is 0 in a release from before that was saved.
 pub data Weighting {
   first_year: time.Year,
   years: List<Map<Code, Weight>>,
   tree: Map<Code, Category>,
   gaps: Gaps = Map(),
+  version: Int = 0,
 }
 
 pub type PriceTable = Map<YearMonth, Map<Code, Price>>
@@ -284,7 +289,12 @@ fn Weighting.add_year(
 
 // Returns each category's series, from the base month through `last`. Only the rerun of an old
 // release `restarts` returning categories.
-pub fn Weighting.compile(self, prices: Prices, last: YearMonth, restarts: Bool = false) -> Map<Code, Series> {
+pub fn Weighting.compile(
+  self,
+  prices: Prices,
+  last: YearMonth,
+  restarts: Bool = false,
+) -> Map<Code, Series> {
   require last.year == @first_year + @years.size - 1, @years.size > 0
   require @is_rooted(), @tree.has(headline)
   claim if succeeds {
@@ -306,7 +316,12 @@ pub fn Weighting.compile(self, prices: Prices, last: YearMonth, restarts: Bool =
   var all = Map<Code, Series>()
   for code, _ in @tree { all[code] = Series { base: @base(), levels: [none] } }
   for year in @first_year..last.year + 1 {
-    invariant @are_sound(prices, all, min(12 * (year - @first_year), @months_through(last)), restarts)
+    invariant @are_sound(
+      prices,
+      all,
+      min(12 * (year - @first_year), @months_through(last)),
+      restarts,
+    )
 
     @add_year(edit all, prices, year, last, restarts)
   }

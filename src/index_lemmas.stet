@@ -25,13 +25,25 @@ spec fn Weighting.is_sound(
     and if months > 0 and months % 12 == 0 and levels[months] is none { levels[months - 1] is none }
 }
 
-spec fn Weighting.are_sound(self, prices: Prices, all: Map<Code, Series>, months: Int, restarts: Bool) -> Bool {
+spec fn Weighting.are_sound(
+  self,
+  prices: Prices,
+  all: Map<Code, Series>,
+  months: Int,
+  restarts: Bool,
+) -> Bool {
   (every code: Code { all.has(code) == @tree.has(code) }) and every code, series in all {
     @is_base(series.base) and @is_sound(prices, code, series.levels, months, restarts)
   }
 }
 
-spec fn is_extended(before: [Level?], after: [Level?], own: Basket?, months: Int, restarts: Bool) -> Bool {
+spec fn is_extended(
+  before: [Level?],
+  after: [Level?],
+  own: Basket?,
+  months: Int,
+  restarts: Bool,
+) -> Bool {
   december = before.size - 1
   december >= 0
     and (if own is some(basket) { chain.follows(after, december, basket) })

@@ -131,7 +131,7 @@ fn weighting_through(draft: Draft, last_year: Int) -> Weighting {
     years.push(weights)
   }
 
-  Weighting { first_year, years, tree }
+  Weighting { first_year, years, tree, version: index.current_version }
 }
 
 fn no_weights(year: Int) -> error.Error {

@@ -563,3 +563,20 @@ test "in older data, a tied contribution has late data only if one of its own pr
     expect (if is_repriced { listed.new_weights } else { listed.late_data }) == some(Figure(0))
   }
 }
+
+// Milk adds a third of a millionth of a point less than a tie, so bread's price decides its
+// rounding.
+test "a price that tips another item's rounding is late data, except in older data" {
+  var world = Model {
+    parents: items.map(_ => "all"),
+    weights: [[1, 0, 1, 1, 0]],
+    prices: [[800, 1, 100_000_000, 800, 1], [800, 1, 100_374_999, 800, 1]],
+  }
+
+  var todays = first_release(world.draft(1), 1), earlier = published_by(:at_224f13b, world, 1)
+  world.prices[1][0] = 801
+  publish(edit todays, world.draft(1), 1)
+  publish(edit earlier, world.draft(1), 1)
+  expect account_of(todays, "milk") == ["2025-01 monthly_contribution 0.13 -0.01 0 0.12"]
+  expect account_of(earlier, "milk") == ["2025-01 monthly_contribution 0.13 0 -0.01 0.12"]
+}

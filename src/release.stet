@@ -215,7 +215,8 @@ pub fn Release.prices_from(self, reported: PriceTable) -> Prices {
   estimates.complete(@weighting, reported, @bulletin.month)
 }
 
-// The first version restarted a returning category from 100, which shows unless it also left at 100.
+// The first version restarted a returning category from 100, which shows unless it also left
+// at 100.
 fn Release.restarts(self) -> Bool {
   @histories.any((_, history) => chain.jumps_across_a_gap(history.figures.series.levels))
 }
@@ -224,6 +225,21 @@ fn Release.restarts(self) -> Bool {
 // rest of a revision.
 pub fn Release.rerun(self, prices: Prices) -> Map<Code, Series> {
   @weighting.compile(prices, @bulletin.month, @restarts())
+}
+
+// Whether a change in a category's contribution over the last `months` can be put down to prices.
+// An older release may have rounded a tie the other way, and saved neither its version nor its
+// prices. So there it takes a change in one of the levels that the contribution comes from.
+fn Release.may_be_repriced(self, rerun: Map<Code, Series>, code: Code, months: Int) -> Bool {
+  if @weighting.version == index.current_version { return true }
+  last = rerun[code].levels.size - 1
+  start_and_links = [last - months, (last - months) / 12 * 12, (last - 1) / 12 * 12]
+  @is_moved_in(rerun, code, last)
+    or start_and_links.any(at => @is_moved_in(rerun, code, at) or @is_moved_in(rerun, headline, at))
+}
+
+fn Release.is_moved_in(self, rerun: Map<Code, Series>, code: Code, at: Int) -> Bool {
+  rerun[code].levels[at] != @histories[code].figures.series.levels[at]
 }
 
 fn add_baselines(
@@ -246,11 +262,13 @@ fn add_baselines(
       previous.bulletin.monthly_contributions,
       previous.weighting.explain(prices, rerun[headline].levels, bulletin.month, 1),
       bulletin.monthly_contributions,
+      code => previous.may_be_repriced(rerun, code, 1),
     )
     annual = revisions.of_contributions(
       previous.bulletin.annual_contributions,
       previous.weighting.explain(prices, rerun[headline].levels, bulletin.month, 12),
       bulletin.annual_contributions,
+      code => previous.may_be_repriced(rerun, code, 12),
     )
   }
 

@@ -1,8 +1,9 @@
 // The account of how a release changes the figures of the one before it, and why.
 //
 // Each figure is worked out three times: as it was published, with today's prices and the weights
-// of that time, and as it is now. The first step is due to late data, and the second to new
-// weights. All three are rounded as they're displayed, so the steps leave no remainder.
+// and formulas of that time, and as it is now. The first step is due to late data, and the second
+// goes under new weights. All three are rounded as they're displayed, so the steps leave no
+// remainder.
 import json { Json }
 import time { YearMonth }
 import server/store
@@ -67,15 +68,18 @@ fn by_category(breakdowns: [Breakdown]) -> Map<Code, Percent> {
   Map.of(breakdowns.flat_map(group => group.parts), part => (part.code, part.contribution))
 }
 
-// Compares three explanations of one change in the headline.
+// Compares three explanations of one change in the headline. A category has no late data unless it
+// `may_be_repriced`.
 pub fn of_contributions(
   published: [Breakdown],
   with_old_weights: [Breakdown],
   now: [Breakdown],
+  may_be_repriced: fn(Code) -> Bool,
 ) -> Map<Code, Revision<Percent>> {
   (between, after) = (by_category(with_old_weights), by_category(now))
   Map.of_pairs(by_category(published).filter_map((code, before) => {
-    (code, try revision<Percent>(before, between.get(code), after.get(code)))
+    rerun = if may_be_repriced(code) { between.get(code) } else { some(before) }
+    (code, try revision<Percent>(before, rerun, after.get(code)))
   }))
 }
 

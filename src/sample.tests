@@ -28,7 +28,7 @@ pub fn weighting_of(rows: [[Int; 3]]) -> Weighting {
     years.push(weights)
   }
 
-  Weighting { first_year: 2025, years, tree }
+  Weighting { first_year: 2025, years, tree, version: index.current_version }
 }
 
 pub fn prices_of(rows: [[Int; 3]]) -> PriceTable {
