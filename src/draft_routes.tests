@@ -158,3 +158,43 @@ test "the missing list covers a published month, and is refused for weights as p
     }
   })
 }
+
+test "the weights behind a release can be read back after they're deleted or overwritten" {
+  with_server(() => {
+    chief = log_in("chief")
+    ann = office.hire(chief, "ann", "analyst").client
+    minister = office.hire(chief, "minister", "official").client
+    office.draft_bread_and_rent(ann)
+    office.set_weights(ann, 2026, `{"bread":1,"rent":2}`)
+    expect ann.get("/draft/weights/2026?release=latest").status() == 404
+    expect office.publish(chief, "2026-01").json_at("headline.index") == "104.000000"
+
+    expect ann.delete("/draft/weights/2026").status() == 204
+    expect ann.get("/draft/weights/2026").status() == 404
+    first = `{"weights":{"bread":1.0000,"rent":2.0000}}`
+    for release in ["1", "latest"] {
+      path = "/draft/weights/2026?release={release}"
+      expect ann.get(path).body == first and chief.get(path).body == first
+      expect minister.get(path).status() == 403 and anonymous().get(path).status() == 401
+    }
+
+    expect ann.put("/draft/weights/2026", first).status() == 204
+    expect office.publish(chief, "2026-02").json_at("revised_categories") == "[]"
+
+    // Only a published release counts, and only the years that it used.
+    for year in [2026, 2027] { office.set_weights(ann, year, `{"bread":3,"rent":2}`) }
+    held = office.prepare(ann, "2026-02")
+    expect ann.get("/draft/weights/2026?release=latest").body == first
+    unknown = ["3", "0", "-1", "abc", "", "9".repeat(30), held.trim_prefix("/embargo/")]
+    for path in unknown.map(it => "2026?release={it}") + ["2025?release=2", "2027?release=2"] {
+      refused = ann.get("/draft/weights/{path}")
+      expect refused.status() == 404 and refused.text_at("error") == "not_found"
+    }
+
+    expect office.schedule(chief, held, 1s).status() == 204
+    scenarios.wait(2s)
+    expect ann.get("/draft/weights/2026?release=3").json_at("weights")
+      == `{"bread":3.0000,"rent":2.0000}`
+    expect ann.get("/draft/weights/2026?release=1").body == first
+  })
+}
