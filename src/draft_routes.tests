@@ -1,7 +1,11 @@
+import json
+import random
 import tasks
 import server/scenarios { anonymous }
+import ./chain { Amount }
 import ./main
 import ./office { add_tree, chief_settings, conflict, in_use, log_in, put_category, remove_price }
+import ./sample
 
 with scenarios
 
@@ -196,5 +200,51 @@ test "the weights behind a release can be read back after they're deleted or ove
     expect ann.get("/draft/weights/2026?release=3").json_at("weights")
       == `{"bread":3.0000,"rent":2.0000}`
     expect ann.get("/draft/weights/2026?release=1").body == first
+  })
+}
+
+// Some of the items, with weights that use all four places.
+fn draw_weights(edit rng: random.Rng) -> Text {
+  var items: List<Text> = ["bread", "milk", "rent"]
+  rng.shuffle(edit items)
+  weighted = items[..1 + rng.below(3)].map(item => (item, Amount.units(1 + rng.below(1 << 53))))
+  json.encode(Map.of_pairs(weighted))
+}
+
+test "whatever happens to the draft, each release gives back the weights that it was made from" (
+  seed: u64,
+) {
+  with_server(() => {
+    chief = log_in("chief")
+    add_tree(chief)
+    for at in 0..=13 {
+      office.set_prices(chief, "{sample.month_at(at)}", `{"bread":2,"milk":1,"rent":800}`)
+    }
+
+    var rng = random.new(seed), used = List<Map<Int, Text>>()
+    for month in ["2025-12", "2026-01", "2026-01"] {
+      var weights = Map.of_pairs([2025, 2026, 2027].map(year => (year, draw_weights(edit rng))))
+      for year, drawn in weights { office.set_weights(chief, year, drawn) }
+      path = office.prepare(chief, month)
+      weights.retain((year, _) => "{year}" <= month)
+      used.push(weights)
+
+      for year in [2025, 2026] {
+        if rng.below(2) == 0 { office.set_weights(chief, year, draw_weights(edit rng)) }
+        if rng.below(2) == 0 { expect chief.delete("/draft/weights/{year}").status() == 204 }
+      }
+
+      expect office.schedule(chief, path, 1s).status() == 204
+      scenarios.wait(2s)
+    }
+
+    scenarios.start([])
+    for at, weights in used {
+      for year in 2024..=2027 {
+        reply = chief.get("/draft/weights/{year}?release={at + 1}")
+        found = if reply.status() == 404 { none } else { some(reply.json_at("weights")) }
+        expect found == weights.get(year)
+      }
+    }
   })
 }
