@@ -75,6 +75,8 @@ None.
 - A release uses an item's prices for each year in which its own weights have the item: from the
   December before, through that year's December or the release's month, whichever is earlier. It
   doesn't use one that it estimated, so that price can be entered and removed again.
+- A release uses the weights of every year from its first through its own month's. An empty `?release=`
+  names no release, so it gets 404 and not the draft's weights.
 - Removing a price that rule 8 protects gets 409 `in_use`, even for the chief, and none of that
   request's changes is made. Its field is `prices.CODE`, for the first such code. A request that also
   names something other than an item gets `not_an_item` instead.

@@ -1,7 +1,10 @@
-// Every release that has been published. All of this is public, and nothing else is.
+// Every release that has been published. Nothing else is public, and the weightings here are only
+// for the office.
+import error
 import time { YearMonth }
 import server/store
 import ./categories { Code }
+import ./chain { Weight }
 import ./index { Weighting }
 import ./release { Bulletin, History, Release }
 
@@ -31,6 +34,19 @@ pub fn Archive.new() -> Archive { Archive {} }
 pub fn Archive.latest_number(self) -> Int { @editions.size() }
 
 pub fn Archive.latest_id(self) -> Text? { @editions.get(@latest_number())?.id }
+
+// A request names a release by its number, or as "latest".
+pub fn Archive.find(self, release: Str) -> (Int, Edition) {
+  number = if release == "latest" { @latest_number() } else { error.found(release.to_int()) }
+  (number, error.found(@editions.get(number)))
+}
+
+// A year's weights as a release used them, or none if it didn't use that year.
+pub fn Archive.weights_in(self, release: Str, year: Int) -> Map<Code, Weight>? {
+  (number, _) = @find(release)
+  weighting = @weightings.get(number) else panic("a release's pieces are saved together")
+  weighting.years.get(year - weighting.first_year)
+}
 
 // The public number of the release that had this id under embargo, if it's been published.
 pub fn Archive.number_of(self, id: Str) -> Int? {

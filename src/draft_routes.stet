@@ -63,8 +63,17 @@ fn remove_category(caller: Analyst, request: Request, code: Code) -> Response {
 
 data Weights is Json { weights: Map<Code, Weight> }
 
-fn weights_in(_: Analyst, year: Year) -> Weights {
-  Weights { weights: error.found(database.state().draft.weights.get(year)) }
+// An empty `release` names none, and mustn't be taken to mean the draft.
+data Source { release: Text? = none }
+Source is http.Query { null_is_none = false }
+
+fn weights_in(_: Analyst, request: Request, year: Year, source: Source) -> Weights {
+  weights = database.read(request, state => match source.release {
+    some(release) => state.archive.weights_in(release, year)
+    none => state.draft.weights.get(year)
+  })
+
+  Weights { weights: error.found(weights) }
 }
 
 fn set_weights(caller: Analyst, request: Request, year: Year, form: Weights) -> Response {

@@ -165,6 +165,7 @@ fn set_up_people(name: Str) -> Customer {
   office.set_weights(chief, 2027, `{"milk":1,"rent":1}`)
   set_prices(chief, "2026-02", `{"milk":1,"rent":800}`)
   expect chief.delete("/draft/weights/2027").status() == 204
+  expect chief.get("/draft/weights/2026?release=1").status() == 200
   expect chief.get("/releases/1/categories/all/period?from=2025-12&to=2026-01").status() == 200
   expect chief.delete("/embargo/{chief.get("/embargo").text_at("releases.0.id")}").status() == 204
   path = path_of(try_to_replace(chief, prepare(chief, "2026-01")))

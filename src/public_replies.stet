@@ -4,7 +4,7 @@ import format
 import json { Json }
 import time { YearMonth }
 import server/http
-import ./archive { Archive, Edition }
+import ./archive { Archive }
 import ./categories { Code, Name }
 import ./chain { Level }
 import ./rates { Percent, Share }
@@ -30,12 +30,6 @@ pub fn answer(archive: Archive, question: Question) -> http.Response {
   }
 }
 
-// A path names a release by its number, or as "latest".
-fn find(archive: Archive, release: Str) -> (Int, Edition) {
-  number = if release == "latest" { archive.latest_number() } else { error.found(release.to_int()) }
-  (number, error.found(archive.editions.get(number)))
-}
-
 data Listed { number: Int, month: YearMonth, published_at: Moment }
 data Listing is Json { releases: List<Listed>, next: Text? }
 
@@ -50,13 +44,13 @@ fn list(archive: Archive, cursor: Str) -> Listing {
 data Published is Json { number: Int, published_at: Moment, bulletin: format.Flat<Bulletin> }
 
 fn show(archive: Archive, release: Str) -> Published {
-  (number, edition) = find(archive, release)
+  (number, edition) = archive.find(release)
   bulletin = archive.bulletins.get(number) else panic("a release's pieces are saved together")
   Published { number, published_at: edition.published_at, bulletin: format.Flat(bulletin) }
 }
 
 fn find_history(archive: Archive, release: Str, code: Code) -> (Int, History) {
-  (number, _) = find(archive, release)
+  (number, _) = archive.find(release)
   (number, error.found(archive.histories.get((number, code))))
 }
 

@@ -163,6 +163,7 @@ fn run(folder: Setting, late: Int) {
   check_missing(chief, 1_108 * late)
   publish(chief, estimate: late > 0)
   first = public.get("/releases/1").body
+  weights = chief.get("/draft/weights/{last_year}").body
 
   set_prices(chief, 0, 1_001, late)
   set_weights(chief, 700)
@@ -171,6 +172,7 @@ fn run(folder: Setting, late: Int) {
   _ = exec.stop(server, :kill, 0s)
   server = start(folder)
   check(public.get("/releases/1").body == first, "the first release is as it was")
+  check(chief.get("/draft/weights/{last_year}?release=1").body == weights, "its weights are kept")
   check_prices_stay(chief)
   newest = read(chief, "/access-log").at("looks").item(0).at("number").int()
   check(newest == 2, "the log has the release's number")
