@@ -783,3 +783,39 @@ test "a hold changes nothing but publication, and a value that isn't understood 
     expect office.publish(chief, "2026-02").int_at("number") == 2
   })
 }
+
+test "a repeated preparation gets its first reply, though the draft and the releases have moved on" {
+  with_server(() => {
+    chief = log_in("chief")
+    ann = hire(chief, "ann", "analyst").client
+    office.draft_bread_and_rent(ann)
+    (jan, other, mar) = (
+      ann.with_header("idempotency-key", "jan"),
+      ann.with_header("idempotency-key", "other"),
+      ann.with_header("idempotency-key", "mar"),
+    )
+
+    first = office.try_to_prepare(jan, "2026-01")
+    expect office.put_category(ann, "milk", "item", "all").status() == 204
+    office.set_weights(ann, 2026, `{"bread":1,"milk":2,"rent":1}`)
+    again = office.try_to_prepare(jan, "2026-01")
+    expect again.status() == 201 and again.body == first.body
+    expect missing_price(office.try_to_prepare(other, "2026-01")) == "prices.2025-12.milk"
+    expect office.conflict(office.try_to_prepare(jan, "2026-02")) == "key_reused"
+
+    office.set_weights(ann, 2026, `{"bread":1,"rent":1}`)
+    expect publish_held(chief, path_of(first)).int_at("number") == 1
+    expect office.publish(chief, "2026-02").int_at("number") == 2
+    for restarts in [false, true] {
+      if restarts { start([]) }
+      later = office.try_to_prepare(jan, "2026-01")
+      expect later.status() == 201 and later.body == first.body
+      expect chief.get("/embargo").int_at("releases.size") == 0
+    }
+
+    // A refusal isn't remembered.
+    expect missing_price(office.try_to_prepare(mar, "2026-03")) == "prices.2026-03.bread"
+    set_prices(ann, "2026-03", `{"bread":2.2,"rent":808}`)
+    expect office.try_to_prepare(mar, "2026-03").status() == 201
+  })
+}
