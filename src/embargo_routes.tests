@@ -402,3 +402,74 @@ test "an index can start in 1900" {
     expect chief.patch("/draft/prices/1899-11", `{"prices":{"rent":8}}`).status() == 404
   })
 }
+
+// Between them, these lead to each refusal that a preparation can get from the data.
+type Event =
+  | unpriced_item
+  | weights_deleted
+  | earlier_base
+  | wild_price
+  | draft_mended
+  | withdrawal
+  | publication
+  | restart
+
+fn mend_draft(chief: TestClient) {
+  _ = chief.delete("/draft/weights/2025")
+  office.set_weights(chief, 2026, `{"bread":1,"rent":1}`)
+  set_prices(chief, "2026-01", `{"bread":2.2}`)
+}
+
+fn make_happen(chief: TestClient, event: Event) {
+  held = json.parse(chief.get("/embargo").body).at("releases").item(0).at("id").opt_text()
+  match event {
+    :unpriced_item => office.set_weights(chief, 2026, `{"bread":1,"milk":1}`)
+    :weights_deleted => _ = chief.delete("/draft/weights/2026")
+    :earlier_base => office.set_weights(chief, 2025, `{"bread":1}`)
+    :wild_price => set_prices(chief, "2026-01", `{"bread":999999999}`)
+    :draft_mended => mend_draft(chief)
+    :withdrawal => if held is some(id) { expect chief.delete("/embargo/{id}").status() == 204 }
+    :publication => if held is some(id) {
+      expect office.schedule(chief, "/embargo/{id}", 1s).status() == 204
+      wait(2s)
+    }
+    :restart => start([])
+  }
+}
+
+test "whatever has happened since, a repeat gets its first reply and changes nothing" (seed: u64) {
+  set_time_limit(5m)
+  with_server(() => {
+    chief = log_in("chief")
+    office.draft_bread_and_rent(chief)
+    expect office.put_category(chief, "milk", "item", "all").status() == 204
+    var rng = random.new(seed), worked = List<(TestClient, Text, Text)>(), last_id: Text? = none
+    for turn in 0..12 {
+      // A key is used until it works, since a refusal isn't remembered.
+      keyed = chief.with_header("idempotency-key", "key {worked.size}")
+      form = json.object()
+        .put("month", if rng.below(12) < turn { "2026-02" } else { "2026-01" })
+        .put("estimate", rng.below(2) == 0)
+        .put("replaces", if rng.below(2) == 0 { last_id } else { none })
+        .finish()
+      reply = keyed.post("/embargo", form)
+      if reply.status() == 201 {
+        last_id = reply.text_at("id")
+        worked.push((keyed, form, reply.body))
+      } else {
+        expect reply.text_at("error") != "key_reused"
+        mend_draft(chief)
+      }
+
+      make_happen(chief, Event.all[rng.below(Event.all.size)])
+      before = chief.get("/embargo").body
+      for (client, sent, first) in worked {
+        again = client.post("/embargo", sent)
+        expect again.status() == 201 and again.body == first
+        expect conflict(try_to_prepare(client, "2126-01")) == "key_reused"
+      }
+
+      expect chief.get("/embargo").body == before
+    }
+  })
+}
