@@ -25,6 +25,7 @@ None.
 14. A replacement that's refused, for whatever reason, leaves the embargoed release just as it was.
 15. A release that has been replaced is never published.
 16. While publication is held, nothing is published.
+17. A repeat of a preparation that worked gets its first reply, and changes nothing.
 
 ## Other rules
 - The index is a weighted mean of each item's price relative to last December, chained at every
@@ -92,8 +93,10 @@ None.
   any refusal about the draft, and 409 `overtaken` if the old release leaves the embargo meanwhile.
   After all those, an analyst gets 403 `scheduled` if the old release has a time, or else 403
   `officials_named` if it has an official. A chief who replaces it thereby names them for the new one.
-- A null `replaces` is the same as none. A replacement that's sent again with its `idempotency-key`
-  gets its first reply, though the old id has gone.
+- A null `replaces` is the same as none.
+- A repeat is the same person's request with the same `idempotency-key` and body, within a day. That key
+  with another request gets 409 `key_reused`, before any refusal about the draft or the releases. A
+  refusal isn't remembered, so its key can be used again.
 - A release may repeat the last one's month, as a correction, but can't go back before it.
 - A time of publication has to be in the future. A release that falls due while the server is down is
   published at the next start without a hold, and `published_at` is when that really happened.

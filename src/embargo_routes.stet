@@ -90,16 +90,29 @@ fn require_held(state: State, id: Str, month: YearMonth) {
   }
 }
 
+// Returns none unless the request is a repeat. Only a write can tell, so this makes an empty one.
+fn first_reply(caller: Analyst, request: Request) -> Response? {
+  _ = try request.header("idempotency-key")
+  reply = database.write(request, caller, (_, tx) => {
+    tx.rollback()
+    http.empty(404)
+  })
+
+  if reply.is_repeat { reply } else { none }
+}
+
 // The figures are worked out first, from the draft at one moment, so that other writers don't wait.
+// A repeat is answered before that, since by now the work may be refused, or run out of memory.
 fn prepare(caller: Analyst, request: Request, form: Preparation) -> Response {
+  if first_reply(caller, request) is some(reply) { return reply }
   (release, follows, removals) = database.read(request, state => {
     if form.replaces is some(old_id) { require_held(state, old_id, form.month) }
     prepared =
       preparing.prepare(state.draft, state.archive.latest(), form.month, form.note, form.estimate)
     (prepared, state.archive.latest_number(), state.draft.removals_so_far())
-  }) catch error.Error { status: 404, .. } {
-    // This may be a repeat of the request that replaced that id, and only `write` has its reply.
-    return database.write(request, caller, (_, _) => fail error.not_found())
+  }) catch refusal {
+    // The request that this one repeats may have been saved meanwhile.
+    return first_reply(caller, request) else fail refusal
   }
 
   database.write(request, caller, (state, tx) => {

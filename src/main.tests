@@ -819,3 +819,30 @@ test "a repeated preparation gets its first reply, though the draft and the rele
     expect office.try_to_prepare(mar, "2026-03").status() == 201
   })
 }
+
+test "a replacement that's sent twice at once is made once, and both get its reply" {
+  with_server(() => {
+    chief = log_in("chief")
+    draft_january(chief)
+    (path, keyed) = (prepare(chief, "2026-01"), chief.with_header("idempotency-key", "k"))
+    replies = simulate(only: [], () => tasks.map_index(2, _ => try_to_replace(keyed, path)))
+    for reply in replies {
+      expect reply.status() == 201
+      expect_held(chief, reply)
+    }
+  })
+}
+
+test "a full disk changes neither a repeat's reply nor a refusal" {
+  with_server(() => {
+    chief = log_in("chief")
+    draft_january(chief)
+    (keyed, other) =
+      (chief.with_header("idempotency-key", "k"), chief.with_header("idempotency-key", "other"))
+    first = office.try_to_prepare(keyed, "2026-01")
+    scenarios.set_disk_fault(:full)
+    expect chief.post("{path_of(first)}/look", "").status() == 507
+    expect office.try_to_prepare(keyed, "2026-01").body == first.body
+    expect missing_price(office.try_to_prepare(other, "2026-02")) == "prices.2026-02.bread"
+  })
+}
