@@ -12,7 +12,7 @@ import time { YearMonth }
 import web
 
 const groups = 7
-const items = 993
+pub const items = 993
 const first_year = 1927
 const last_year = 2026
 const password = "a long password"
@@ -123,9 +123,9 @@ fn prepare(api: web.Client, estimate: Bool, replaces: Text?) -> Text {
   json.parse(prepared).at("id").text()
 }
 
-fn publish(api: web.Client, estimate: Bool) {
-  first_try = prepare(api, estimate, replaces: none)
-  id = prepare(api, estimate, replaces: first_try)
+fn publish(api: web.Client, estimate: Bool, replaces: Bool) {
+  var id = prepare(api, estimate, replaces: none)
+  if replaces { id = prepare(api, estimate, replaces: id) }
   _ = api.request("/embargo/{id}/look", web.Request { method: "POST" })
   check_prices_stay(api)
 
@@ -144,7 +144,7 @@ fn publish(api: web.Client, estimate: Bool) {
   Log.line("published {Clock.now() - publish_at} after its time")
 }
 
-fn run(folder: Setting, late: Int) {
+pub fn run(folder: Setting, late: Int, replaces: Bool = true) {
   url = settings.url("URL") else panic("URL isn't set")
   public = web.Client { site: web.site(url), timeout: 120s }
   var chief = copy public, server = start(folder)
@@ -161,13 +161,13 @@ fn run(folder: Setting, late: Int) {
   check_missing(chief, 1_201 * items)
   for at in 0..=12 * (last_year - first_year + 1) { set_prices(chief, at, 1_000, late) }
   check_missing(chief, 1_108 * late)
-  publish(chief, estimate: late > 0)
+  publish(chief, late > 0, replaces)
   first = public.get("/releases/1").body
   weights = chief.get("/draft/weights/{last_year}").body
 
   set_prices(chief, 0, 1_001, late)
   set_weights(chief, 700)
-  publish(chief, estimate: late > 0)
+  publish(chief, late > 0, replaces)
 
   _ = exec.stop(server, :kill, 0s)
   server = start(folder)
