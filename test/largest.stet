@@ -17,14 +17,14 @@ const first_year = 1927
 const last_year = 2026
 const password = "a long password"
 
-fn check(holds: Bool, what: Str) {
+pub fn check(holds: Bool, what: Str) {
   if not holds { panic("it isn't true that {what}") }
 }
 
-// Starts the server, and waits until it says that it's ready.
-fn start(folder: Setting) -> exec.Child {
+// Starts the server, under any limit in SERVER_MEMORY, and waits until it says that it's ready.
+pub fn start(folder: Setting) -> exec.Child {
   program = settings.program("PROGRAM") else panic("PROGRAM isn't set")
-  options = exec.Start {
+  var options = exec.Start {
     output: :pipe,
     overrides: exec.any_environment(),
     settings: [
@@ -34,32 +34,36 @@ fn start(folder: Setting) -> exec.Child {
     ],
   }
 
+  if settings.text("SERVER_MEMORY") is some(limit) {
+    options.settings.push(exec.EnvVar { name: "STET_MEMORY", value: limit })
+  }
+
   :started(server) = exec.start(program, options) else panic("the server didn't start")
   if Exec.stream(server, :output)?.next() is none { panic("the server didn't start") }
   server
 }
 
 // Fails unless the status is a 2xx.
-fn send(api: web.Client, method: Str, path: Url, body: json.Whole) -> List<u8> {
+pub fn send(api: web.Client, method: Str, path: Url, body: json.Whole) -> List<u8> {
   api.request(path, web.Request { method, body: :json(body) }).body
 }
 
 fn read(api: web.Client, path: Url) -> json.Doc { json.parse(api.get(path).body) }
 
-fn item_code(number: Int) -> Text { "item-{number.zero_pad(35)}" }
+pub fn item_code(number: Int) -> Text { "item-{number.zero_pad(35)}" }
 
 // A body that gives a number to each of the first `count` items.
-fn for_items(count: Int, field: Str, value: fn(Int) -> Int) -> Text {
+pub fn for_items(count: Int, field: Str, value: fn(Int) -> Int) -> Text {
   values = Map.of_pairs(List.filled_by(count, number => (item_code(number), value(number))))
   json.object().put(field, values).finish()
 }
 
-fn add_category(api: web.Client, code: Str, kind: Str, parent: Str) {
+pub fn add_category(api: web.Client, code: Str, kind: Str, parent: Str) {
   form = json.object().put("name", "n".repeat(200)).put("kind", kind).put("parent", parent)
   _ = send(api, "PUT", "/draft/categories/{code}", form.finish())
 }
 
-fn add_tree(api: web.Client) {
+pub fn add_tree(api: web.Client) {
   for depth in 1..=groups {
     add_category(
       api,
@@ -115,8 +119,8 @@ fn check_missing(api: web.Client, total: Int) {
 }
 
 // Returns the release's id.
-fn prepare(api: web.Client, estimate: Bool, replaces: Text?) -> Text {
-  form = json.object().put("month", "{last_year}-12").put("estimate", estimate)
+pub fn prepare(api: web.Client, estimate: Bool, replaces: Text?, month: Int = 12) -> Text {
+  form = json.object().put("month", "{last_year}-{month.zero_pad(2)}").put("estimate", estimate)
   started = Clock.now()
   prepared = send(api, "POST", "/embargo", form.put("replaces", replaces).finish())
   Log.line("prepared in {Clock.now() - started}")
@@ -128,7 +132,10 @@ fn publish(api: web.Client, estimate: Bool, replaces: Bool) {
   if replaces { id = prepare(api, estimate, replaces: id) }
   _ = api.request("/embargo/{id}/look", web.Request { method: "POST" })
   check_prices_stay(api)
+  publish_held(api, id, 60s)
+}
 
+pub fn publish_held(api: web.Client, id: Str, most_delay: Duration) {
   publish_at = Clock.now() + 3s
   _ = send(
     api,
@@ -137,21 +144,27 @@ fn publish(api: web.Client, estimate: Bool, replaces: Bool) {
     json.object().put("publish_at", publish_at).finish(),
   )
   while read(api, "/embargo").at("releases").items().count() > 0 {
-    check(Clock.now() < publish_at + 60s, "it's published")
+    check(Clock.now() < publish_at + most_delay, "it's published")
     _ = tasks.sleep(20ms)
   }
 
   Log.line("published {Clock.now() - publish_at} after its time")
 }
 
-pub fn run(folder: Setting, late: Int, replaces: Bool = true) {
+// Returns the public's client, and the chief's.
+pub fn connect() -> (web.Client, web.Client) {
   url = settings.url("URL") else panic("URL isn't set")
   public = web.Client { site: web.site(url), timeout: 120s }
-  var chief = copy public, server = start(folder)
+  var chief = copy public
   login = json.object().put("name", "chief").put("password", password).finish()
   token = json.parse(send(public, "POST", "/login", login)).at("token").text()
   chief.auth = web.bearer_from_secret(copy token, url)
+  (public, chief)
+}
 
+pub fn run(folder: Setting, late: Int, replaces: Bool = true) {
+  var server = start(folder)
+  (public, chief) = connect()
   add_tree(chief)
   extra = json.object().put("name", "Extra").put("kind", "item").put("parent", "all").finish()
   refused = chief.send("/draft/categories/extra", web.Request { method: "PUT", body: :json(extra) })
