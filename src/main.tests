@@ -784,6 +784,13 @@ test "a hold changes nothing but publication, and a value that isn't understood 
   })
 }
 
+// A scene can't set an empty value.
+test "an empty HOLD_PUBLICATION isn't taken for no hold" {
+  with Env = system.FakeEnv { vars: Map.of_pairs([("HOLD_PUBLICATION", "")]) } {
+    expect read_hold() fails settings.Invalid(_)
+  }
+}
+
 test "a repeated preparation gets its first reply, though the draft and the releases have moved on" {
   with_server(() => {
     chief = log_in("chief")
