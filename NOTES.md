@@ -1,7 +1,9 @@
 # Notes
 
 ## Open questions
-None.
+- Is rule 17 needed even when the server is short of room? While memory is half full or the disk is nearly
+  so, the store keeps no reply of over 2,000 bytes. Only a replacement with 20 officials or so has one, and
+  its repeat then gets 409 `already_done`. Ruling that out would take a table of replies of our own.
 
 ## Rules that must always hold
 1. Published contributions add up exactly to the displayed headline change, with the rounding
