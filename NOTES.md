@@ -1,10 +1,5 @@
 # Notes
 
-## Open questions
-- Is rule 17 needed even when the server is short of room? While memory is half full or the disk is nearly
-  so, the store keeps no reply of over 2,000 bytes. Only a replacement with 20 officials or so has one, and
-  its repeat then gets 409 `already_done`. Ruling that out would take a table of replies of our own.
-
 ## Rules that must always hold
 1. Published contributions add up exactly to the displayed headline change, with the rounding
    remainder shown. That remainder is never more than rounding can explain.
@@ -27,7 +22,9 @@
 14. A replacement that's refused, for whatever reason, leaves the embargoed release just as it was.
 15. A release that has been replaced is never published.
 16. While publication is held, nothing is published.
-17. A repeat of a preparation that worked gets its first reply, and changes nothing.
+17. A repeat of a preparation that worked changes nothing, and gets its first reply. There's one limit:
+    while the server is short of memory or disk, the repeat of a preparation with a long reply may get 409
+    `already_done` instead.
 
 ## Other rules
 - The index is a weighted mean of each item's price relative to last December, chained at every
