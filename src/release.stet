@@ -2,13 +2,14 @@
 import json { Json }
 import time { YearMonth }
 import ./categories { Code, Name, headline }
-import ./chain { Level, Weight }
+import ./chain { Level }
 import ./contributions { Breakdown }
 import ./estimates
 import ./index { PriceTable, Prices, Weighting }
 import ./rates { Percent, Share }
 import ./revisions { Account, Baseline, Revision, Vintage }
 import ./series { Series, is_growth }
+import ./shares
 
 pub type Note = Text where it.size <= 10_000
 
@@ -115,7 +116,7 @@ pub fn build(
   claim if succeeds {
     result.prices_from(reported) returns used and every code, _ in result.weighting.tree {
       result.histories.get(code) is some(history)
-        and counts_estimates(
+        and shares.counts_estimates(
           result.weighting, used.estimated, month, code, history.estimated_weights,
         )
     }
@@ -137,33 +138,7 @@ pub fn build(
   }
 
   prices = estimates.complete(weighting, reported, month)
-  totals = weighting.years.map(weights => totals_of(weighting, weights))
-  estimated = estimated_weights_of(weighting, totals, prices.estimated, month)
-  var histories = Map<Code, History>()
-  compiled = weighting.compile(prices, month)
-  for code, series in compiled {
-    invariant every other, own in compiled {
-      _rest.has(other)
-        or (histories.get(other) is some(history)
-          and identical(history.figures.series, own)
-          and counts_estimates(
-            weighting, prices.estimated, month, other, history.estimated_weights,
-          ))
-    }
-
-    invariant every other, history in histories {
-      history.baseline is none
-        and weighting.has_no_jump(prices, other, history.figures.series.levels)
-    }
-
-    weights = totals.map(year => year.get(code).map(total => share_of(total, year[headline])))
-    histories[code] = History {
-      name: categories.find(weighting.tree, code).name,
-      figures: Vintage { series, weights },
-      estimated_weights: estimated.get(code) else [],
-    }
-  }
-
+  var histories = histories_of(weighting, prices, month)
   var bulletin = bulletin_of(weighting, prices, histories, month, note)
   if previous is some(last) {
     add_baselines(edit histories, bulletin, last, last.prices_from(reported))
@@ -173,6 +148,55 @@ pub fn build(
   }
 
   Release { bulletin, weighting, histories }
+}
+
+// Every category's figures from the base through `month`, with no revisions yet.
+fn histories_of(weighting: Weighting, prices: Prices, month: YearMonth) -> Map<Code, History> {
+  proved require estimates.are_sound(weighting, prices)
+  claim if succeeds {
+    weighting.compile(prices, month) returns compiled and every code, series in compiled {
+      result.get(code) is some(history)
+        and identical(history.figures.series, series)
+        and shares.counts_estimates(
+          weighting, prices.estimated, month, code, history.estimated_weights,
+        )
+    }
+  }
+
+  claim if succeeds {
+    every code, history in result {
+      history.baseline is none
+        and weighting.has_no_jump(prices, code, history.figures.series.levels)
+    }
+  }
+
+  totals = shares.totals_by_year(weighting)
+  estimated = shares.estimated_weights_of(weighting, totals, prices.estimated, month)
+  compiled = weighting.compile(prices, month)
+  var histories = Map<Code, History>()
+  for code, series in compiled {
+    invariant every other, own in compiled {
+      _rest.has(other)
+        or (histories.get(other) is some(history)
+          and identical(history.figures.series, own)
+          and shares.counts_estimates(
+            weighting, prices.estimated, month, other, history.estimated_weights,
+          ))
+    }
+
+    invariant every other, history in histories {
+      history.baseline is none
+        and weighting.has_no_jump(prices, other, history.figures.series.levels)
+    }
+
+    histories[code] = History {
+      name: categories.find(weighting.tree, code).name,
+      figures: Vintage { series, weights: shares.weights_of(totals, code) },
+      estimated_weights: estimated.get(code) else [],
+    }
+  }
+
+  histories
 }
 
 // Whether no category's figures have changed, and any new category has none.
@@ -298,116 +322,6 @@ fn add_baselines(
       histories.get_or_insert_by(code, () => History { name: was.name, figures: nothing })
     if baseline.is_revised_by(history.figures) { history.baseline = baseline }
   }
-}
-
-// Totals one year's weights up the tree.
-fn totals_of(weighting: Weighting, weights: Map<Code, Weight>) -> Map<Code, i128> {
-  claim every code: Code {
-    result.has(code) == any item, _ in weights { weighting.is_under(item, code) }
-  }
-
-  var totals = Map<Code, i128>()
-  for item, weight in weights {
-    invariant every code: Code {
-      totals.has(code)
-        == any done, _ in weights { not _rest.has(done) and weighting.is_under(done, code) }
-    }
-
-    spec before = totals
-    codes = categories.find(weighting.tree, item).ancestors + [item]
-    for at, code in codes {
-      invariant every other: Code {
-        totals.has(other) == (before.has(other) or codes[..at].has(other))
-      }
-
-      totals.get_or_insert(code, 0) += weight.units
-    }
-  }
-
-  totals
-}
-
-fn share_of(part: i128, whole: i128) -> Share {
-  Share.units(Int((2 * part * Share(100).units + whole) / (2 * whole)))
-}
-
-spec fn has_estimate(
-  weighting: Weighting,
-  estimated: PriceTable,
-  code: Code,
-  month: YearMonth,
-) -> Bool {
-  estimated.get(month) is some(made) and any item, _ in made { weighting.is_under(item, code) }
-}
-
-// Whether a category has a share in just those months in which one of its items was estimated.
-spec fn counts_estimates(
-  weighting: Weighting,
-  estimated: PriceTable,
-  last: YearMonth,
-  code: Code,
-  shares: [Share?],
-) -> Bool {
-  every at, month in weighting.base().through(last) {
-    (shares.get(at) is some(some(_))) == has_estimate(weighting, estimated, code, month)
-  }
-}
-
-spec fn has_share(found: Map<Code, List<Share?>>, code: Code, at: Int) -> Bool {
-  found.get(code) is some(shares) and shares.get(at) is some(some(_))
-}
-
-// How much of a category's own weight was estimated in each month, for those that have an estimate.
-// `totals` has each year's.
-fn estimated_weights_of(
-  weighting: Weighting,
-  totals: [Map<Code, i128>],
-  estimated: PriceTable,
-  last: YearMonth,
-) -> Map<Code, List<Share?>> {
-  proved require every month, made in estimated {
-    every item, _ in made { weighting.has_weight(item, month.year) }
-  }
-
-  claim every code: Code {
-    counts_estimates(weighting, estimated, last, code, result.get(code) else [])
-  }
-
-  months = weighting.base().through(last)
-  var found = Map<Code, List<Share?>>()
-  for at, month in months {
-    invariant every code: Code {
-      every other in 0..months.size {
-        has_share(found, code, other)
-          == (other < at and has_estimate(weighting, estimated, code, months[other]))
-      }
-    }
-
-    made = estimated.get(month) else continue
-    year = month.year - weighting.first_year
-    var weights = copy weighting.years[year]
-    weights.retain((item, _) => made.has(item))
-    parts = totals_of(weighting, weights)
-    prove every item: Code { weights.has(item) == made.has(item) }
-    prove every code: Code {
-      parts.has(code) == has_estimate(weighting, estimated, code, month)
-    }
-
-    for code, part in parts {
-      invariant every category: Code {
-        every other in 0..months.size {
-          has_share(found, category, other)
-            == ((other < at or (other == at and not _rest.has(category)))
-              and has_estimate(weighting, estimated, category, months[other]))
-        }
-      }
-
-      edit shares = found.get_or_insert_by(code, () => List.filled(months.size, none))
-      shares[at] = share_of(part, totals[year][code])
-    }
-  }
-
-  found
 }
 
 // Returns none for a category that's out of this year's basket.
