@@ -162,18 +162,6 @@ pub spec fn resumes_after_gaps(levels: [Level?]) -> Bool {
   }
 }
 
-pub fn jumps_across_a_gap(levels: [Level?]) -> Bool {
-  claim result == not resumes_after_gaps(levels)
-
-  for back in 1..levels.size {
-    if levels[back - 1] is not none or levels[back] is none { continue }
-    left = levels[..back].find_last_where(level => level is not none) else continue
-    if levels[left] != levels[back] { return true }
-  }
-
-  false
-}
-
 // The level at which a series left off, or 100 if it has never had one.
 fn link_of(levels: [Level?]) -> Level {
   for at in reverse 0..levels.size {

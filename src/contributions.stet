@@ -5,6 +5,12 @@ import ./categories { Category, Code, headline }
 import ./chain { Level, Points }
 import ./rates { Percent }
 
+// A bulletin explains the headline's change over each of these.
+pub table Span | months: Int {
+  monthly      | 1
+  annual       | 12
+}
+
 // How many index points a category has added to the headline over some period.
 pub data Move { code: Code, points: Points }
 
@@ -51,6 +57,10 @@ pub fn Breakdown.new(code: Code, base: Level, moves: [Move]) -> Breakdown {
 
   total = rates.percent_of(moved, base)
   Breakdown { code, total, parts, rounding_remainder: total - shown }
+}
+
+pub fn by_category(breakdowns: [Breakdown]) -> Map<Code, Percent> {
+  Map.of(breakdowns.flat_map(group => group.parts), part => (part.code, part.contribution))
 }
 
 // Each group's children, and how many points each has added.

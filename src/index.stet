@@ -11,13 +11,10 @@ import ./series { Series }
 // Some items, and for each month from the base on, whether that item's price was missing.
 pub type Gaps = Map<Code, List<Bool>>
 
-// The version of the formulas. A change to any figure needs a new one, so that the rerun of an
-// older release doesn't take the difference for late data.
-pub const current_version = 1
-
 // All that goes into an index apart from its prices. `years` has the weights of each year from
 // `first_year` on, and `tree` has their items and all that are above those. `gaps` says which
-// prices it estimates. `version` is 0 in a release from before that was saved.
+// prices it estimates. `version` says which formulas made its release, as reruns.stet describes,
+// and is 0 if none was saved.
 pub data Weighting {
   first_year: time.Year,
   years: List<Map<Code, Weight>>,

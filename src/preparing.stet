@@ -8,6 +8,7 @@ import ./draft { Draft }
 import ./estimates
 import ./index { PriceTable, Weighting }
 import ./release { Bulletin, Note, Release }
+import ./reruns
 
 pub const max_years = 100
 const max_listed = 1_000
@@ -29,7 +30,7 @@ pub fn prepare(
 
   claim if succeeds and previous is some(last) {
     last.prices_from(prices_through(draft, result.weighting.base(), month)) returns repriced
-      and last.rerun(repriced) returns rerun
+      and reruns.series_of(last, repriced) returns rerun
       and release.account_for(result.histories, last, rerun)
   }
 
@@ -131,7 +132,7 @@ fn weighting_through(draft: Draft, last_year: Int) -> Weighting {
     years.push(weights)
   }
 
-  Weighting { first_year, years, tree, version: index.current_version }
+  Weighting { first_year, years, tree, version: reruns.current_version }
 }
 
 fn no_weights(year: Int) -> error.Error {

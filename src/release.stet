@@ -3,10 +3,11 @@ import json { Json }
 import time { YearMonth }
 import ./categories { Code, Name, headline }
 import ./chain { Level }
-import ./contributions { Breakdown }
+import ./contributions { Breakdown, Span }
 import ./estimates
 import ./index { PriceTable, Prices, Weighting }
 import ./rates { Percent, Share }
+import ./reruns
 import ./revisions { Account, Baseline, Revision, Vintage }
 import ./series { Series, is_growth }
 import ./shares
@@ -39,6 +40,13 @@ pub data Bulletin {
 }
 
 pub Bulletin is Json
+
+pub fn Bulletin.contributions_over(self, span: Span) -> Map<Code, Percent> {
+  match span {
+    :monthly => contributions.by_category(@monthly_contributions)
+    :annual => contributions.by_category(@annual_contributions)
+  }
+}
 
 spec fn add_up_to(breakdowns: [Breakdown], displayed: Percent?) -> Bool {
   change = displayed else return breakdowns.is_empty()
@@ -125,7 +133,7 @@ pub fn build(
   // With the same prices, its rerun has the very same levels, which leaves no late data.
   claim if succeeds {
     result.prices_from(reported) returns used
-      and result.rerun(used) returns again
+      and reruns.series_of(result, used) returns again
       and every code, series in again {
         result.histories.get(code) is some(history) and identical(history.figures.series, series)
       }
@@ -133,7 +141,7 @@ pub fn build(
 
   claim if succeeds and previous is some(last) {
     last.prices_from(reported) returns repriced
-      and last.rerun(repriced) returns rerun
+      and reruns.series_of(last, repriced) returns rerun
       and account_for(result.histories, last, rerun)
   }
 
@@ -239,31 +247,22 @@ pub fn Release.prices_from(self, reported: PriceTable) -> Prices {
   estimates.complete(@weighting, reported, @bulletin.month)
 }
 
-// The first version restarted a returning category from 100, which shows unless it also left
-// at 100.
-fn Release.restarts(self) -> Bool {
-  @histories.any((_, history) => chain.jumps_across_a_gap(history.figures.series.levels))
-}
+// A release gives contributions for its own month alone, so only a correction revises them.
+fn revised_contributions(
+  bulletin: Bulletin,
+  previous: Release,
+  prices: Prices,
+  rerun: Map<Code, Series>,
+  span: Span,
+) -> Map<Code, Revision<Percent>> {
+  proved require reruns.has_headline(previous, prices, rerun)
 
-// Works a release out again as it was made, but with today's prices. That tells late data from the
-// rest of a revision.
-pub fn Release.rerun(self, prices: Prices) -> Map<Code, Series> {
-  @weighting.compile(prices, @bulletin.month, @restarts())
-}
-
-// Whether a change in a category's contribution over the last `months` can be put down to prices.
-// An older release may have rounded a tie the other way, and saved neither its version nor its
-// prices. So there it takes a change in one of the levels that the contribution comes from.
-fn Release.may_be_repriced(self, rerun: Map<Code, Series>, code: Code, months: Int) -> Bool {
-  if @weighting.version == index.current_version { return true }
-  last = rerun[code].levels.size - 1
-  start_and_links = [last - months, (last - months) / 12 * 12, (last - 1) / 12 * 12]
-  @is_moved_in(rerun, code, last)
-    or start_and_links.any(at => @is_moved_in(rerun, code, at) or @is_moved_in(rerun, headline, at))
-}
-
-fn Release.is_moved_in(self, rerun: Map<Code, Series>, code: Code, at: Int) -> Bool {
-  rerun[code].levels[at] != @histories[code].figures.series.levels[at]
+  if bulletin.month != previous.bulletin.month { return Map() }
+  revisions.of_contributions(
+    previous.bulletin.contributions_over(span),
+    reruns.contributions_of(previous, prices, rerun, span),
+    bulletin.contributions_over(span),
+  )
 }
 
 fn add_baselines(
@@ -275,27 +274,13 @@ fn add_baselines(
   proved require every _, history in histories { history.baseline is none }
   claim keeps_figures(old histories, histories)
   claim if succeeds {
-    previous.rerun(prices) returns again and account_for(histories, previous, again)
+    reruns.series_of(previous, prices) returns again and account_for(histories, previous, again)
   }
 
   nothing = histories[headline].figures.blanked()
-  rerun = previous.rerun(prices)
-  var monthly = Map<Code, Revision<Percent>>(), annual = Map<Code, Revision<Percent>>()
-  if bulletin.month == previous.bulletin.month {
-    monthly = revisions.of_contributions(
-      previous.bulletin.monthly_contributions,
-      previous.weighting.explain(prices, rerun[headline].levels, bulletin.month, 1),
-      bulletin.monthly_contributions,
-      code => previous.may_be_repriced(rerun, code, 1),
-    )
-    annual = revisions.of_contributions(
-      previous.bulletin.annual_contributions,
-      previous.weighting.explain(prices, rerun[headline].levels, bulletin.month, 12),
-      bulletin.annual_contributions,
-      code => previous.may_be_repriced(rerun, code, 12),
-    )
-  }
-
+  rerun = reruns.series_of(previous, prices)
+  monthly = revised_contributions(bulletin, previous, prices, rerun, :monthly)
+  annual = revised_contributions(bulletin, previous, prices, rerun, :annual)
   for code, with_old_weights in rerun {
     invariant keeps_figures(old histories, histories)
     invariant every other, history in histories {
@@ -370,8 +355,8 @@ fn bulletin_of(
     headline: lines.first_where(line => line.code == headline)
       else panic("every year has a weight"),
     categories: lines.filter(line => line.code != headline).sorted_by(line => line.code[..]),
-    monthly_contributions: weighting.explain(prices, series.levels, month, 1),
-    annual_contributions: weighting.explain(prices, series.levels, month, 12),
+    monthly_contributions: weighting.explain(prices, series.levels, month, Span.monthly.months),
+    annual_contributions: weighting.explain(prices, series.levels, month, Span.annual.months),
     headline_revisions: Account {},
     revised_categories: [],
   }

@@ -9,7 +9,6 @@ import time { YearMonth }
 import server/store
 import ./categories { Code }
 import ./chain { Points }
-import ./contributions { Breakdown }
 import ./rates { Percent, Share }
 import ./series { Series }
 
@@ -64,22 +63,14 @@ pub fn revision<D: Decimal>(published: D?, with_old_weights: D?, now: D?) -> Rev
   :changed(Change { before, late_data: between - before, new_weights: after - between, after })
 }
 
-fn by_category(breakdowns: [Breakdown]) -> Map<Code, Percent> {
-  Map.of(breakdowns.flat_map(group => group.parts), part => (part.code, part.contribution))
-}
-
-// Compares three explanations of one change in the headline. A category has no late data unless it
-// `may_be_repriced`.
+// Compares three explanations of one change in the headline.
 pub fn of_contributions(
-  published: [Breakdown],
-  with_old_weights: [Breakdown],
-  now: [Breakdown],
-  may_be_repriced: fn(Code) -> Bool,
+  published: Map<Code, Percent>,
+  rerun: Map<Code, Percent>,
+  now: Map<Code, Percent>,
 ) -> Map<Code, Revision<Percent>> {
-  (between, after) = (by_category(with_old_weights), by_category(now))
-  Map.of_pairs(by_category(published).filter_map((code, before) => {
-    rerun = if may_be_repriced(code) { between.get(code) } else { some(before) }
-    (code, try revision<Percent>(before, rerun, after.get(code)))
+  Map.of_pairs(published.filter_map((code, before) => {
+    (code, try revision<Percent>(before, rerun.get(code), now.get(code)))
   }))
 }
 

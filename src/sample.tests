@@ -3,6 +3,7 @@ import time { YearMonth }
 import ./categories { Category, Code }
 import ./chain { Amount, Price, Weight }
 import ./index { PriceTable, Weighting }
+import ./reruns
 
 const items: List<Code> = ["bread", "milk", "rent"]
 
@@ -28,7 +29,7 @@ pub fn weighting_of(rows: [[Int; 3]]) -> Weighting {
     years.push(weights)
   }
 
-  Weighting { first_year: 2025, years, tree, version: index.current_version }
+  Weighting { first_year: 2025, years, tree, version: reruns.current_version }
 }
 
 pub fn prices_of(rows: [[Int; 3]]) -> PriceTable {
