@@ -4,6 +4,7 @@ import json { Json }
 import time { YearMonth }
 import ./categories { Category, Code }
 import ./chain { Price, Weight }
+import ./comparison
 import ./draft { Draft }
 import ./estimates
 import ./index { PriceTable, Weighting }
@@ -31,7 +32,7 @@ pub fn prepare(
   claim if succeeds and previous is some(last) {
     last.prices_from(prices_through(draft, result.weighting.base(), month)) returns repriced
       and reruns.series_of(last, repriced) returns rerun
-      and release.account_for(result.histories, last, rerun)
+      and comparison.account_for(result.histories, last, rerun)
   }
 
   // Nothing is estimated unless that's asked for, and no reported price is taken for a gap.

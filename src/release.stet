@@ -1,15 +1,16 @@
-// All that one release says. It's worked out once, when it's prepared, and never again.
+// All that one release says, and how that's built. It's worked out once, when it's prepared.
 import json { Json }
 import time { YearMonth }
 import ./categories { Code, Name, headline }
 import ./chain { Level }
+import ./comparison
 import ./contributions { Breakdown, Span }
 import ./estimates
 import ./index { PriceTable, Prices, Weighting }
 import ./rates { Percent, Share }
 import ./reruns
-import ./revisions { Account, Baseline, Revision, Vintage }
-import ./series { Series, is_growth }
+import ./revisions { Account, Baseline, Vintage }
+import ./series { is_growth }
 import ./shares
 
 pub type Note = Text where it.size <= 10_000
@@ -85,10 +86,33 @@ pub fn History.estimated_weight(self, month: YearMonth) -> Share? {
 
 pub fn History.account(self) -> Account { @baseline?.account(@figures) else Account {} }
 
+// Returns none for a category that's out of this year's basket.
+fn History.line(self, code: Code, take parent: Code?) -> Line? {
+  claim if result is some(line) { line.code == code and line.is_end_of(@figures.series.levels) }
+
+  Vintage { series, weights } = @figures
+  month = series.last_month()
+  Line {
+    code,
+    name: @name,
+    parent,
+    weight: try try weights.last(),
+    index: series.level(month) else panic("a category that has a weight has a level"),
+    monthly_change: series.monthly_change(month) else panic("a level follows its link"),
+    annual_change: series.annual_change(month),
+    estimated_weight: @estimated_weight(month),
+  }
+}
+
 pub data Release { bulletin: Bulletin, weighting: Weighting, histories: Map<Code, History> }
 
 pub fn Release.uses_price(self, item: Code, month: YearMonth) -> Bool {
   @weighting.uses_price(@bulletin.month, item, month)
+}
+
+// Today's reported prices, with those of this release's estimates that still have none made afresh.
+pub fn Release.prices_from(self, reported: PriceTable) -> Prices {
+  estimates.complete(@weighting, reported, @bulletin.month)
 }
 
 pub fn build(
@@ -142,14 +166,14 @@ pub fn build(
   claim if succeeds and previous is some(last) {
     last.prices_from(reported) returns repriced
       and reruns.series_of(last, repriced) returns rerun
-      and account_for(result.histories, last, rerun)
+      and comparison.account_for(result.histories, last, rerun)
   }
 
   prices = estimates.complete(weighting, reported, month)
   var histories = histories_of(weighting, prices, month)
   var bulletin = bulletin_of(weighting, prices, histories, month, note)
   if previous is some(last) {
-    add_baselines(edit histories, bulletin, last, last.prices_from(reported))
+    comparison.add_baselines(edit histories, bulletin, last, last.prices_from(reported))
     bulletin.headline_revisions = histories[headline].account()
     bulletin.revised_categories =
       histories.keys().filter(code => histories[code].baseline is not none).sorted()
@@ -205,126 +229,6 @@ fn histories_of(weighting: Weighting, prices: Prices, month: YearMonth) -> Map<C
   }
 
   histories
-}
-
-// Whether no category's figures have changed, and any new category has none.
-spec fn keeps_figures(before: Map<Code, History>, after: Map<Code, History>) -> Bool {
-  (every code, _ in before { after.has(code) }) and every code, history in after {
-    if before.get(code) is some(was) {
-      identical(history.figures, was.figures)
-        and identical(history.estimated_weights, was.estimated_weights)
-    } else {
-      every level in history.figures.series.levels { level is none }
-    }
-  }
-}
-
-// Whether a history has the baseline that its account needs, or else has nothing to account for.
-spec fn History.is_compared_with(self, published: Vintage, rerun: Series) -> Bool {
-  if @baseline is some(baseline) {
-    identical(baseline.published, published) and identical(baseline.with_old_weights, rerun)
-  } else {
-    revisions.is_unrevised(published, rerun, @figures)
-  }
-}
-
-// Whether every category of the previous release is compared with that release's own figures, and
-// with its weights applied to today's prices.
-pub spec fn account_for(
-  histories: Map<Code, History>,
-  previous: Release,
-  rerun: Map<Code, Series>,
-) -> Bool {
-  every code, series in rerun {
-    histories.get(code) is some(history)
-      and previous.histories.get(code) is some(was)
-      and history.is_compared_with(was.figures, series)
-  }
-}
-
-// Today's reported prices, with those of this release's estimates that still have none made afresh.
-pub fn Release.prices_from(self, reported: PriceTable) -> Prices {
-  estimates.complete(@weighting, reported, @bulletin.month)
-}
-
-// A release gives contributions for its own month alone, so only a correction revises them.
-fn revised_contributions(
-  bulletin: Bulletin,
-  previous: Release,
-  prices: Prices,
-  rerun: Map<Code, Series>,
-  span: Span,
-) -> Map<Code, Revision<Percent>> {
-  proved require reruns.has_headline(previous, prices, rerun)
-
-  if bulletin.month != previous.bulletin.month { return Map() }
-  revisions.of_contributions(
-    previous.bulletin.contributions_over(span),
-    reruns.contributions_of(previous, prices, rerun, span),
-    bulletin.contributions_over(span),
-  )
-}
-
-fn add_baselines(
-  edit histories: Map<Code, History>,
-  bulletin: Bulletin,
-  previous: Release,
-  prices: Prices,
-) {
-  proved require every _, history in histories { history.baseline is none }
-  claim keeps_figures(old histories, histories)
-  claim if succeeds {
-    reruns.series_of(previous, prices) returns again and account_for(histories, previous, again)
-  }
-
-  nothing = histories[headline].figures.blanked()
-  rerun = reruns.series_of(previous, prices)
-  monthly = revised_contributions(bulletin, previous, prices, rerun, :monthly)
-  annual = revised_contributions(bulletin, previous, prices, rerun, :annual)
-  for code, with_old_weights in rerun {
-    invariant keeps_figures(old histories, histories)
-    invariant every other, history in histories {
-      if _rest.has(other) { history.baseline is none }
-    }
-
-    invariant every other, series in rerun {
-      _rest.has(other)
-        or (histories.get(other) is some(history)
-          and previous.histories.get(other) is some(was)
-          and history.is_compared_with(was.figures, series))
-    }
-
-    was = previous.histories[code]
-    baseline = Baseline {
-      published: was.figures,
-      with_old_weights,
-      monthly_contribution: monthly.get(code),
-      annual_contribution: annual.get(code),
-    }
-
-    // A category that's gone from every year stays for one release, to account for its figures.
-    edit history =
-      histories.get_or_insert_by(code, () => History { name: was.name, figures: nothing })
-    if baseline.is_revised_by(history.figures) { history.baseline = baseline }
-  }
-}
-
-// Returns none for a category that's out of this year's basket.
-fn History.line(self, code: Code, take parent: Code?) -> Line? {
-  claim if result is some(line) { line.code == code and line.is_end_of(@figures.series.levels) }
-
-  Vintage { series, weights } = @figures
-  month = series.last_month()
-  Line {
-    code,
-    name: @name,
-    parent,
-    weight: try try weights.last(),
-    index: series.level(month) else panic("a category that has a weight has a level"),
-    monthly_change: series.monthly_change(month) else panic("a level follows its link"),
-    annual_change: series.annual_change(month),
-    estimated_weight: @estimated_weight(month),
-  }
 }
 
 // The month's figures, with no revisions yet.
