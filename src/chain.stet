@@ -172,9 +172,8 @@ fn link_of(levels: [Level?]) -> Level {
 }
 
 // Joins a year to a series that ends in the December before it. A category that wasn't in last
-// year's basket has no level for that December, and is given its link there. If it `restarts`, as
-// in the first version's releases, that's 100 even for a category that has had a level before.
-pub fn add_year(edit levels: List<Level?>, basket: Basket, restarts: Bool = false) {
+// year's basket has no level for that December, and is given its link there.
+pub fn add_year(edit levels: List<Level?>, basket: Basket) {
   require levels.size > 0
   spec december = old levels.size - 1
 
@@ -196,11 +195,9 @@ pub fn add_year(edit levels: List<Level?>, basket: Basket, restarts: Bool = fals
     }
   }
 
-  claim if succeeds and not restarts and resumes_after_gaps(old levels) {
-    resumes_after_gaps(levels)
-  }
+  claim if succeeds and resumes_after_gaps(old levels) { resumes_after_gaps(levels) }
 
-  link = if restarts { levels[levels.size - 1] else base_level } else { link_of(levels) }
+  link = link_of(levels)
   levels[levels.size - 1] = link
   for month in 1..basket.months + 1 { levels.push(basket.level(link, month)) }
 

@@ -211,34 +211,35 @@ fn Weighting.by_category(self, items: [Item]) -> Map<Code, List<Item>> {
 }
 
 // Adds a year to one category's series. It has no basket if none of its items has a weight.
-fn extend(edit levels: List<Level?>, own: Basket?, months: Int, restarts: Bool) {
+fn extend(edit levels: List<Level?>, own: Basket?, months: Int) {
   require levels.size > 0, months > 0
   require own is none or own?.months == months
-  claim if succeeds { is_extended(old levels, levels, own, months, restarts) }
+  claim if succeeds { is_extended(old levels, levels, own, months) }
 
   if own is some(basket) {
-    chain.add_year(edit levels, basket, restarts)
+    chain.add_year(edit levels, basket)
   } else {
     levels.grow_by(months, none)
   }
 }
 
-// Adds a year to every category's series.
-fn Weighting.add_year(
+// Adds a year to every category's series. If none of them had a jump, none has one afterward.
+pub fn Weighting.add_year(
   self,
   edit all: Map<Code, Series>,
   prices: Prices,
   year: time.Year,
   last: YearMonth,
-  restarts: Bool,
 ) {
   spec done = 12 * (year - @first_year)
   spec added = if year == last.year { last.month } else { 12 }
-  proved require @are_sound(prices, all, done, restarts)
+  spec was_sound = @are_sound(prices, old all, done)
+  proved require @run_for(all, done)
   proved require @is_rooted()
     and all.get(headline) is some(top)
     and @is_chained(prices, last, top.levels, year)
-  claim if succeeds { @are_sound(prices, all, done + added, restarts) }
+  claim if succeeds { @run_for(all, done + added) }
+  claim if succeeds and was_sound { @are_sound(prices, all, done + added) }
   claim if succeeds {
     all.get(headline) is some(top) and @is_chained(prices, last, top.levels, year + 1)
   }
@@ -249,14 +250,10 @@ fn Weighting.add_year(
   for code, _ in @tree {
     invariant every other: Code { all.has(other) == @tree.has(other) }
     invariant every other, series in all {
+      reached = if _rest.has(other) { done } else { done + added }
       @is_base(series.base)
-        and @is_sound(
-          prices,
-          other,
-          series.levels,
-          if _rest.has(other) { done } else { done + added },
-          restarts,
-        )
+        and series.levels.size == reached + 1
+        and if was_sound { @is_sound(prices, other, series.levels, reached) }
     }
 
     invariant every other, own in members {
@@ -276,22 +273,28 @@ fn Weighting.add_year(
     }
 
     spec before = all[code].levels
-    extend(edit all[code].levels, own, months, restarts)
-    proof stays_sound(self, prices, code, year, before, all[code].levels, own, months, restarts)
+    extend(edit all[code].levels, own, months)
+    proof if was_sound {
+      stays_sound(self, prices, code, year, before, all[code].levels, own, months)
+    }
+
     proof if code == headline {
-      stays_chained(self, prices, year, last, before, all[code].levels, whole, restarts)
+      stays_chained(self, prices, year, last, before, all[code].levels, whole)
     }
   }
 }
 
-// Returns each category's series, from the base month through `last`. Only the rerun of an old
-// release `restarts` returning categories.
-pub fn Weighting.compile(
-  self,
-  prices: Prices,
-  last: YearMonth,
-  restarts: Bool = false,
-) -> Map<Code, Series> {
+// A series for each category, with the base month and no level yet.
+pub fn Weighting.empty_series(self) -> Map<Code, Series> {
+  claim @run_for(result, 0) and every _, series in result { series.levels[0] is none }
+
+  var all = Map<Code, Series>()
+  for code, _ in @tree { all[code] = Series { base: @base(), levels: [none] } }
+  all
+}
+
+// Returns each category's series, from the base month through `last`.
+pub fn Weighting.compile(self, prices: Prices, last: YearMonth) -> Map<Code, Series> {
   require last.year == @first_year + @years.size - 1, @years.size > 0
   require @is_rooted(), @tree.has(headline)
   claim if succeeds {
@@ -306,21 +309,15 @@ pub fn Weighting.compile(
     every code, series in result {
       @is_base(series.base)
         and series.levels.size == @months_through(last) + 1
-        and (restarts or @has_no_jump(prices, code, series.levels))
+        and @has_no_jump(prices, code, series.levels)
     }
   }
 
-  var all = Map<Code, Series>()
-  for code, _ in @tree { all[code] = Series { base: @base(), levels: [none] } }
+  var all = @empty_series()
   for year in @first_year..last.year + 1 {
-    invariant @are_sound(
-      prices,
-      all,
-      min(12 * (year - @first_year), @months_through(last)),
-      restarts,
-    )
+    invariant @are_sound(prices, all, min(12 * (year - @first_year), @months_through(last)))
 
-    @add_year(edit all, prices, year, last, restarts)
+    @add_year(edit all, prices, year, last)
   }
 
   all

@@ -18,36 +18,27 @@ spec fn Weighting.is_sound(
   code: Code,
   levels: [Level?],
   months: Int,
-  restarts: Bool,
 ) -> Bool {
   levels.size == months + 1
-    and (restarts or @has_no_jump(prices, code, levels))
+    and @has_no_jump(prices, code, levels)
     and if months > 0 and months % 12 == 0 and levels[months] is none { levels[months - 1] is none }
 }
 
-spec fn Weighting.are_sound(
-  self,
-  prices: Prices,
-  all: Map<Code, Series>,
-  months: Int,
-  restarts: Bool,
-) -> Bool {
-  (every code: Code { all.has(code) == @tree.has(code) }) and every code, series in all {
-    @is_base(series.base) and @is_sound(prices, code, series.levels, months, restarts)
-  }
+spec fn Weighting.are_sound(self, prices: Prices, all: Map<Code, Series>, months: Int) -> Bool {
+  every code, series in all { @is_sound(prices, code, series.levels, months) }
 }
 
-spec fn is_extended(
-  before: [Level?],
-  after: [Level?],
-  own: Basket?,
-  months: Int,
-  restarts: Bool,
-) -> Bool {
+// Whether each category has a series, from the base through the first `months`.
+pub spec fn Weighting.run_for(self, all: Map<Code, Series>, months: Int) -> Bool {
+  (every code: Code { all.has(code) == @tree.has(code) })
+    and every _, series in all { @is_base(series.base) and series.levels.size == months + 1 }
+}
+
+spec fn is_extended(before: [Level?], after: [Level?], own: Basket?, months: Int) -> Bool {
   december = before.size - 1
   december >= 0
     and (if own is some(basket) { chain.follows(after, december, basket) })
-    and (if not restarts and chain.resumes_after_gaps(before) { chain.resumes_after_gaps(after) })
+    and (if chain.resumes_after_gaps(before) { chain.resumes_after_gaps(after) })
     and months > 0
     and after.size == before.size + months
     and (every at in 0..before.size {
@@ -73,20 +64,19 @@ proof fn stays_sound(
   after: [Level?],
   own: Basket?,
   months: Int,
-  restarts: Bool,
 ) {
   spec done = 12 * (year - weighting.first_year)
 
   require 1 <= months <= 12 and done >= 0
-  require weighting.is_sound(prices, code, before, done, restarts)
-  require is_extended(before, after, own, months, restarts)
+  require weighting.is_sound(prices, code, before, done)
+  require is_extended(before, after, own, months)
   require if own is some(basket) {
     basket.months == months and every item in basket.items {
       weighting.is_item_of(prices, year, item) and weighting.is_under(item.code, code)
     }
   }
 
-  claim weighting.is_sound(prices, code, after, done + months, restarts)
+  claim weighting.is_sound(prices, code, after, done + months)
 }
 
 proof fn stays_chained(
@@ -97,11 +87,10 @@ proof fn stays_chained(
   before: [Level?],
   after: [Level?],
   basket: Basket,
-  restarts: Bool,
 ) {
   require year >= weighting.first_year and before.size == 12 * (year - weighting.first_year) + 1
   require weighting.is_chained(prices, last, before, year)
-  require is_extended(before, after, basket, basket.months, restarts)
+  require is_extended(before, after, basket, basket.months)
   require weighting.basket(prices, year, last) returns found and identical(found, basket)
   claim weighting.is_chained(prices, last, after, year + 1)
 }

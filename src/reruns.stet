@@ -1,12 +1,13 @@
 // The *rerun* of a published release is that release worked out again as it was made, but with
 // today's prices. It tells late data from the rest of a revision. All that's done differently for a
 // release from an earlier version is in this module.
+import time { YearMonth }
 import ./categories { Code, headline }
 import ./chain { Level }
 import ./contributions { Span }
-import ./index { Prices }
+import ./index { Prices, Weighting }
 import ./rates { Percent }
-import ./release { Release }
+import ./release { History, Release }
 import ./series { Series }
 
 // The version of the formulas. A change to any figure needs a new one, and a case in `Formulas`, so
@@ -51,11 +52,41 @@ pub spec fn has_headline(published: Release, prices: Prices, all: Map<Code, Seri
 pub fn series_of(published: Release, prices: Prices) -> Map<Code, Series> {
   claim if succeeds { has_headline(published, prices, result) }
 
-  Release { bulletin, weighting, .. } = published
+  Release { bulletin, weighting, histories } = published
   match formulas_of(published) {
     :current | :older => weighting.compile(prices, bulletin.month)
-    :older_restarting => weighting.compile(prices, bulletin.month, restarts: true)
+    :older_restarting => compile_restarting(weighting, prices, bulletin.month, histories)
   }
+}
+
+// Like `Weighting.compile`, but a category that comes into the basket starts from the 100 that was
+// `published` for that December, and not from any level at which it left.
+fn compile_restarting(
+  weighting: Weighting,
+  prices: Prices,
+  last: YearMonth,
+  published: Map<Code, History>,
+) -> Map<Code, Series> {
+  require last.year == weighting.first_year + weighting.years.size - 1, weighting.years.size > 0
+  require weighting.is_rooted(), weighting.tree.has(headline)
+  claim if succeeds {
+    weighting.run_for(result, weighting.months_through(last))
+      and weighting.is_chained(prices, last, result[headline].levels, last.year + 1)
+  }
+
+  var all = weighting.empty_series()
+  for year in weighting.first_year..last.year + 1 {
+    december = 12 * (year - weighting.first_year)
+    for code, _ in weighting.tree {
+      if all[code].levels[december] is none {
+        all[code].levels[december] = published[code].figures.series.levels[december]
+      }
+    }
+
+    weighting.add_year(edit all, prices, year, last)
+  }
+
+  all
 }
 
 // Each category's contribution in the rerun, given the rerun's series.
