@@ -3,7 +3,7 @@ import tasks
 import server/saved_state_disk
 import server/scenarios { Reply, TestClient, anonymous, kill, move_clock, start }
 import ./main
-import ./office { chief_settings, conflict, hire, put_category }
+import ./testing/office { chief_settings, conflict, hire, put_category }
 
 with scenarios
 

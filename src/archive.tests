@@ -1,5 +1,5 @@
 import ./embargo { Embargo }
-import ./sample { month_at, prices_of, weighting_of }
+import ./testing/sample { month_at, prices_of, weighting_of }
 
 // The next release would take that number, and the stray piece would go out with it.
 test "a piece that's filed under no release has no source" {

@@ -4,8 +4,10 @@ import tasks
 import server/scenarios { anonymous }
 import ./chain { Amount }
 import ./main
-import ./office { add_tree, chief_settings, conflict, in_use, log_in, put_category, remove_price }
-import ./sample
+import ./testing/office {
+  add_tree, chief_settings, conflict, in_use, log_in, put_category, remove_price,
+}
+import ./testing/sample
 
 with scenarios
 

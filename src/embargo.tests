@@ -1,4 +1,4 @@
-import ./sample { month_at, prices_of, weighting_of }
+import ./testing/sample { month_at, prices_of, weighting_of }
 
 test "an edit of prepared figures is noticed" {
   prices = prices_of([[1, 1, 1], [2, 1, 1]])

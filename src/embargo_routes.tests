@@ -4,7 +4,7 @@ import tasks
 import time
 import server/scenarios { TestClient, anonymous, checkpoint, kill, set_disk_fault, start, wait }
 import ./main
-import ./office {
+import ./testing/office {
   chief_settings, conflict, draft_january, hire, log_in, set_prices, try_to_prepare, try_to_replace,
 }
 

@@ -1,11 +1,9 @@
 import random
 import ./chain { Amount }
-import ./model { Model, items }
-import ./preparing { Missing }
-import ./sample { month_at }
 import ./draft
-
-type Month = Int where 1 <= it <= 12 * model.years
+import ./preparing { Missing }
+import ./testing/model { Model, Month, items }
+import ./testing/sample { month_at }
 
 test "the missing list and its estimates match a plain model" (last: Month, seed: u64) {
   var rng = random.new(seed)

@@ -1,6 +1,6 @@
 import random
 import ./rates { Percent }
-import ./sample { month_at, prices_of, weighting_of }
+import ./testing/sample { month_at, prices_of, weighting_of }
 
 test "new weights take over at December without a jump" {
   prices = prices_of(

@@ -4,12 +4,12 @@ import tasks
 import server/access_test { Customer }
 import server/request_search
 import server/scenarios { Reply, TestClient, anonymous, becomes_true, kill, start, wait }
-import ./office {
+import ./preparing
+import ./testing/office {
   chief_settings, draft_january, hire, in_use, log_in, path_of, prepare, remove_price, schedule,
   set_prices, try_to_replace,
 }
-import ./preparing
-import ./sample { month_at }
+import ./testing/sample { month_at }
 
 with scenarios
 

@@ -3,13 +3,11 @@ import json { Json }
 import random
 import ./archive { Archive }
 import ./contributions { Breakdown }
-import ./model { Model, groups, items, year_of }
-import ./older { Version }
 import ./public_replies { Question }
 import ./revisions
-import ./sample { month_at }
-
-type Month = Int where 1 <= it <= 48
+import ./testing/model { Model, Month, groups, items, year_of }
+import ./testing/old_formulas { Version }
+import ./testing/sample { month_at }
 
 fn publish(edit archive: Archive, draft: Draft, last: Int, estimate: Bool = false) {
   archive.add("any", prepare(draft, archive.latest(), month_at(last), "", estimate), Moment.epoch())
@@ -446,7 +444,7 @@ fn bread_returns() -> Model {
 
 test "a category that the first version restarted from 100 is relinked under new weights" {
   world = bread_returns()
-  var archive = published_by(:at_8d5b093, world, 25)
+  var archive = published_by(:restarting, world, 25)
   publish(edit archive, world.draft(26), 26)
   expect account_of(archive, "bread")
     == ["2026-12 index 100 0 10 110", "2027-01 index 100 0 10 110"]
@@ -460,7 +458,7 @@ test "a category that the first version restarted from 100 is relinked under new
 
 test "a late price of that category moves it from the 100 that was published" {
   var world = bread_returns()
-  var archive = published_by(:at_8d5b093, world, 25)
+  var archive = published_by(:restarting, world, 25)
   world.prices[25][0] = 242
   publish(edit archive, world.draft(26), 26)
   expect account_of(archive, "bread") == [
@@ -478,7 +476,7 @@ test "a tie that the first version rounded down is put right under new weights" 
     prices: [[800, 800, 800, 800, 800], [808, 800, 803, 803, 800]],
   }
 
-  var archive = published_by(:at_8d5b093, world, 1)
+  var archive = published_by(:restarting, world, 1)
   publish(edit archive, world.draft(1), 1)
   expect account_of(archive, "milk") == ["2025-01 monthly_contribution 0.12 0 0.01 0.13"]
   expect revised_in(archive) == ["milk"]
@@ -528,8 +526,9 @@ test "late data is what the version that made the last release would make of tod
   repriced = Model { ..old_world, prices: world.prices }
 
   // If no category was seen to restart, the data can't show that any would.
-  looks_later = figures_in(archive) == figures_in(published_by(:at_3a1df6c, old_world, first_month))
-  apparent: Version = if version.restarts and looks_later { :at_3a1df6c } else { version }
+  looks_later =
+    figures_in(archive) == figures_in(published_by(:level_splitting, old_world, first_month))
+  apparent: Version = if version.restarts and looks_later { :level_splitting } else { version }
   rerun = figures_to_compare(published_by(apparent, repriced, first_month), last)
 
   earlier = figures_to_compare(archive, last)
@@ -573,7 +572,7 @@ test "a price that tips another item's rounding is late data, except in older da
     prices: [[800, 1, 100_000_000, 800, 1], [800, 1, 100_374_999, 800, 1]],
   }
 
-  var todays = first_release(world.draft(1), 1), earlier = published_by(:at_224f13b, world, 1)
+  var todays = first_release(world.draft(1), 1), earlier = published_by(:unversioned, world, 1)
   world.prices[1][0] = 801
   publish(edit todays, world.draft(1), 1)
   publish(edit earlier, world.draft(1), 1)

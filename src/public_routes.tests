@@ -1,10 +1,10 @@
 import server/scenarios { TestClient, anonymous, kill, move_clock, start, wait }
 import server/two_worlds
 import ./main
-import ./office {
+import ./testing/office {
   chief_settings, conflict, draft_january, hire, log_in, prepare, publish, schedule, set_prices,
 }
-import ./sample
+import ./testing/sample
 
 with scenarios
 

@@ -1,5 +1,5 @@
 import random
-import ./sample { month_at, prices_of, weighting_of }
+import ./testing/sample { month_at, prices_of, weighting_of }
 
 test "a bulletin has the headline, each category and their contributions" {
   prices = prices_of([[200, 100, 800], [220, 100, 816]])

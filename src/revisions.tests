@@ -1,5 +1,5 @@
 import ./chain { Level }
-import ./sample { month_at }
+import ./testing/sample { month_at }
 
 fn vintage(take levels: List<Level?>, weight: Share? = 50) -> Vintage {
   Vintage { series: Series { base: month_at(0), levels }, weights: [weight] }

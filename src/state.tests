@@ -1,10 +1,10 @@
 // These tests break each rule in `State.rules` on purpose. The routes never do, so nothing else
 // would notice if a rule were weakened or removed.
 import random
-import ./model
 import ./preparing
 import ./release { Release }
-import ./sample { month_at, prices_of, weighting_of }
+import ./testing/model { Month }
+import ./testing/sample { month_at, prices_of, weighting_of }
 
 const due = Moment.epoch() + 1h
 
@@ -228,8 +228,6 @@ test "older data may lack a price that a release uses, until it's entered again"
     ..,
   }
 }
-
-type Month = Int where 1 <= it <= 12 * model.years
 
 test "a price is kept just if its release couldn't be prepared again without it" (
   last: Month,

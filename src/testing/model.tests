@@ -1,14 +1,17 @@
 // A plain model of a drawn index, from the textbook's formulas, in floats. Its items join, leave,
 // return and move. Months are counted from the base, and years from the first.
 import random { Rng }
-import ./categories { Code }
-import ./chain { Amount, Price, Weight }
-import ./draft { Draft }
+import ../categories { Code }
+import ../chain { Amount, Price, Weight }
+import ../draft { Draft }
 import ./sample { month_at }
 
 pub const years = 4
 pub const items: List<Code> = ["bread", "fuel", "milk", "rent", "tea"]
 pub const groups: List<Code> = ["all", "food", "dairy", "0-home"]
+
+// A month that a release can be for.
+pub type Month = Int where 1 <= it <= 12 * years
 
 // `weights` is by year and `prices` by month, and then both are by item. A weight of 0 leaves its
 // item out of that year. `gaps` has the item and month of each price that hasn't been reported, and

@@ -1,9 +1,9 @@
 // A small index for tests, whose base is December 2024.
 import time { YearMonth }
-import ./categories { Category, Code }
-import ./chain { Amount, Price, Weight }
-import ./index { PriceTable, Weighting }
-import ./reruns
+import ../categories { Category, Code }
+import ../chain { Amount, Price, Weight }
+import ../index { PriceTable, Weighting }
+import ../reruns
 
 const items: List<Code> = ["bread", "milk", "rent"]
 

@@ -1,20 +1,21 @@
-// Releases as earlier versions saved them. This has its own copy of their formulas, in millionths
-// of a point, for a model whose prices are all reported.
-import ./categories { Code, headline }
-import ./chain { Level, Points }
-import ./contributions { Breakdown, Move }
-import ./index { Weighting }
+// Makes releases as earlier versions saved them, for preparing.tests. This has its own copy of
+// their formulas, in millionths of a point, for a model whose prices are all reported.
+import ../categories { Code, headline }
+import ../chain { Level, Points }
+import ../contributions { Breakdown, Move }
+import ../index { Weighting }
+import ../preparing
+import ../release { Release }
 import ./model { Model, items, year_of }
-import ./preparing
-import ./release { Release }
 import ./sample { month_at }
 
 // A version that `restarts` gave a returning category 100. One that `splits_levels` took an item's
 // move to be the difference between its shares of two levels, which can round a tie either way.
+// They're listed oldest first, and the last differs from today's only in saving no version.
 pub table Version | restarts: Bool | splits_levels: Bool {
-  at_8d5b093      | true           | true
-  at_3a1df6c      | false          | true
-  at_224f13b      | false          | false
+  restarting      | true           | true
+  level_splitting | false          | true
+  unversioned     | false          | false
 }
 
 fn nearest(numerator: Int, denominator: Int) -> Int {
