@@ -3,11 +3,12 @@ import tasks
 import server/saved_state_disk
 import server/scenarios { Reply, TestClient, anonymous, kill, move_clock, start }
 import ./main
-import ./testing/office { chief_settings, conflict, hire, put_category }
+import ./testing/office {
+  Colleague, appoint, conflict, hire, invitation_by, join_by, put_category, try_to_log_in,
+  with_server,
+}
 
 with scenarios
-
-fn with_server(scene: fn()) { scenarios.run(main.main, settings: chief_settings, scene) }
 
 test "an analyst may draft, an official may not, and only the chief invites" {
   with_server(() => {
@@ -15,9 +16,9 @@ test "an analyst may draft, an official may not, and only the chief invites" {
     (ann, minister) = (hire(chief, "ann", "analyst"), hire(chief, "minister", "official"))
     expect put_category(ann.client, "food", "group", "all").status() == 204
     expect put_category(minister.client, "fuel", "group", "all").status() == 403
-    expect ann.client.post("/people", `{"name":"bo","role":"analyst"}`).status() == 403
-    expect chief.post("/people", `{"name":"bo","role":"chief"}`).status() == 400
-    expect chief.post("/people", `{"name":"ann","role":"official"}`).status() == 409
+    expect invitation_by(ann.client, "bo", "analyst").status() == 403
+    expect invitation_by(chief, "bo", "chief").status() == 400
+    expect invitation_by(chief, "ann", "official").status() == 409
     expect chief.get("/people").int_at("people.size") == 3
   })
 }
@@ -25,15 +26,14 @@ test "an analyst may draft, an official may not, and only the chief invites" {
 test "an invitation works once, and not after a dismissal" {
   with_server(() => {
     chief = office.log_in("chief")
-    accept = `{"code":"CODE","password":"a long password"}`
-    first = chief.post("/people", `{"name":"ann","role":"analyst"}`)
-    expect anonymous().post("/join", accept.replace("CODE", first.text_at("code"))).status() == 204
-    again = accept.replace("CODE", first.text_at("code")).replace("long", "longer")
-    expect anonymous().post("/join", again).status() == 403
+    first = invitation_by(chief, "ann", "analyst")
+    expect join_by(first) == 204
+    again = json.object().put("code", first.text_at("code")).put("password", "another password")
+    expect anonymous().post("/join", again.finish()).status() == 403
 
-    second = chief.post("/people", `{"name":"bo","role":"analyst"}`)
+    second = invitation_by(chief, "bo", "analyst")
     expect chief.delete("/people/{second.text_at("id")}").status() == 204
-    expect anonymous().post("/join", accept.replace("CODE", second.text_at("code"))).status() == 403
+    expect join_by(second) == 403
   })
 }
 
@@ -71,17 +71,8 @@ test "a password can be changed" {
 
 // Returns the new chief, and the old one's path.
 fn add_next_chief() -> (TestClient, Text) {
-  next = office.appoint("next").client
+  next = appoint("next").client
   (next, "/people/{next.get("/people").text_at("people.0.id")}")
-}
-
-fn invitation_by(chief: TestClient, name: Str, role: Str) -> Reply {
-  chief.post("/people", json.object().put("name", name).put("role", role).finish())
-}
-
-fn join_by(invitation: Reply) -> Int {
-  form = json.object().put("code", invitation.text_at("code")).put("password", "a long password")
-  anonymous().post("/join", form.finish()).status()
 }
 
 test "a dismissed chief can't come back as an analyst by a code that they kept" {
@@ -108,8 +99,7 @@ test "nothing that a chief got before or during their dismissal works after it" 
     if last.status() == 201 { kept.push(last) }
     for invitation in kept { expect join_by(invitation) == 403 }
     expect first.get("/draft").status() == 401
-    expect anonymous().post("/login", `{"name":"chief","password":"chief's password"}`).status()
-      == 403
+    expect try_to_log_in("chief").status() == 403
 
     // The same person can be invited again, and no other dismissal ends that, or a repeat of this
     // one.
@@ -121,14 +111,14 @@ test "nothing that a chief got before or during their dismissal works after it" 
 
 test "a chief can dismiss only an earlier one, whatever their names and the clock say" {
   with_server(() => {
-    var chiefs: List<office.Colleague> = [office.appoint("chief")]
+    var chiefs: List<Colleague> = [appoint("chief")]
     for name in ["zoe", "abe"] {
       move_clock(-1h)
-      chiefs.push(office.appoint(name))
+      chiefs.push(appoint(name))
     }
 
     // Starting with an earlier chief's name doesn't appoint them again.
-    _ = office.appoint("chief")
+    _ = appoint("chief")
     invitation = invitation_by(chiefs[2].client, "ann", "analyst")
     (by, whom) = (each(0..3), each(0..3))
     reply = chiefs[by].client.delete("/people/{chiefs[whom].id}")
@@ -146,8 +136,7 @@ test "a chief can dismiss only an earlier one, whatever their names and the cloc
 
 test "an earlier chief can dismiss later staff, but can't touch a later chief, even a dismissed one" {
   with_server(() => {
-    (first, second, third) =
-      (office.log_in("chief"), office.appoint("second"), office.appoint("third"))
+    (first, second, third) = (office.log_in("chief"), appoint("second"), appoint("third"))
     for role in ["analyst", "official"] {
       expect first.delete("/people/{hire(third.client, role, role).id}").status() == 204
     }
@@ -160,7 +149,7 @@ test "an earlier chief can dismiss later staff, but can't touch a later chief, e
 
 test "when two chiefs dismiss each other at once, the later one stays" {
   with_server(() => {
-    (first, second) = (office.appoint("chief"), office.appoint("second"))
+    (first, second) = (appoint("chief"), appoint("second"))
     statuses = simulate(only: [], () => {
       tasks.all(
         () => first.client.delete("/people/{second.id}").status(),
@@ -195,10 +184,10 @@ test "chiefs in older data keep their order, and come before any new one" {
       start(["OLD_NAME=abe", "OLD_PASSWORD=abe's password"])
 
       // They're chiefs already, so these restarts record nothing.
-      (second, first) = (office.appoint("abe"), office.appoint("zoe"))
+      (second, first) = (appoint("abe"), appoint("zoe"))
       expect first.client.delete("/people/{second.id}").text_at("error") == "later_chief"
       move_clock(-1h)
-      third = office.appoint("new")
+      third = appoint("new")
       expect second.client.delete("/people/{third.id}").text_at("error") == "later_chief"
       expect second.client.delete("/people/{first.id}").status() == 204
       expect third.client.delete("/people/{second.id}").status() == 204

@@ -3,15 +3,13 @@ import random
 import tasks
 import server/scenarios { anonymous }
 import ./chain { Amount }
-import ./main
 import ./testing/office {
-  add_tree, chief_settings, conflict, in_use, log_in, put_category, remove_price,
+  add_tree, conflict, draft_bread_and_rent, draft_january, hire, id_in, in_use, log_in, prepare,
+  publish, publish_prepared, put_category, remove_price, set_prices, try_to_prepare, with_server,
 }
 import ./testing/sample
 
 with scenarios
-
-fn with_server(scene: fn()) { scenarios.run(main.main, settings: chief_settings, scene) }
 
 test "categories form a tree whose leaves are items" {
   with_server(() => {
@@ -72,8 +70,8 @@ test "prices are changed one by one, and a refused batch changes none" {
   with_server(() => {
     chief = log_in("chief")
     add_tree(chief)
-    office.set_prices(chief, "2026-01", `{"bread":2,"milk":1}`)
-    office.set_prices(chief, "2026-01", `{"milk":null,"rent":800}`)
+    set_prices(chief, "2026-01", `{"bread":2,"milk":1}`)
+    set_prices(chief, "2026-01", `{"milk":null,"rent":800}`)
 
     expect conflict(chief.patch("/draft/prices/2026-01", `{"prices":{"bread":3,"tea":1}}`))
       == "not_an_item"
@@ -91,7 +89,7 @@ test "analysts who enter one month's prices at once lose none of them" {
     add_tree(chief)
     items = ["bread", "milk", "rent"]
     simulate(only: [], () => {
-      _ = tasks.map_index(3, at => office.set_prices(chief, "2026-01", "\{\"{items[at]}\":1}"))
+      _ = tasks.map_index(3, at => set_prices(chief, "2026-01", "\{\"{items[at]}\":1}"))
     })
 
     saved = chief.get("/draft/prices/2026-01")
@@ -104,7 +102,7 @@ test "a category can be removed only while nothing uses it" {
     chief = log_in("chief")
     add_tree(chief)
     office.set_weights(chief, 2026, `{"bread":1}`)
-    office.set_prices(chief, "2026-01", `{"milk":1}`)
+    set_prices(chief, "2026-01", `{"milk":1}`)
     for code in ["food", "bread", "milk"] {
       expect conflict(chief.delete("/draft/categories/{code}")) == "in_use"
     }
@@ -119,11 +117,11 @@ test "a refused removal names the first price by code, whichever release uses it
   with_server(() => {
     chief = log_in("chief")
     (published, held) = each(("bread", "milk"), ("milk", "bread"))
-    office.draft_january(chief)
+    draft_january(chief)
     office.set_weights(chief, 2026, "\{\"{published}\":1}")
-    _ = office.publish(chief, "2026-01")
+    _ = publish(chief, "2026-01")
     office.set_weights(chief, 2026, "\{\"{held}\":1}")
-    path = office.prepare(chief, "2026-01")
+    path = prepare(chief, "2026-01")
     office.set_weights(chief, 2026, `{"rent":1}`)
 
     before = chief.get("/draft/prices/2026-01").body
@@ -137,19 +135,19 @@ test "a refused removal names the first price by code, whichever release uses it
     expect remove_price(chief, "2026-01", "rent").status() == 204
     expect chief.delete(path).status() == 204
     expect remove_price(chief, "2026-01", held).status() == 204
-    office.set_prices(chief, "2026-01", "\{\"{published}\":3}")
+    set_prices(chief, "2026-01", "\{\"{published}\":3}")
   })
 }
 
 test "the missing list covers a published month, and is refused for weights as preparing is" {
   with_server(() => {
     chief = log_in("chief")
-    office.draft_january(chief)
-    office.set_prices(chief, "2026-02", `{"bread":2.2,"milk":1,"rent":816}`)
-    _ = office.publish(chief, "2026-02")
+    draft_january(chief)
+    set_prices(chief, "2026-02", `{"bread":2.2,"milk":1,"rent":816}`)
+    _ = publish(chief, "2026-02")
     expect chief.get("/draft/missing/2026-01").body == `{"total":0,"missing":[]}`
 
-    office.set_prices(chief, "2026-03", `{"bread":3.3,"rent":816}`)
+    set_prices(chief, "2026-03", `{"bread":3.3,"rent":816}`)
     expect chief.get("/draft/missing/2026-03").body
       == `{"total":1,"missing":[{"month":"2026-03","code":"milk","estimate":1.5000}]}`
 
@@ -160,7 +158,7 @@ test "the missing list covers a published month, and is refused for weights as p
       ("2126-01", "too_long"),
     ] {
       refused = chief.get("/draft/missing/{month}")
-      expect conflict(refused) == code and refused.body == office.try_to_prepare(chief, month).body
+      expect conflict(refused) == code and refused.body == try_to_prepare(chief, month).body
     }
   })
 }
@@ -168,12 +166,12 @@ test "the missing list covers a published month, and is refused for weights as p
 test "the weights behind a release can be read back after they're deleted or overwritten" {
   with_server(() => {
     chief = log_in("chief")
-    ann = office.hire(chief, "ann", "analyst").client
-    minister = office.hire(chief, "minister", "official").client
-    office.draft_bread_and_rent(ann)
+    ann = hire(chief, "ann", "analyst").client
+    minister = hire(chief, "minister", "official").client
+    draft_bread_and_rent(ann)
     office.set_weights(ann, 2026, `{"bread":1,"rent":2}`)
     expect ann.get("/draft/weights/2026?release=latest").status() == 404
-    expect office.publish(chief, "2026-01").json_at("headline.index") == "104.000000"
+    expect publish(chief, "2026-01").json_at("headline.index") == "104.000000"
 
     expect ann.delete("/draft/weights/2026").status() == 204
     expect ann.get("/draft/weights/2026").status() == 404
@@ -185,20 +183,19 @@ test "the weights behind a release can be read back after they're deleted or ove
     }
 
     expect ann.put("/draft/weights/2026", first).status() == 204
-    expect office.publish(chief, "2026-02").json_at("revised_categories") == "[]"
+    expect publish(chief, "2026-02").json_at("revised_categories") == "[]"
 
     // Only a published release counts, and only the years that it used.
     for year in [2026, 2027] { office.set_weights(ann, year, `{"bread":3,"rent":2}`) }
-    held = office.prepare(ann, "2026-02")
+    held = prepare(ann, "2026-02")
     expect ann.get("/draft/weights/2026?release=latest").body == first
-    unknown = ["3", "0", "-1", "abc", "", "9".repeat(30), held.trim_prefix("/embargo/")]
+    unknown = ["3", "0", "-1", "abc", "", "9".repeat(30), id_in(held)]
     for path in unknown.map(it => "2026?release={it}") + ["2025?release=2", "2027?release=2"] {
       refused = ann.get("/draft/weights/{path}")
       expect refused.status() == 404 and refused.text_at("error") == "not_found"
     }
 
-    expect office.schedule(chief, held, 1s).status() == 204
-    scenarios.wait(2s)
+    _ = publish_prepared(chief, held)
     expect ann.get("/draft/weights/2026?release=3").json_at("weights")
       == `{"bread":3.0000,"rent":2.0000}`
     expect ann.get("/draft/weights/2026?release=1").body == first
@@ -220,14 +217,14 @@ test "whatever happens to the draft, each release gives back the weights that it
     chief = log_in("chief")
     add_tree(chief)
     for at in 0..=13 {
-      office.set_prices(chief, "{sample.month_at(at)}", `{"bread":2,"milk":1,"rent":800}`)
+      set_prices(chief, "{sample.month_at(at)}", `{"bread":2,"milk":1,"rent":800}`)
     }
 
     var rng = random.new(seed), used = List<Map<Int, Text>>()
     for month in ["2025-12", "2026-01", "2026-01"] {
       var weights = Map.of_pairs([2025, 2026, 2027].map(year => (year, draw_weights(edit rng))))
       for year, drawn in weights { office.set_weights(chief, year, drawn) }
-      path = office.prepare(chief, month)
+      path = prepare(chief, month)
       weights.retain((year, _) => "{year}" <= month)
       used.push(weights)
 
@@ -236,8 +233,7 @@ test "whatever happens to the draft, each release gives back the weights that it
         if rng.below(2) == 0 { expect chief.delete("/draft/weights/{year}").status() == 204 }
       }
 
-      expect office.schedule(chief, path, 1s).status() == 204
-      scenarios.wait(2s)
+      _ = publish_prepared(chief, path)
     }
 
     scenarios.start([])

@@ -3,14 +3,14 @@ import random
 import tasks
 import time
 import server/scenarios { TestClient, anonymous, checkpoint, kill, set_disk_fault, start, wait }
-import ./main
 import ./testing/office {
-  chief_settings, conflict, draft_january, hire, log_in, set_prices, try_to_prepare, try_to_replace,
+  add_items, add_tree, conflict, count_published, draft_bread_and_rent, draft_january,
+  expect_embargoed, hire, in_use, invitation_by, log_in, logged_numbers, name_for, path_of, publish,
+  publish_prepared, put_category, remove_price, set_prices, set_weights, try_to_prepare,
+  try_to_replace, with_server,
 }
 
 with scenarios
-
-fn with_server(scene: fn()) { scenarios.run(main.main, settings: chief_settings, scene) }
 
 test "a prepared release keeps its figures while the draft moves on" {
   with_server(() => {
@@ -87,8 +87,7 @@ test "the chief can read the whole of a long log" {
     expect oldest.text_at("looks.0.name") == "ann"
 
     // Publication adds its number to each page, and changes nothing else there.
-    expect office.schedule(chief, path, 1s).status() == 204
-    wait(2s)
+    _ = publish_prepared(chief, path)
     for (from, was) in [("", newest), (newest.text_at("next"), oldest)] {
       page = chief.get("/access-log?from={from}")
       expect page.body.count(`,"number":1`) == was.int_at("looks.size")
@@ -108,10 +107,6 @@ test "a look that can't be logged shows nothing" {
   })
 }
 
-fn name_for_an_hour(chief: TestClient, path: Str, person: Str) -> Int {
-  chief.put("{path}/officials/{person}", `{"minutes_before":60}`).status()
-}
-
 test "only a named official looks early, and only from their time on" {
   with_server(() => {
     chief = log_in("chief")
@@ -119,7 +114,7 @@ test "only a named official looks early, and only from their time on" {
       (hire(chief, "minister", "official"), hire(chief, "governor", "official"))
     draft_january(chief)
     path = office.prepare(chief, "2026-01")
-    expect name_for_an_hour(chief, path, minister.id) == 204
+    expect name_for(chief, path, minister.id, 60) == 204
     expect minister.client.post("{path}/look", "").status() == 403
     expect office.schedule(chief, path, 1h + 10s).status() == 204
     wait(9s)
@@ -143,7 +138,7 @@ test "early access ends with a postponement, a removal, a new release or a dismi
     keyed = minister.client.with_header("idempotency-key", "k")
     draft_january(chief)
     path = office.prepare(chief, "2026-01")
-    expect name_for_an_hour(chief, path, minister.id) == 204
+    expect name_for(chief, path, minister.id, 60) == 204
     expect office.schedule(chief, path, 30m).status() == 204
     expect keyed.post("{path}/look", "").status() == 200
 
@@ -154,12 +149,12 @@ test "early access ends with a postponement, a removal, a new release or a dismi
     expect chief.delete("{path}/officials/{minister.id}").status() == 204
     expect keyed.post("{path}/look", "").status() == 404
 
-    expect name_for_an_hour(chief, path, minister.id) == 204 and chief.delete(path).status() == 204
+    expect name_for(chief, path, minister.id, 60) == 204 and chief.delete(path).status() == 204
     next = office.prepare(chief, "2026-01")
     expect office.schedule(chief, next, 30m).status() == 204
     expect keyed.post("{next}/look", "").status() == 404
 
-    expect name_for_an_hour(chief, next, minister.id) == 204
+    expect name_for(chief, next, minister.id, 60) == 204
     expect chief.delete("/people/{minister.id}").status() == 204
     expect keyed.post("{next}/look", "").status() == 401
   })
@@ -169,16 +164,16 @@ test "only the chief names anyone, and only an official who has joined" {
   with_server(() => {
     chief = log_in("chief")
     (ann, minister) = (hire(chief, "ann", "analyst"), hire(chief, "minister", "official"))
-    invited = chief.post("/people", `{"name":"governor","role":"official"}`).text_at("id")
+    invited = invitation_by(chief, "governor", "official").text_at("id")
     draft_january(chief)
     path = office.prepare(chief, "2026-01")
-    expect name_for_an_hour(ann.client, path, minister.id) == 403
-    expect name_for_an_hour(minister.client, path, minister.id) == 403
-    expect name_for_an_hour(chief, path, ann.id) == 409
-    expect name_for_an_hour(chief, path, invited) == 409
-    expect name_for_an_hour(chief, path, "nobody") == 404
+    expect name_for(ann.client, path, minister.id, 60) == 403
+    expect name_for(minister.client, path, minister.id, 60) == 403
+    expect name_for(chief, path, ann.id, 60) == 409
+    expect name_for(chief, path, invited, 60) == 409
+    expect name_for(chief, path, "nobody", 60) == 404
     expect chief.delete("/people/{minister.id}").status() == 204
-    expect name_for_an_hour(chief, path, minister.id) == 409
+    expect name_for(chief, path, minister.id, 60) == 409
   })
 }
 
@@ -191,7 +186,7 @@ test "only the chief replaces a release that has a time or an official" {
     (is_scheduled, is_named, code) =
       each((true, false, "scheduled"), (true, true, "scheduled"), (false, true, "officials_named"))
     if is_scheduled { expect office.schedule(chief, path, 1h).status() == 204 }
-    if is_named { expect name_for_an_hour(chief, path, minister.id) == 204 }
+    if is_named { expect name_for(chief, path, minister.id, 60) == 204 }
     set_prices(ann, "2026-01", `{"milk":1.08}`)
 
     listed = chief.get("/embargo").body
@@ -222,19 +217,19 @@ test "a replacement revises the last published release, and frees the replaced o
   with_server(() => {
     chief = log_in("chief")
     draft_january(chief)
-    _ = office.publish(chief, "2026-01")
-    expect office.put_category(chief, "tea", "item", "food").status() == 204
+    _ = publish(chief, "2026-01")
+    expect put_category(chief, "tea", "item", "food").status() == 204
     for month in ["2025-12", "2026-01"] { set_prices(chief, month, `{"tea":3}`) }
-    office.set_weights(chief, 2026, `{"tea":1}`)
+    set_weights(chief, 2026, `{"tea":1}`)
     first = office.prepare(chief, "2026-01")
-    expect office.in_use(office.remove_price(chief, "2026-01", "tea")) == "prices.tea"
+    expect in_use(remove_price(chief, "2026-01", "tea")) == "prices.tea"
 
-    office.set_weights(chief, 2026, `{"bread":1}`)
-    second = office.path_of(try_to_replace(chief, first))
+    set_weights(chief, 2026, `{"bread":1}`)
+    second = path_of(try_to_replace(chief, first))
     bulletin = chief.post("{second}/look", "")
     expect bulletin.json_at("headline_revisions.months.0.monthly_change.before") == "3.50"
     expect bulletin.json_at("headline_revisions.months.0.monthly_change.after") == "10.00"
-    expect office.remove_price(chief, "2026-01", "tea").status() == 204
+    expect remove_price(chief, "2026-01", "tea").status() == 204
   })
 }
 
@@ -247,7 +242,7 @@ test "a replacement that's sent again with its key gets the first reply" {
     (first, again) = (try_to_replace(keyed, path), try_to_replace(keyed, path))
     expect again.status() == 201 and again.body == first.body
     expect try_to_replace(chief.with_header("idempotency-key", "other"), path).status() == 404
-    expect chief.get("/embargo").json_at("releases") == "[{first.body}]"
+    expect_embargoed(chief, first)
   })
 }
 
@@ -281,8 +276,8 @@ test "what's looked at and published under an id is what was prepared under it" 
   with_server(() => {
     chief = log_in("chief")
     (ann, minister) = (hire(chief, "ann", "analyst").client, hire(chief, "minister", "official"))
-    office.add_tree(chief)
-    office.set_weights(chief, 2026, `{"rent":1}`)
+    add_tree(chief)
+    set_weights(chief, 2026, `{"rent":1}`)
     for month in ["2025-12", "2026-01"] { set_prices(chief, month, `{"rent":100}`) }
 
     var rng = random.new(seed), rent = 100, held: Held? = none, due = Moment.epoch()
@@ -300,15 +295,14 @@ test "what's looked at and published under an id is what was prepared under it" 
           set_prices(staff, "2026-01", "\{\"rent\":{rent}}")
         }
         :prepare => {
-          reply = staff.post("/embargo", "\{\"month\":\"2026-01\",\"note\":\"turn {turn}\"}")
+          reply = try_to_prepare(staff, "2026-01", note: "turn {turn}")
           expect reply.status() == if held is none { 201 } else { 409 }
           if held is none {
             held = Held { id: reply.text_at("id"), note: "turn {turn}", rent }
           }
         }
         :replace => {
-          form = json.object().put("month", "2026-01").put("note", "turn {turn}")
-          reply = staff.post("/embargo", form.put("replaces", id).finish())
+          reply = try_to_prepare(staff, "2026-01", note: "turn {turn}", replaces: "/embargo/{id}")
           may = by_chief or (left is none and held?.is_named != true)
           expect reply.status() == if held is none { 404 } else if may { 201 } else { 403 }
           if may and held is some(was) {
@@ -374,7 +368,7 @@ test "what's looked at and published under an id is what was prepared under it" 
         }
       }
 
-      expect anonymous().get("/releases").int_at("releases.size") == published.size
+      expect count_published() == published.size
     }
 
     for at, release in published {
@@ -387,7 +381,7 @@ test "what's looked at and published under an id is what was prepared under it" 
       expect (log.text_at("looks.{at}.release"), log.text_at("looks.{at}.role")) == look
     }
 
-    expect office.logged_numbers(chief) == looks.reversed()
+    expect logged_numbers(chief) == looks.reversed()
       .map(((id, _)) => published.find_where(it => it.id == id).map(at => at + 1))
   })
 }
@@ -395,8 +389,8 @@ test "what's looked at and published under an id is what was prepared under it" 
 test "an index can start in 1900" {
   with_server(() => {
     chief = log_in("chief")
-    office.add_tree(chief)
-    office.set_weights(chief, 1900, `{"rent":1}`)
+    add_tree(chief)
+    set_weights(chief, 1900, `{"rent":1}`)
     for month in ["1899-12", "1900-01"] { set_prices(chief, month, `{"rent":8}`) }
     expect try_to_prepare(chief, "1900-01").status() == 201
     expect chief.patch("/draft/prices/1899-11", `{"prices":{"rent":8}}`).status() == 404
@@ -416,23 +410,20 @@ type Event =
 
 fn mend_draft(chief: TestClient) {
   _ = chief.delete("/draft/weights/2025")
-  office.set_weights(chief, 2026, `{"bread":1,"rent":1}`)
+  set_weights(chief, 2026, `{"bread":1,"rent":1}`)
   set_prices(chief, "2026-01", `{"bread":2.2}`)
 }
 
 fn make_happen(chief: TestClient, event: Event) {
   held = json.parse(chief.get("/embargo").body).at("releases").item(0).at("id").opt_text()
   match event {
-    :unpriced_item => office.set_weights(chief, 2026, `{"bread":1,"milk":1}`)
+    :unpriced_item => set_weights(chief, 2026, `{"bread":1,"milk":1}`)
     :weights_deleted => _ = chief.delete("/draft/weights/2026")
-    :earlier_base => office.set_weights(chief, 2025, `{"bread":1}`)
+    :earlier_base => set_weights(chief, 2025, `{"bread":1}`)
     :wild_price => set_prices(chief, "2026-01", `{"bread":999999999}`)
     :draft_mended => mend_draft(chief)
     :withdrawal => if held is some(id) { expect chief.delete("/embargo/{id}").status() == 204 }
-    :publication => if held is some(id) {
-      expect office.schedule(chief, "/embargo/{id}", 1s).status() == 204
-      wait(2s)
-    }
+    :publication => if held is some(id) { _ = publish_prepared(chief, "/embargo/{id}") }
     :restart => start([])
   }
 }
@@ -441,8 +432,8 @@ test "whatever has happened since, a repeat gets its first reply and changes not
   set_time_limit(5m)
   with_server(() => {
     chief = log_in("chief")
-    office.draft_bread_and_rent(chief)
-    expect office.put_category(chief, "milk", "item", "all").status() == 204
+    draft_bread_and_rent(chief)
+    add_items(chief, ["milk"])
     var rng = random.new(seed), worked = List<(TestClient, Text, Text)>(), last_id: Text? = none
     for turn in 0..12 {
       // A key is used until it works, since a refusal isn't remembered.

@@ -6,14 +6,15 @@ import server/request_search
 import server/scenarios { Reply, TestClient, anonymous, becomes_true, kill, start, wait }
 import ./preparing
 import ./testing/office {
-  chief_settings, draft_january, hire, in_use, log_in, path_of, prepare, remove_price, schedule,
-  set_prices, try_to_replace,
+  add_items, add_tree, appoint, conflict, count_published, draft_bread_and_rent, draft_january,
+  expect_embargoed, headline_at, hire, id_in, in_use, invitation_by, join_by, log_in,
+  logged_numbers, missing_price, name_for, path_of, prepare, publish, publish_prepared,
+  put_category, remove_price, schedule, set_prices, set_weights, try_to_prepare, try_to_replace,
+  with_server,
 }
 import ./testing/sample { month_at }
 
 with scenarios
-
-fn with_server(scene: fn()) { scenarios.run(main, settings: chief_settings, scene) }
 
 // This runs many times, with a crash, a power loss or a disk fault at each write in turn.
 test "whatever fails, a release is published whole and once, and every look was logged" {
@@ -29,7 +30,7 @@ test "whatever fails, a release is published whole and once, and every look was 
       (reply, anonymous().get("/releases/1"))
     })
 
-    expect becomes_true(2m, () => anonymous().get("/releases").int_at("releases.size") == 1)
+    expect becomes_true(2m, () => count_published() == 1)
     expect anonymous().get("/releases/1/categories/rent").json_at("months.1.index") == "101.600000"
     expect chief.get("/embargo").int_at("releases.size") == 0
     if seen.end is :status(200) { expect anonymous().get("/releases/1").body == seen.body }
@@ -74,11 +75,11 @@ test "a release that's prepared as another is published accounts for its revisio
     delay = each(990ms, 1s, 1010ms)
     second = simulate(only: [], () => {
       wait(delay)
-      office.try_to_prepare(chief, "2026-01")
+      try_to_prepare(chief, "2026-01")
     })
 
     if second.status() != 409 {
-      bulletin = chief.post("/embargo/{second.text_at("id")}/look", "")
+      bulletin = chief.post("{path_of(second)}/look", "")
       expect bulletin.json_at("headline_revisions.months.0.monthly_change.before") == "3.50"
     }
   })
@@ -89,7 +90,7 @@ test "a release that's prepared as another is published accounts for its revisio
 fn prepare_during(chief: TestClient, month: Str, changes: [Str]) -> (Reply, Reply) {
   (preparation, replies) = simulate(only: [], () => {
     tasks.all(
-      () => office.try_to_prepare(chief, "2026-01"),
+      () => try_to_prepare(chief, "2026-01"),
       () => tasks.map_index(changes.size, at => {
         chief.patch("/draft/prices/{month}", "\{\"prices\":{changes[at]}}")
       }),
@@ -110,7 +111,7 @@ test "of a preparation and the removal of a price that it uses, just one succeed
       expect removal.status() == 204
 
       // The price is missing if it was removed before the preparation began.
-      expect office.conflict(preparation) is "overtaken" | "missing_price"
+      expect conflict(preparation) is "overtaken" | "missing_price"
       expect chief.get("/embargo").int_at("releases.size") == 0
     }
   })
@@ -123,9 +124,9 @@ test "no release is held with a price that was removed and replaced as it was pr
     for prices in [`{"milk":null}`, `{"milk":1}`] { set_prices(chief, "2026-01", prices) }
     (preparation, removal) = prepare_during(chief, "2026-01", [`{"milk":null}`, `{"milk":1.08}`])
     if preparation.status() != 201 {
-      expect office.conflict(preparation) is "overtaken" | "missing_price"
+      expect conflict(preparation) is "overtaken" | "missing_price"
     } else {
-      bulletin = chief.post("/embargo/{preparation.text_at("id")}/look", "")
+      bulletin = chief.post("{path_of(preparation)}/look", "")
       outcome = (removal.status(), bulletin.json_at("headline.monthly_change"))
       expect outcome is (409, "3.50") | (409, "4.50") | (204, "4.50")
     }
@@ -149,7 +150,7 @@ fn open_office(scene: fn()) {
   with_server(() => {
     chief = log_in("chief")
     draft_january(chief)
-    _ = office.publish(chief, "2026-01")
+    _ = publish(chief, "2026-01")
     set_prices(chief, "2026-01", `{"milk":1.08}`)
     _ = prepare(chief, "2026-01")
     scene()
@@ -162,15 +163,17 @@ fn set_up_people(name: Str) -> Customer {
     (hire(chief, "{name}-analyst", "analyst"), hire(chief, "{name}-official", "official"))
 
   // The tests copy these requests, which they couldn't make up.
-  office.set_weights(chief, 2027, `{"milk":1,"rent":1}`)
+  set_weights(chief, 2027, `{"milk":1,"rent":1}`)
   set_prices(chief, "2026-02", `{"milk":1,"rent":800}`)
   expect chief.delete("/draft/weights/2027").status() == 204
+  add_items(chief, ["tea"])
+  expect chief.delete("/draft/categories/tea").status() == 204
   expect chief.get("/draft/weights/2026?release=1").status() == 200
   expect chief.get("/releases/1/categories/all/period?from=2025-12&to=2026-01").status() == 200
   expect chief.delete("/embargo/{chief.get("/embargo").text_at("releases.0.id")}").status() == 204
   path = path_of(try_to_replace(chief, prepare(chief, "2026-01")))
   expect schedule(chief, path, 1h).status() == 204
-  expect chief.put("{path}/officials/{official.id}", `{"minutes_before":90}`).status() == 204
+  expect name_for(chief, path, official.id, 90) == 204
   expect official.client.post("{path}/look", "").status() == 200
   Customer {
     people: [chief, analyst.client, official.client],
@@ -206,20 +209,11 @@ fn prepare_and_look(chief: TestClient) -> Text {
   path
 }
 
-fn publish_held(chief: TestClient, path: Str) -> Reply {
-  expect schedule(chief, path, 1s).status() == 204
-  wait(2s)
-  anonymous().get("/releases/latest")
-}
-
 test "January is withdrawn, published and corrected, and then the chief is replaced" {
   with_server(() => {
     chief = log_in("chief")
-    for item in ["bread", "milk", "rent"] {
-      expect office.put_category(chief, item, "item", "all").status() == 204
-    }
-
-    office.set_weights(chief, 2026, `{"bread":1,"milk":1,"rent":2}`)
+    add_items(chief, ["bread", "milk", "rent"])
+    set_weights(chief, 2026, `{"bread":1,"milk":1,"rent":2}`)
     set_prices(chief, "2025-11", `{"milk":1}`)
     set_prices(chief, "2025-12", `{"bread":2,"milk":1,"rent":800}`)
     for month in ["2026-01", "2026-02"] {
@@ -235,7 +229,7 @@ test "January is withdrawn, published and corrected, and then the chief is repla
 
     // A published one keeps those from last December through its own month.
     first = prepare_and_look(chief)
-    expect publish_held(chief, first).json_at("headline.index") == "105.000000"
+    expect publish_prepared(chief, first).json_at("headline.index") == "105.000000"
     batch = `{"prices":{"rent":null,"bread":3,"milk":null}}`
     expect in_use(chief.patch("/draft/prices/2026-01", batch)) == "prices.milk"
     expect chief.get("/draft/prices/2026-01").json_at("prices")
@@ -247,7 +241,7 @@ test "January is withdrawn, published and corrected, and then the chief is repla
 
     // Its own weights decide that, and not the draft's.
     set_prices(chief, "2026-01", `{"milk":1.2}`)
-    office.set_weights(chief, 2026, `{"bread":1,"rent":3}`)
+    set_weights(chief, 2026, `{"bread":1,"rent":3}`)
     expect in_use(remove_price(chief, "2026-01", "milk")) == "prices.milk"
     kill()
     start([])
@@ -255,13 +249,13 @@ test "January is withdrawn, published and corrected, and then the chief is repla
 
     // The log numbers a release once it's published, and the public never learns its id.
     second = prepare_and_look(chief)
-    expect office.logged_numbers(chief) == [none, 1, none]
-    correction = publish_held(chief, second)
-    expect office.logged_numbers(chief) == [2, 1, none]
+    expect logged_numbers(chief) == [none, 1, none]
+    correction = publish_prepared(chief, second)
+    expect logged_numbers(chief) == [2, 1, none]
     steps = ["before", "late_data", "new_weights", "after"]
     expect steps.map(step => correction.json_at("headline_revisions.months.0.index.{step}"))
       == ["105.000000", "2.500000", "-5.000000", "102.500000"]
-    ids = [withdrawn, first, second].map(path => path.trim_prefix("/embargo/"))
+    ids = [withdrawn, first, second].map(path => id_in(path))
     for path in ["/releases", "/releases/1", "/releases/2"] {
       reply = anonymous().get(path)
       expect not ids.any(id => reply.contains(id))
@@ -278,31 +272,15 @@ test "January is withdrawn, published and corrected, and then the chief is repla
 
     // Of two chiefs, only the later can dismiss the other.
     first_id = chief.get("/people").text_at("people.0.id")
-    next = office.appoint("second")
-    code = next.client.post("/people", `{"name":"ann","role":"analyst"}`).text_at("code")
+    next = appoint("second")
+    invitation = invitation_by(next.client, "ann", "analyst")
     refused = chief.delete("/people/{next.id}")
     expect refused.status() == 403 and refused.text_at("error") == "later_chief"
     expect next.client.get("/people").status() == 200
-    acceptance = "\{\"code\":\"{code}\",\"password\":\"a long password\"}"
-    expect anonymous().post("/join", acceptance).status() == 204
-    expect office.conflict(next.client.delete("/people/{next.id}")) == "yourself"
+    expect join_by(invitation) == 204
+    expect conflict(next.client.delete("/people/{next.id}")) == "yourself"
     expect next.client.delete("/people/{first_id}").status() == 204
   })
-}
-
-fn try_to_estimate(analyst: TestClient, month: Str) -> Reply {
-  analyst.post("/embargo", json.object().put("month", month).put("estimate", true).finish())
-}
-
-// Returns the release's path.
-fn estimate(analyst: TestClient, month: Str) -> Text {
-  "/embargo/{try_to_estimate(analyst, month).text_at("id")}"
-}
-
-// Returns the field of a 409 `missing_price`.
-fn missing_price(reply: Reply) -> Text {
-  expect office.conflict(reply) == "missing_price"
-  reply.text_at("field")
 }
 
 fn missing_list(analyst: TestClient, month: Str) -> List<Text> {
@@ -330,11 +308,11 @@ test "milk and plums are estimated, and then arrive, are reweighted and leave" {
   with_server(() => {
     chief = log_in("chief")
     (ann, minister) = (hire(chief, "ann", "analyst"), hire(chief, "minister", "official"))
-    office.add_tree(chief)
-    expect office.put_category(chief, "fruit", "group", "food").status() == 204
-    expect office.put_category(chief, "plums", "item", "fruit").status() == 204
+    add_tree(chief)
+    expect put_category(chief, "fruit", "group", "food").status() == 204
+    expect put_category(chief, "plums", "item", "fruit").status() == 204
     codes = ["all", "bread", "food", "fruit", "milk", "plums", "rent"]
-    office.set_weights(chief, 2026, `{"bread":3,"milk":1,"plums":1,"rent":5}`)
+    set_weights(chief, 2026, `{"bread":3,"milk":1,"plums":1,"rent":5}`)
     set_prices(chief, "2025-12", `{"bread":2,"milk":1,"plums":4,"rent":800}`)
     set_prices(chief, "2026-01", `{"bread":2.2,"rent":808}`)
     set_prices(chief, "2026-02", `{"bread":2.31,"milk":1.5,"rent":808}`)
@@ -347,16 +325,16 @@ test "milk and plums are estimated, and then arrive, are reweighted and leave" {
     expect march[4..] == estimable
     expect chief.get("/draft/missing/2026-03").json_at("missing.0")
       == `{"month":"2026-03","code":"bread"}`
-    expect office.conflict(chief.get("/draft/missing/2027-01")) == "missing_weights"
+    expect conflict(chief.get("/draft/missing/2027-01")) == "missing_weights"
     expect minister.client.get("/draft/missing/2026-02").status() == 403
     expect anonymous().get("/draft/missing/2026-02").status() == 401
-    expect missing_price(office.try_to_prepare(chief, "2026-01")) == "prices.2026-01.milk"
-    expect missing_price(try_to_estimate(chief, "2026-03")) == "prices.2026-03.bread"
+    expect missing_price(try_to_prepare(chief, "2026-01")) == "prices.2026-01.milk"
+    expect missing_price(try_to_prepare(chief, "2026-03", estimate: true)) == "prices.2026-03.bread"
 
     // A look and the public see how much was estimated, and the draft is left alone.
-    path = estimate(ann.client, "2026-01")
+    path = prepare(ann.client, "2026-01", estimate: true)
     expect chief.post("{path}/look", "").json_at("headline.estimated_weight") == "20.0000"
-    first = publish_held(chief, path)
+    first = publish_prepared(chief, path)
     expect first.json_at("headline.index") == "105.500000"
     expect first.json_at("headline.monthly_change") == "5.50"
     expect first.json_at("monthly_contributions.0.parts")
@@ -371,23 +349,23 @@ test "milk and plums are estimated, and then arrive, are reweighted and leave" {
     set_prices(chief, "2026-01", `{"milk":1.2}`)
     expect remove_price(chief, "2026-01", "milk").status() == 204
     set_prices(chief, "2026-01", `{"milk":1.2}`)
-    held = estimate(chief, "2026-02")
+    held = prepare(chief, "2026-02", estimate: true)
     expect in_use(remove_price(chief, "2026-01", "milk")) == "prices.milk"
-    expect publish_held(chief, held).json_at("headline.index") == "112.562500"
+    expect publish_prepared(chief, held).json_at("headline.index") == "112.562500"
     expect missing_list(chief, "2026-02") == ["2026-02 plums 4.9650", "2026-01 plums 4.5000"]
     expect estimated_weights(history("all"), "months") == [none, 10.0, 10.0]
     expect revised_index("all", 0) == "2026-01 105.500000 1.250000 0.000000 106.750000"
     expect anonymous().get("/releases/1").body == first.body
 
     // An estimate that only the weights change counts as new weights.
-    office.set_weights(chief, 2026, `{"bread":1,"milk":3,"plums":1,"rent":5}`)
-    expect publish_held(chief, estimate(chief, "2026-02")).int_at("number") == 3
+    set_weights(chief, 2026, `{"bread":1,"milk":3,"plums":1,"rent":5}`)
+    expect publish(chief, "2026-02", estimate: true).int_at("number") == 3
     expect revised_index("plums", 1) == "2026-02 124.125000 0.000000 17.250000 141.375000"
     expect revised_index("all", 1) == "2026-02 112.562500 0.000000 8.625000 121.187500"
 
     // A price that's just what was estimated revises nothing.
     set_prices(chief, "2026-01", `{"plums":4.7}`)
-    fourth = publish_held(chief, estimate(chief, "2026-02"))
+    fourth = publish(chief, "2026-02", estimate: true)
     expect fourth.json_at("revised_categories") == "[]"
     headline = history("all")
     expect estimated_weights(headline, "months") == [none, none, 10.0]
@@ -397,9 +375,9 @@ test "milk and plums are estimated, and then arrive, are reweighted and leave" {
       and history("all").body == headline.body
 
     // The last release's estimates are made afresh, even for one that asks for none.
-    office.set_weights(chief, 2026, `{"bread":1,"milk":3,"rent":6}`)
+    set_weights(chief, 2026, `{"bread":1,"milk":3,"rent":6}`)
     expect missing_list(chief, "2026-02").is_empty()
-    expect not office.publish(chief, "2026-02").contains("estimated_weight")
+    expect not publish(chief, "2026-02").contains("estimated_weight")
     for code in ["plums", "fruit"] {
       expect anonymous().get("/releases/5/categories/{code}/revisions").json_at("months.2.index")
         == `{"kind":"withdrawn","before":141.375000}`
@@ -413,28 +391,25 @@ test "milk and plums are estimated, and then arrive, are reweighted and leave" {
 test "plums are estimated for twelve months at most, and tea not before it has a weight" {
   with_server(() => {
     chief = log_in("chief")
-    for item in ["bread", "plums"] {
-      expect office.put_category(chief, item, "item", "all").status() == 204
-    }
-
-    office.set_weights(chief, 2025, `{"bread":1,"plums":1}`)
-    office.set_weights(chief, 2026, `{"bread":1,"plums":3}`)
+    add_items(chief, ["bread", "plums"])
+    set_weights(chief, 2025, `{"bread":1,"plums":1}`)
+    set_weights(chief, 2026, `{"bread":1,"plums":3}`)
     set_prices(chief, "2024-12", `{"bread":2,"plums":4}`)
     for at in 1..=13 { set_prices(chief, "{month_at(at)}", `{"bread":2.5}`) }
 
     year = List.filled_by(12, back => "{month_at(12 - back)} plums 5.0000")
     expect missing_list(chief, "2026-01") == ["2026-01 plums -"] + year
-    expect missing_price(try_to_estimate(chief, "2026-01")) == "prices.2026-01.plums"
+    expect missing_price(try_to_prepare(chief, "2026-01", estimate: true)) == "prices.2026-01.plums"
     set_prices(chief, "2026-01", `{"plums":5}`)
-    first = publish_held(chief, estimate(chief, "2026-01"))
+    first = publish(chief, "2026-01", estimate: true)
     expect first.json_at("headline.index") == "125.000000"
     expect first.json_at("headline.monthly_change") == "0.00"
     expect estimated_weights(history("all"), "months")[12..] == [50.0, none]
 
-    expect office.put_category(chief, "tea", "item", "all").status() == 204
-    office.set_weights(chief, 2026, `{"bread":1,"plums":3,"tea":1}`)
+    add_items(chief, ["tea"])
+    set_weights(chief, 2026, `{"bread":1,"plums":3,"tea":1}`)
     for month in ["2025-11", "2026-01"] { set_prices(chief, month, `{"tea":3}`) }
-    expect missing_price(try_to_estimate(chief, "2026-01")) == "prices.2025-12.tea"
+    expect missing_price(try_to_prepare(chief, "2026-01", estimate: true)) == "prices.2025-12.tea"
     expect missing_list(chief, "2026-01") == year[..1] + ["2025-12 tea -"] + year[1..]
   })
 }
@@ -445,7 +420,10 @@ test "a price that arrives during a preparation is either used and kept, or esti
     draft_january(chief)
     set_prices(chief, "2026-01", `{"milk":null}`)
     (path, _) = simulate(only: [], () => {
-      tasks.all(() => estimate(chief, "2026-01"), () => set_prices(chief, "2026-01", `{"milk":1}`))
+      tasks.all(
+        () => prepare(chief, "2026-01", estimate: true),
+        () => set_prices(chief, "2026-01", `{"milk":1}`),
+      )
     })
 
     bulletin = chief.post("{path}/look", "")
@@ -464,49 +442,37 @@ test "a price that's removed during a preparation is estimated, or one of the tw
     draft_january(chief)
     (preparation, removal) = simulate(only: [], () => {
       tasks.all(
-        () => try_to_estimate(chief, "2026-01"),
+        () => try_to_prepare(chief, "2026-01", estimate: true),
         () => remove_price(chief, "2026-01", "milk"),
       )
     })
 
     if preparation.status() == 201 {
-      bulletin = chief.post("/embargo/{preparation.text_at("id")}/look", "")
+      bulletin = chief.post("{path_of(preparation)}/look", "")
       expect (removal.status(), bulletin.contains("estimated_weight")) is (409, false) | (204, true)
     } else {
-      expect removal.status() == 204 and office.conflict(preparation) == "overtaken"
+      expect removal.status() == 204 and conflict(preparation) == "overtaken"
     }
   })
-}
-
-// Checks that the only release under embargo is just as the reply to its preparation gave it.
-fn expect_held(chief: TestClient, prepared: Reply) {
-  expect chief.get("/embargo").json_at("releases") == "[{prepared.body}]"
-}
-
-fn headline_at(client: TestClient, path: Str) -> Text {
-  client.post("{path}/look", "").json_at("headline.index")
 }
 
 test "January is replaced four times on release morning, and only the last is published" {
   with_server(() => {
     chief = log_in("chief")
     (ann, minister) = (hire(chief, "ann", "analyst").client, hire(chief, "minister", "official"))
-    for item in ["bread", "rent"] {
-      expect office.put_category(ann, item, "item", "all").status() == 204
-    }
-
-    office.set_weights(ann, 2026, `{"bread":1,"rent":1}`)
+    add_items(ann, ["bread", "rent"])
+    set_weights(ann, 2026, `{"bread":1,"rent":1}`)
     set_prices(ann, "2025-12", `{"bread":2,"rent":800}`)
     set_prices(ann, "2026-01", `{"bread":220,"rent":808}`)
 
     // A replacement has its own id, figures and note.
-    a = path_of(ann.post("/embargo", `{"month":"2026-01","note":"First try"}`))
+    a = path_of(try_to_prepare(ann, "2026-01", note: "First try"))
     expect headline_at(ann, a) == "5550.500000"
     set_prices(ann, "2026-01", `{"bread":2.2}`)
     mended = try_to_replace(ann, a)
     b = path_of(mended)
     expect b != a and not mended.contains("publish_at") and mended.json_at("officials") == "[]"
-    expect_held(chief, mended)
+    expect_embargoed(chief, mended)
     seen = ann.post("{b}/look", "")
     expect seen.json_at("headline.index") == "105.500000" and seen.text_at("note") == ""
     expect ann.post("{a}/look", "").status() == 404
@@ -517,17 +483,17 @@ test "January is replaced four times on release morning, and only the last is pu
       expect gone.status() == 404 and gone.text_at("error") == "not_found"
     }
 
-    expect office.conflict(try_to_replace(ann, b, "2026-02")) == "different_month"
-    expect office.conflict(office.try_to_prepare(ann, "2026-01")) == "already_prepared"
+    expect conflict(try_to_replace(ann, b, "2026-02")) == "different_month"
+    expect conflict(try_to_prepare(ann, "2026-01")) == "already_prepared"
     expect try_to_replace(minister.client, b).status() == 403
     expect try_to_replace(anonymous(), b).status() == 401
-    expect_held(chief, mended)
+    expect_embargoed(chief, mended)
 
     // A refusal leaves the release, its time and its official.
     expect schedule(chief, b, 1h).status() == 204
-    expect chief.put("{b}/officials/{minister.id}", `{"minutes_before":120}`).status() == 204
-    expect office.put_category(ann, "milk", "item", "all").status() == 204
-    office.set_weights(ann, 2026, `{"bread":1,"rent":1,"milk":2}`)
+    expect name_for(chief, b, minister.id, 120) == 204
+    add_items(ann, ["milk"])
+    set_weights(ann, 2026, `{"bread":1,"rent":1,"milk":2}`)
     set_prices(ann, "2025-12", `{"milk":1}`)
     listed = chief.get("/embargo")
     expect missing_price(try_to_replace(chief, b)) == "prices.2026-01.milk"
@@ -536,7 +502,7 @@ test "January is replaced four times on release morning, and only the last is pu
 
     // The time and the official pass to the new release.
     wait(1m)
-    estimated = try_to_replace(chief, b, estimate: true)
+    estimated = try_to_prepare(chief, "2026-01", estimate: true, replaces: b)
     c = path_of(estimated)
     expect estimated.text_at("prepared_by") == "chief"
     expect estimated.text_at("prepared_at") > mended.text_at("prepared_at")
@@ -556,7 +522,7 @@ test "January is replaced four times on release morning, and only the last is pu
     expect in_use(remove_price(ann, "2026-01", "milk")) == "prices.milk"
     kill()
     start([])
-    expect_held(chief, reported)
+    expect_embargoed(chief, reported)
     for term in ["publish_at", "officials"] {
       expect estimated.json_at(term) == listed.json_at("releases.0.{term}")
       expect reported.json_at(term) == listed.json_at("releases.0.{term}")
@@ -571,10 +537,10 @@ test "January is replaced four times on release morning, and only the last is pu
     published = anonymous().get("/releases/1")
     expect published.json_at("headline.index") == "104.000000"
     expect published.json_at("revised_categories") == "[]"
-    expect office.logged_numbers(chief) == [1, none, none, none, none, none]
+    expect logged_numbers(chief) == [1, none, none, none, none, none]
     expect try_to_replace(chief, e).text_at("error") == "not_found"
     wait(1h)
-    expect anonymous().get("/releases").int_at("releases.size") == 1
+    expect count_published() == 1
   })
 }
 
@@ -602,7 +568,7 @@ test "a replacement at the last moment is either published in the old one's plac
     if not is_replaced { expect_too_late(replacement) }
     expect anonymous().get("/releases/1").json_at("headline.monthly_change")
       == if is_replaced { "4.50" } else { "3.50" }
-    expect anonymous().get("/releases").int_at("releases.size") == 1
+    expect count_published() == 1
     expect chief.get("/embargo").int_at("releases.size") == 0
   })
 }
@@ -623,7 +589,7 @@ test "of two replacements and a withdrawal at once, just one succeeds" {
     expect (made, withdrawal.status()) is (1, 404) | (0, 204)
     expect chief.get("/embargo").int_at("releases.size") == made
     for reply in replacements {
-      if reply.status() == 201 { expect_held(chief, reply) } else { expect_too_late(reply) }
+      if reply.status() == 201 { expect_embargoed(chief, reply) } else { expect_too_late(reply) }
     }
   })
 }
@@ -673,7 +639,7 @@ test "of a replacement and the removal of a price that only it uses, just one su
     chief = log_in("chief")
     draft_january(chief)
     set_prices(chief, "2026-01", `{"milk":null}`)
-    first = try_to_estimate(chief, "2026-01")
+    first = try_to_prepare(chief, "2026-01", estimate: true)
     set_prices(chief, "2026-01", `{"milk":1}`)
     (replacement, removal) = simulate(only: [], () => {
       tasks.all(
@@ -686,8 +652,8 @@ test "of a replacement and the removal of a price that only it uses, just one su
       expect in_use(removal) == "prices.milk"
     } else {
       expect removal.status() == 204
-      expect office.conflict(replacement) is "overtaken" | "missing_price"
-      expect_held(chief, first)
+      expect conflict(replacement) is "overtaken" | "missing_price"
+      expect_embargoed(chief, first)
     }
   })
 }
@@ -705,22 +671,20 @@ test "whatever fails, a replacement is made whole or not at all, and can be sent
 
     is_as_it_was = chief.get("/embargo").body == before.body
     if is_as_it_was { expect headline_at(chief, path) == "103.500000" }
-    if reply.end is :status(201) { expect_held(chief, reply) }
+    if reply.end is :status(201) { expect_embargoed(chief, reply) }
     if reply.end is :status(400..=499 | 507) { expect is_as_it_was }
 
     again = try_to_replace(keyed, path)
-    expect_held(chief, again)
+    expect_embargoed(chief, again)
     expect again.text_at("publish_at") == before.text_at("releases.0.publish_at")
     expect headline_at(chief, path_of(again)) == "104.500000"
   })
 }
 
-fn count_published() -> Int { anonymous().get("/releases").int_at("releases.size") }
-
 test "with publication held, the chief replaces an overdue release before it goes out" {
   with_server(() => {
     chief = log_in("chief")
-    office.draft_bread_and_rent(chief)
+    draft_bread_and_rent(chief)
     set_prices(chief, "2026-01", `{"bread":220}`)
     a = prepare(chief, "2026-01")
     expect schedule(chief, a, 3s).status() == 204
@@ -738,7 +702,7 @@ test "with publication held, the chief replaces an overdue release before it goe
     b = try_to_replace(chief, a)
     expect b.text_at("publish_at") == listed.text_at("releases.0.publish_at")
     wait(3s)
-    expect_held(chief, b)
+    expect_embargoed(chief, b)
 
     lifted = scenarios.checkpoint()
     start(["HOLD_PUBLICATION="])  // In a scene, this unsets it.
@@ -752,14 +716,14 @@ test "a hold changes nothing but publication, and a value that isn't understood 
   with_server(() => {
     chief = log_in("chief")
     (ann, minister) = (hire(chief, "ann", "analyst").client, hire(chief, "minister", "official"))
-    office.draft_bread_and_rent(ann)
-    first = office.publish(chief, "2026-01")
+    draft_bread_and_rent(ann)
+    first = publish(chief, "2026-01")
     start(["HOLD_PUBLICATION=1"])
     expect anonymous().get("/releases/1").body == first.body
 
     path = prepare(ann, "2026-02")
     expect schedule(chief, path, 2s).status() == 204
-    expect chief.put("{path}/officials/{minister.id}", `{"minutes_before":60}`).status() == 204
+    expect name_for(chief, path, minister.id, 60) == 204
     wait(5s)
     expect anonymous().get("/releases/latest").int_at("number") == 1
     expect headline_at(minister.client, path) == "105.500000"
@@ -780,7 +744,7 @@ test "a hold changes nothing but publication, and a value that isn't understood 
     start(["HOLD_PUBLICATION=0"])
     wait(3s)
     expect count_published() == 1
-    expect office.publish(chief, "2026-02").int_at("number") == 2
+    expect publish(chief, "2026-02").int_at("number") == 2
   })
 }
 
@@ -795,35 +759,35 @@ test "a repeated preparation gets its first reply, though the draft and the rele
   with_server(() => {
     chief = log_in("chief")
     ann = hire(chief, "ann", "analyst").client
-    office.draft_bread_and_rent(ann)
+    draft_bread_and_rent(ann)
     (jan, other, mar) = (
       ann.with_header("idempotency-key", "jan"),
       ann.with_header("idempotency-key", "other"),
       ann.with_header("idempotency-key", "mar"),
     )
 
-    first = office.try_to_prepare(jan, "2026-01")
-    expect office.put_category(ann, "milk", "item", "all").status() == 204
-    office.set_weights(ann, 2026, `{"bread":1,"milk":2,"rent":1}`)
-    again = office.try_to_prepare(jan, "2026-01")
+    first = try_to_prepare(jan, "2026-01")
+    add_items(ann, ["milk"])
+    set_weights(ann, 2026, `{"bread":1,"milk":2,"rent":1}`)
+    again = try_to_prepare(jan, "2026-01")
     expect again.status() == 201 and again.body == first.body
-    expect missing_price(office.try_to_prepare(other, "2026-01")) == "prices.2025-12.milk"
-    expect office.conflict(office.try_to_prepare(jan, "2026-02")) == "key_reused"
+    expect missing_price(try_to_prepare(other, "2026-01")) == "prices.2025-12.milk"
+    expect conflict(try_to_prepare(jan, "2026-02")) == "key_reused"
 
-    office.set_weights(ann, 2026, `{"bread":1,"rent":1}`)
-    expect publish_held(chief, path_of(first)).int_at("number") == 1
-    expect office.publish(chief, "2026-02").int_at("number") == 2
+    set_weights(ann, 2026, `{"bread":1,"rent":1}`)
+    expect publish_prepared(chief, path_of(first)).int_at("number") == 1
+    expect publish(chief, "2026-02").int_at("number") == 2
     for restarts in [false, true] {
       if restarts { start([]) }
-      later = office.try_to_prepare(jan, "2026-01")
+      later = try_to_prepare(jan, "2026-01")
       expect later.status() == 201 and later.body == first.body
       expect chief.get("/embargo").int_at("releases.size") == 0
     }
 
     // A refusal isn't remembered.
-    expect missing_price(office.try_to_prepare(mar, "2026-03")) == "prices.2026-03.bread"
+    expect missing_price(try_to_prepare(mar, "2026-03")) == "prices.2026-03.bread"
     set_prices(ann, "2026-03", `{"bread":2.2,"rent":808}`)
-    expect office.try_to_prepare(mar, "2026-03").status() == 201
+    expect try_to_prepare(mar, "2026-03").status() == 201
   })
 }
 
@@ -835,7 +799,7 @@ test "a replacement that's sent twice at once is made once, and both get its rep
     replies = simulate(only: [], () => tasks.map_index(2, _ => try_to_replace(keyed, path)))
     for reply in replies {
       expect reply.status() == 201
-      expect_held(chief, reply)
+      expect_embargoed(chief, reply)
     }
   })
 }
@@ -846,10 +810,10 @@ test "a full disk changes neither a repeat's reply nor a refusal" {
     draft_january(chief)
     (keyed, other) =
       (chief.with_header("idempotency-key", "k"), chief.with_header("idempotency-key", "other"))
-    first = office.try_to_prepare(keyed, "2026-01")
+    first = try_to_prepare(keyed, "2026-01")
     scenarios.set_disk_fault(:full)
     expect chief.post("{path_of(first)}/look", "").status() == 507
-    expect office.try_to_prepare(keyed, "2026-01").body == first.body
-    expect missing_price(office.try_to_prepare(other, "2026-02")) == "prices.2026-02.bread"
+    expect try_to_prepare(keyed, "2026-01").body == first.body
+    expect missing_price(try_to_prepare(other, "2026-02")) == "prices.2026-02.bread"
   })
 }

@@ -1,16 +1,12 @@
 import server/scenarios { TestClient, anonymous, kill, move_clock, start, wait }
 import server/two_worlds
-import ./main
 import ./testing/office {
-  chief_settings, conflict, draft_january, hire, log_in, prepare, publish, schedule, set_prices,
+  Colleague, add_tree, conflict, count_published, draft_january, draft_rent, hire, log_in, name_for,
+  prepare, publish, put_category, schedule, set_prices, set_weights, try_to_prepare, with_server,
 }
 import ./testing/sample
 
 with scenarios
-
-fn with_server(scene: fn()) { scenarios.run(main.main, settings: chief_settings, scene) }
-
-fn is_public() -> Bool { anonymous().get("/releases").int_at("releases.size") > 0 }
 
 test "a release is published at the chief's time, and not before" {
   with_server(() => {
@@ -24,7 +20,7 @@ test "a release is published at the chief's time, and not before" {
     expect ann.delete(path).status() == 403
 
     wait(59.5s)
-    expect anonymous().get("/releases/latest").status() == 404 and not is_public()
+    expect anonymous().get("/releases/latest").status() == 404 and count_published() == 0
     wait(600ms)
     expect anonymous().get("/releases/1").json_at("headline.monthly_change") == "3.50"
     expect chief.delete(path).status() == 404 and schedule(chief, path, 1m).status() == 404
@@ -38,13 +34,13 @@ test "a release that's postponed or withdrawn stays hidden" {
     path = prepare(chief, "2026-01")
     expect schedule(chief, path, 10s).status() == 204 and schedule(chief, path, 30s).status() == 204
     wait(20s)
-    expect not is_public()
+    expect count_published() == 0
 
     // Its replacement doesn't inherit its time.
     expect chief.delete(path).status() == 204
     _ = prepare(chief, "2026-01")
     wait(20s)
-    expect not is_public()
+    expect count_published() == 0
   })
 }
 
@@ -57,9 +53,9 @@ test "a release that falls due while the server is down is published as it start
     wait(20s)
     start([])
     wait(1s)
-    expect is_public()
+    expect count_published() == 1
     move_clock(-1h)
-    expect is_public()
+    expect count_published() == 1
   })
 }
 
@@ -70,7 +66,7 @@ test "a past release reads the same after later ones" {
     first = publish(chief, "2026-01")
     set_prices(chief, "2026-01", `{"milk":1.08}`)
     set_prices(chief, "2026-02", `{"bread":2.2,"milk":1.08,"rent":812.8}`)
-    expect office.put_category(chief, "milk", "item", "all").status() == 204
+    expect put_category(chief, "milk", "item", "all").status() == 204
     expect publish(chief, "2026-02").json_at("headline.index") == "104.500000"
 
     expect anonymous().get("/releases/1").body == first.body
@@ -87,19 +83,10 @@ test "a release can't drop a published month or move the base" {
     draft_january(chief)
     set_prices(chief, "2026-02", `{"bread":2.2,"milk":1,"rent":816}`)
     _ = publish(chief, "2026-02")
-    expect conflict(office.try_to_prepare(chief, "2026-01")) == "month_is_past"
-    office.set_weights(chief, 2025, `{"rent":1}`)
-    expect conflict(office.try_to_prepare(chief, "2026-02")) == "base_is_fixed"
+    expect conflict(try_to_prepare(chief, "2026-01")) == "month_is_past"
+    set_weights(chief, 2025, `{"rent":1}`)
+    expect conflict(try_to_prepare(chief, "2026-02")) == "base_is_fixed"
   })
-}
-
-// Rent is the only item. It's 100 in December 2024, and a point more in each month after that.
-fn draft_rent(chief: TestClient, months: Int) {
-  office.add_tree(chief)
-  for year in 2025..=2026 { office.set_weights(chief, year, `{"rent":1}`) }
-  for at in 0..=months {
-    set_prices(chief, "{sample.month_at(at)}", "\{\"rent\":{100 + at}}")
-  }
 }
 
 test "the public gets each month's rates, each year's average and any period's growth" {
@@ -143,12 +130,12 @@ test "neither the public nor an unnamed official can tell what's under embargo" 
   set_time_limit(5m)
   two_worlds.run(with_server, worlds => {
     chief = log_in("chief")
-    office.Colleague { id, client: minister } = hire(chief, "minister", "official")
+    Colleague { id, client: minister } = hire(chief, "minister", "official")
     draft_rent(chief, 12)
     _ = publish(chief, "2025-11")
     _ = worlds.secretly(owner: chief, outsiders: [anonymous(), minister], () => {
       set_prices(chief, "2025-06", `{"rent":150}`)
-      office.set_weights(chief, 2025, `{"rent":7}`)
+      set_weights(chief, 2025, `{"rent":7}`)
       schedule(chief, prepare(chief, "2025-12"), 240h)
     })
 
@@ -172,7 +159,7 @@ test "a named official can't tell what the figures are until their time comes" {
   set_time_limit(5m)
   two_worlds.run(with_server, worlds => {
     chief = log_in("chief")
-    office.Colleague { id, client: minister } = hire(chief, "minister", "official")
+    Colleague { id, client: minister } = hire(chief, "minister", "official")
     draft_january(chief)
     _ = worlds.secretly_either(
       owner: chief,
@@ -183,7 +170,7 @@ test "a named official can't tell what the figures are until their time comes" {
 
     path = prepare(chief, "2026-01")
     expect schedule(chief, path, 240h).status() == 204
-    expect chief.put("{path}/officials/{id}", `{"minutes_before":60}`).status() == 204
+    expect name_for(chief, path, id, 60) == 204
     expect minister.get("/embargo").int_at("releases.size") == 1
     expect minister.post("{path}/look", "").status() == 403
     expect minister.delete("/draft/categories/rent").status() == 403
@@ -197,7 +184,7 @@ test "a release accounts for what late data and new weights each did to the last
     expect publish(chief, "2026-01").json_at("revised_categories") == "[]"
 
     set_prices(chief, "2026-01", `{"milk":1.08}`)
-    office.set_weights(chief, 2026, `{"bread":1,"milk":0.5,"rent":3.5}`)
+    set_weights(chief, 2026, `{"bread":1,"milk":0.5,"rent":3.5}`)
     second = publish(chief, "2026-01")
     expect second.json_at("headline_revisions.months.0.monthly_change")
       == `{"kind":"changed","before":3.50,"late_data":1.00,"new_weights":-0.58,"after":3.92}`
@@ -215,14 +202,14 @@ test "moving or dropping an item counts as new weights" {
     chief = log_in("chief")
     draft_january(chief)
     _ = publish(chief, "2026-01")
-    expect office.put_category(chief, "milk", "item", "all").status() == 204
+    expect put_category(chief, "milk", "item", "all").status() == 204
     expect publish(chief, "2026-01").json_at("revised_categories") == `["food"]`
     expect anonymous()
         .get("/releases/2/categories/food/revisions")
         .json_at("months.0.monthly_change")
       == `{"kind":"changed","before":6.67,"late_data":0.00,"new_weights":3.33,"after":10.00}`
 
-    office.set_weights(chief, 2026, `{"bread":1,"rent":2.5}`)
+    set_weights(chief, 2026, `{"bread":1,"rent":2.5}`)
     expect publish(chief, "2026-01").int_at("categories.size") == 3
     expect anonymous().get("/releases/3/categories/milk/revisions").json_at("months.1.index")
       == `{"kind":"withdrawn","before":100.000000}`
@@ -234,9 +221,9 @@ test "moving or dropping an item counts as new weights" {
 test "an item that's left out of a year's weights returns at the level at which it left" {
   with_server(() => {
     chief = log_in("chief")
-    office.add_tree(chief)
-    for year in [2025, 2027] { office.set_weights(chief, year, `{"milk":1,"rent":1}`) }
-    office.set_weights(chief, 2026, `{"rent":1}`)
+    add_tree(chief)
+    for year in [2025, 2027] { set_weights(chief, year, `{"milk":1,"rent":1}`) }
+    set_weights(chief, 2026, `{"rent":1}`)
     set_prices(chief, "2024-12", `{"milk":1,"rent":800}`)
     for at in 1..=25 {
       set_prices(chief, "{sample.month_at(at)}", `{"milk":1.5,"rent":800}`)
@@ -254,8 +241,8 @@ test "an item that's left out of a year's weights returns at the level at which 
 test "a correction accounts for a contribution that it changes, though the item's index stands" {
   with_server(() => {
     chief = log_in("chief")
-    office.add_tree(chief)
-    office.set_weights(chief, 2026, `{"milk":1,"rent":1}`)
+    add_tree(chief)
+    set_weights(chief, 2026, `{"milk":1,"rent":1}`)
     for month in ["2025-12", "2026-01"] { set_prices(chief, month, `{"milk":1,"rent":800}`) }
     set_prices(chief, "2026-02", `{"milk":1.1,"rent":800}`)
     path = "monthly_contributions.1.parts.0"
