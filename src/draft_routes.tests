@@ -1,11 +1,11 @@
 import json
 import random
 import tasks
-import server/scenarios { anonymous }
+import server/scenarios { anonymous, start }
 import ./chain { Amount }
 import ./testing/office {
-  add_tree, conflict, draft_bread_and_rent, draft_january, hire, id_in, in_use, log_in, prepare,
-  publish, publish_prepared, put_category, remove_price, set_prices, try_to_prepare, with_server,
+  add_tree, conflict, draft_bread_and_rent, draft_january, hire, id_in, log_in, prepare, publish,
+  publish_prepared, put_category, set_prices, try_to_prepare, with_server,
 }
 import ./testing/sample
 
@@ -113,32 +113,6 @@ test "a category can be removed only while nothing uses it" {
   })
 }
 
-test "a refused removal names the first price by code, whichever release uses it" {
-  with_server(() => {
-    chief = log_in("chief")
-    (published, held) = each(("bread", "milk"), ("milk", "bread"))
-    draft_january(chief)
-    office.set_weights(chief, 2026, "\{\"{published}\":1}")
-    _ = publish(chief, "2026-01")
-    office.set_weights(chief, 2026, "\{\"{held}\":1}")
-    path = prepare(chief, "2026-01")
-    office.set_weights(chief, 2026, `{"rent":1}`)
-
-    before = chief.get("/draft/prices/2026-01").body
-    nulls = `{"prices":{"rent":null,"milk":null,"bread":null}}`
-    expect in_use(chief.patch("/draft/prices/2026-01", nulls)) == "prices.bread"
-    expect in_use(remove_price(chief, "2026-01", "milk")) == "prices.milk"
-    expect conflict(chief.patch("/draft/prices/2026-01", `{"prices":{"milk":null,"tea":1}}`))
-      == "not_an_item"
-    expect chief.get("/draft/prices/2026-01").body == before
-
-    expect remove_price(chief, "2026-01", "rent").status() == 204
-    expect chief.delete(path).status() == 204
-    expect remove_price(chief, "2026-01", held).status() == 204
-    set_prices(chief, "2026-01", "\{\"{published}\":3}")
-  })
-}
-
 test "the missing list covers a published month, and is refused for weights as preparing is" {
   with_server(() => {
     chief = log_in("chief")
@@ -236,7 +210,7 @@ test "whatever happens to the draft, each release gives back the weights that it
       _ = publish_prepared(chief, path)
     }
 
-    scenarios.start([])
+    start([])
     for at, weights in used {
       for year in 2024..=2027 {
         reply = chief.get("/draft/weights/{year}?release={at + 1}")

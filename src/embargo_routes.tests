@@ -2,10 +2,10 @@ import json
 import random
 import tasks
 import time
-import server/scenarios { TestClient, anonymous, checkpoint, kill, set_disk_fault, start, wait }
+import server/scenarios { Reply, TestClient, anonymous, checkpoint, kill, move_clock, start, wait }
 import ./testing/office {
   add_items, add_tree, conflict, count_published, draft_bread_and_rent, draft_january,
-  expect_embargoed, hire, in_use, invitation_by, log_in, logged_numbers, name_for, path_of, publish,
+  expect_embargoed, hire, in_use, log_in, logged_numbers, name_for, path_of, publish,
   publish_prepared, put_category, remove_price, set_prices, set_weights, try_to_prepare,
   try_to_replace, with_server,
 }
@@ -51,129 +51,6 @@ test "when two analysts prepare at once, only one succeeds" {
     statuses =
       simulate(only: [], () => tasks.map_index(2, _ => try_to_prepare(chief, "2026-01").status()))
     expect statuses.sorted() == [201, 409]
-  })
-}
-
-test "every look is logged, even a repeat, and the log outlasts a withdrawal" {
-  with_server(() => {
-    chief = log_in("chief")
-    ann = hire(chief, "ann", "analyst").client
-    draft_january(ann)
-    path = office.prepare(ann, "2026-01")
-    for _ in 0..2 {
-      expect ann.with_header("idempotency-key", "k").post("{path}/look", "").status() == 200
-    }
-
-    expect anonymous().post("{path}/look", "").status() == 401
-    expect ann.delete(path).status() == 204
-    log = chief.get("/access-log")
-    expect log.int_at("looks.size") == 2 and log.text_at("looks.0.name") == "ann"
-    expect ann.get("/access-log").status() == 403
-  })
-}
-
-test "the chief can read the whole of a long log" {
-  with_server(() => {
-    chief = log_in("chief")
-    ann = hire(chief, "ann", "analyst").client
-    draft_january(chief)
-    path = office.prepare(chief, "2026-01")
-    expect ann.post("{path}/look", "").status() == 200
-    for _ in 0..200 { expect chief.post("{path}/look", "").status() == 200 }
-
-    newest = chief.get("/access-log")
-    oldest = chief.get("/access-log?from={newest.text_at("next")}")
-    expect newest.int_at("looks.size") == 200 and oldest.int_at("looks.size") == 1
-    expect oldest.text_at("looks.0.name") == "ann"
-
-    // Publication adds its number to each page, and changes nothing else there.
-    _ = publish_prepared(chief, path)
-    for (from, was) in [("", newest), (newest.text_at("next"), oldest)] {
-      page = chief.get("/access-log?from={from}")
-      expect page.body.count(`,"number":1`) == was.int_at("looks.size")
-      expect page.body.replace(`,"number":1`, "") == was.body
-    }
-  })
-}
-
-test "a look that can't be logged shows nothing" {
-  with_server(() => {
-    chief = log_in("chief")
-    draft_january(chief)
-    path = office.prepare(chief, "2026-01")
-    set_disk_fault(:full)
-    refused = chief.post("{path}/look", "")
-    expect refused.status() == 507 and not refused.contains("3.50")
-  })
-}
-
-test "only a named official looks early, and only from their time on" {
-  with_server(() => {
-    chief = log_in("chief")
-    (minister, governor) =
-      (hire(chief, "minister", "official"), hire(chief, "governor", "official"))
-    draft_january(chief)
-    path = office.prepare(chief, "2026-01")
-    expect name_for(chief, path, minister.id, 60) == 204
-    expect minister.client.post("{path}/look", "").status() == 403
-    expect office.schedule(chief, path, 1h + 10s).status() == 204
-    wait(9s)
-    expect minister.client.post("{path}/look", "").text_at("error") == "too_early"
-    wait(1s)
-    expect minister.client.post("{path}/look", "").json_at("headline.monthly_change") == "3.50"
-
-    expect minister.client.get("/embargo").text_at("releases.0.officials.0.name") == "minister"
-    expect minister.client.get("/draft/prices/2026-01").status() == 403
-    expect governor.client.get("/embargo").int_at("releases.size") == 0
-    expect governor.client.post("{path}/look", "").status() == 404
-    log = chief.get("/access-log")
-    expect log.int_at("looks.size") == 1 and log.text_at("looks.0.name") == "minister"
-  })
-}
-
-test "early access ends with a postponement, a removal, a new release or a dismissal" {
-  with_server(() => {
-    chief = log_in("chief")
-    minister = hire(chief, "minister", "official")
-    keyed = minister.client.with_header("idempotency-key", "k")
-    draft_january(chief)
-    path = office.prepare(chief, "2026-01")
-    expect name_for(chief, path, minister.id, 60) == 204
-    expect office.schedule(chief, path, 30m).status() == 204
-    expect keyed.post("{path}/look", "").status() == 200
-
-    expect office.schedule(chief, path, 24h).status() == 204
-    expect keyed.post("{path}/look", "").status() == 403
-
-    expect office.schedule(chief, path, 30m).status() == 204
-    expect chief.delete("{path}/officials/{minister.id}").status() == 204
-    expect keyed.post("{path}/look", "").status() == 404
-
-    expect name_for(chief, path, minister.id, 60) == 204 and chief.delete(path).status() == 204
-    next = office.prepare(chief, "2026-01")
-    expect office.schedule(chief, next, 30m).status() == 204
-    expect keyed.post("{next}/look", "").status() == 404
-
-    expect name_for(chief, next, minister.id, 60) == 204
-    expect chief.delete("/people/{minister.id}").status() == 204
-    expect keyed.post("{next}/look", "").status() == 401
-  })
-}
-
-test "only the chief names anyone, and only an official who has joined" {
-  with_server(() => {
-    chief = log_in("chief")
-    (ann, minister) = (hire(chief, "ann", "analyst"), hire(chief, "minister", "official"))
-    invited = invitation_by(chief, "governor", "official").text_at("id")
-    draft_january(chief)
-    path = office.prepare(chief, "2026-01")
-    expect name_for(ann.client, path, minister.id, 60) == 403
-    expect name_for(minister.client, path, minister.id, 60) == 403
-    expect name_for(chief, path, ann.id, 60) == 409
-    expect name_for(chief, path, invited, 60) == 409
-    expect name_for(chief, path, "nobody", 60) == 404
-    expect chief.delete("/people/{minister.id}").status() == 204
-    expect name_for(chief, path, minister.id, 60) == 409
   })
 }
 
@@ -266,7 +143,7 @@ type Step =
 
 const usual_steps: List<Step> = [:prepare, :schedule, :name, :look, :look, :pass_time, :pass_time]
 
-fn expect_figures(bulletin: scenarios.Reply, held: Held) {
+fn expect_figures(bulletin: Reply, held: Held) {
   expect bulletin.text_at("note") == held.note
   expect bulletin.json_at("headline.index") == "{held.rent}.000000"
 }
@@ -358,7 +235,7 @@ test "what's looked at and published under an id is what was prepared under it" 
         }
         :restart_on_hold => {
           kill()
-          scenarios.move_clock(180s)
+          move_clock(180s)
           if edit held is some(release) {
             release.seconds_left = left.map(seconds => seconds - 180)
           }

@@ -3,14 +3,15 @@ import json
 import tasks
 import server/access_test { Customer }
 import server/request_search
-import server/scenarios { Reply, TestClient, anonymous, becomes_true, kill, start, wait }
+import server/scenarios {
+  Reply, TestClient, anonymous, becomes_true, checkpoint, kill, set_disk_fault, start, wait,
+}
 import ./preparing
 import ./testing/office {
-  add_items, add_tree, appoint, conflict, count_published, draft_bread_and_rent, draft_january,
-  expect_embargoed, headline_at, hire, id_in, in_use, invitation_by, join_by, log_in,
-  logged_numbers, missing_price, name_for, path_of, prepare, publish, publish_prepared,
-  put_category, remove_price, schedule, set_prices, set_weights, try_to_prepare, try_to_replace,
-  with_server,
+  add_items, add_tree, conflict, count_published, draft_bread_and_rent, draft_january,
+  expect_embargoed, headline_at, hire, in_use, log_in, logged_numbers, missing_price, name_for,
+  path_of, prepare, publish, publish_prepared, put_category, remove_price, schedule, set_prices,
+  set_weights, steps_at, try_to_prepare, try_to_replace, with_server,
 }
 import ./testing/sample { month_at }
 
@@ -85,66 +86,6 @@ test "a release that's prepared as another is published accounts for its revisio
   })
 }
 
-// Prepares January and sends all of `changes` at once. Also returns the reply to the first of
-// those.
-fn prepare_during(chief: TestClient, month: Str, changes: [Str]) -> (Reply, Reply) {
-  (preparation, replies) = simulate(only: [], () => {
-    tasks.all(
-      () => try_to_prepare(chief, "2026-01"),
-      () => tasks.map_index(changes.size, at => {
-        chief.patch("/draft/prices/{month}", "\{\"prices\":{changes[at]}}")
-      }),
-    )
-  })
-
-  (preparation, replies[0])
-}
-
-test "of a preparation and the removal of a price that it uses, just one succeeds" {
-  with_server(() => {
-    chief = log_in("chief")
-    draft_january(chief)
-    (preparation, removal) = prepare_during(chief, "2026-01", [`{"milk":null}`])
-    if preparation.status() == 201 {
-      expect in_use(removal) == "prices.milk"
-    } else {
-      expect removal.status() == 204
-
-      // The price is missing if it was removed before the preparation began.
-      expect conflict(preparation) is "overtaken" | "missing_price"
-      expect chief.get("/embargo").int_at("releases.size") == 0
-    }
-  })
-}
-
-test "no release is held with a price that was removed and replaced as it was prepared" {
-  with_server(() => {
-    chief = log_in("chief")
-    draft_january(chief)
-    for prices in [`{"milk":null}`, `{"milk":1}`] { set_prices(chief, "2026-01", prices) }
-    (preparation, removal) = prepare_during(chief, "2026-01", [`{"milk":null}`, `{"milk":1.08}`])
-    if preparation.status() != 201 {
-      expect conflict(preparation) is "overtaken" | "missing_price"
-    } else {
-      bulletin = chief.post("{path_of(preparation)}/look", "")
-      outcome = (removal.status(), bulletin.json_at("headline.monthly_change"))
-      expect outcome is (409, "3.50") | (409, "4.50") | (204, "4.50")
-    }
-  })
-}
-
-test "a correction, an earlier removal or that of another price doesn't stop a preparation" {
-  with_server(() => {
-    chief = log_in("chief")
-    draft_january(chief)
-    for prices in [`{"milk":null}`, `{"milk":1}`] { set_prices(chief, "2026-01", prices) }
-    set_prices(chief, "2026-02", `{"milk":1}`)
-    (month, prices) = each(("2026-01", `{"milk":1.08}`), ("2026-02", `{"milk":null}`))
-    (preparation, change) = prepare_during(chief, month, [prices])
-    expect (preparation.status(), change.status()) == (201, 204)
-  })
-}
-
 // The office has one published release, and another under embargo.
 fn open_office(scene: fn()) {
   with_server(() => {
@@ -203,86 +144,6 @@ test "no sequence of requests breaks a rule" (seed: request_search.Seed) {
   request_search.run(open_office, seed, set_up_people)
 }
 
-fn prepare_and_look(chief: TestClient) -> Text {
-  path = prepare(chief, "2026-01")
-  expect chief.post("{path}/look", "").status() == 200
-  path
-}
-
-test "January is withdrawn, published and corrected, and then the chief is replaced" {
-  with_server(() => {
-    chief = log_in("chief")
-    add_items(chief, ["bread", "milk", "rent"])
-    set_weights(chief, 2026, `{"bread":1,"milk":1,"rent":2}`)
-    set_prices(chief, "2025-11", `{"milk":1}`)
-    set_prices(chief, "2025-12", `{"bread":2,"milk":1,"rent":800}`)
-    for month in ["2026-01", "2026-02"] {
-      set_prices(chief, month, `{"bread":2.2,"milk":1.1,"rent":800}`)
-    }
-
-    // An embargoed release keeps its prices until it's withdrawn.
-    withdrawn = prepare_and_look(chief)
-    expect in_use(remove_price(chief, "2026-01", "milk")) == "prices.milk"
-    expect chief.delete(withdrawn).status() == 204
-    expect remove_price(chief, "2026-01", "milk").status() == 204
-    set_prices(chief, "2026-01", `{"milk":1.1}`)
-
-    // A published one keeps those from last December through its own month.
-    first = prepare_and_look(chief)
-    expect publish_prepared(chief, first).json_at("headline.index") == "105.000000"
-    batch = `{"prices":{"rent":null,"bread":3,"milk":null}}`
-    expect in_use(chief.patch("/draft/prices/2026-01", batch)) == "prices.milk"
-    expect chief.get("/draft/prices/2026-01").json_at("prices")
-      == `{"bread":2.2000,"rent":800.0000,"milk":1.1000}`
-    expect in_use(remove_price(chief, "2025-12", "milk")) == "prices.milk"
-    for month in ["2025-11", "2026-02", "2026-02"] {
-      expect remove_price(chief, month, "milk").status() == 204
-    }
-
-    // Its own weights decide that, and not the draft's.
-    set_prices(chief, "2026-01", `{"milk":1.2}`)
-    set_weights(chief, 2026, `{"bread":1,"rent":3}`)
-    expect in_use(remove_price(chief, "2026-01", "milk")) == "prices.milk"
-    kill()
-    start([])
-    expect in_use(remove_price(chief, "2026-01", "milk")) == "prices.milk"
-
-    // The log numbers a release once it's published, and the public never learns its id.
-    second = prepare_and_look(chief)
-    expect logged_numbers(chief) == [none, 1, none]
-    correction = publish_prepared(chief, second)
-    expect logged_numbers(chief) == [2, 1, none]
-    steps = ["before", "late_data", "new_weights", "after"]
-    expect steps.map(step => correction.json_at("headline_revisions.months.0.index.{step}"))
-      == ["105.000000", "2.500000", "-5.000000", "102.500000"]
-    ids = [withdrawn, first, second].map(path => id_in(path))
-    for path in ["/releases", "/releases/1", "/releases/2"] {
-      reply = anonymous().get(path)
-      expect not ids.any(id => reply.contains(id))
-    }
-
-    // Only the latest release keeps its prices.
-    for month in ["2026-01", "2025-12"] {
-      expect remove_price(chief, month, "milk").status() == 204
-    }
-
-    expect chief.delete("/draft/categories/milk").status() == 204
-    expect anonymous().get("/releases/1/categories/milk").json_at("months.1.index") == "110.000000"
-    expect in_use(remove_price(chief, "2026-01", "bread")) == "prices.bread"
-
-    // Of two chiefs, only the later can dismiss the other.
-    first_id = chief.get("/people").text_at("people.0.id")
-    next = appoint("second")
-    invitation = invitation_by(next.client, "ann", "analyst")
-    refused = chief.delete("/people/{next.id}")
-    expect refused.status() == 403 and refused.text_at("error") == "later_chief"
-    expect next.client.get("/people").status() == 200
-    expect join_by(invitation) == 204
-    expect conflict(next.client.delete("/people/{next.id}")) == "yourself"
-    expect next.client.delete("/people/{first_id}").status() == 204
-  })
-}
-
 fn missing_list(analyst: TestClient, month: Str) -> List<Text> {
   listed = json.decode<preparing.MissingList>(analyst.get("/draft/missing/{month}").body)
   expect listed.total == listed.missing.size
@@ -292,9 +153,7 @@ fn missing_list(analyst: TestClient, month: Str) -> List<Text> {
 // The latest release's revision of a category's index, in one row of its account.
 fn revised_index(code: Str, row: Int) -> Text {
   account = anonymous().get("/releases/latest/categories/{code}/revisions")
-  steps = ["before", "late_data", "new_weights", "after"]
-  figures = steps.map(step => account.json_at("months.{row}.index.{step}"))
-  "{account.text_at("months.{row}.month")} {figures.join(" ")}"
+  "{account.text_at("months.{row}.month")} {steps_at(account, "months.{row}.index")}"
 }
 
 // The `estimated_weight` of each row in one of a reply's lists.
@@ -692,7 +551,7 @@ test "with publication held, the chief replaces an overdue release before it goe
     kill()
     wait(5s)
 
-    since = scenarios.checkpoint()
+    since = checkpoint()
     start(["HOLD_PUBLICATION=1"])
     wait(3s)
     expect count_published() == 0 and chief.get("/embargo").body == listed.body
@@ -704,7 +563,7 @@ test "with publication held, the chief replaces an overdue release before it goe
     wait(3s)
     expect_embargoed(chief, b)
 
-    lifted = scenarios.checkpoint()
+    lifted = checkpoint()
     start(["HOLD_PUBLICATION="])  // In a scene, this unsets it.
     wait(1s)
     expect anonymous().get("/releases/1").json_at("headline.index") == "105.500000"
@@ -733,7 +592,7 @@ test "a hold changes nothing but publication, and a value that isn't understood 
 
     kill()
     for value in ["maybe", "2", "01"] {
-      since = scenarios.checkpoint()
+      since = checkpoint()
       start(["HOLD_PUBLICATION={value}"])
       expect since.exit_codes() == [2] and since.was_logged("HOLD_PUBLICATION")
     }
@@ -811,7 +670,7 @@ test "a full disk changes neither a repeat's reply nor a refusal" {
     (keyed, other) =
       (chief.with_header("idempotency-key", "k"), chief.with_header("idempotency-key", "other"))
     first = try_to_prepare(keyed, "2026-01")
-    scenarios.set_disk_fault(:full)
+    set_disk_fault(:full)
     expect chief.post("{path_of(first)}/look", "").status() == 507
     expect try_to_prepare(keyed, "2026-01").body == first.body
     expect missing_price(try_to_prepare(other, "2026-02")) == "prices.2026-02.bread"

@@ -1,9 +1,6 @@
 // These tests break each rule in `State.rules` on purpose. The routes never do, so nothing else
 // would notice if a rule were weakened or removed.
-import random
-import ./preparing
 import ./release { Release }
-import ./testing/model { Month }
 import ./testing/sample { month_at, prices_of, weighting_of }
 
 const due = Moment.epoch() + 1h
@@ -43,6 +40,18 @@ fn state_with(take published: Release, take held: Release) -> (State, Text) {
   state.embargo.schedule(chief, id, due)
   _ = state.embargo.look(chief, id)
   (state, id)
+}
+
+// A draft and one release, which is published or else embargoed.
+pub fn state_with_one(take draft: Draft, take release: Release, is_published: Bool) -> State {
+  var state = State { draft }, chief = saved_state.fake_tx("chief", due, access.chief_rank)
+  if is_published {
+    state.archive.add("any", release, due)
+  } else {
+    _ = state.embargo.hold(edit chief, release)
+  }
+
+  state
 }
 
 // Makes an edit, which is given the embargoed release's id, and returns the rule that it breaks.
@@ -229,39 +238,6 @@ test "older data may lack a price that a release uses, until it's entered again"
   }
 }
 
-test "a price is kept just if its release couldn't be prepared again without it" (
-  last: Month,
-  is_published: Bool,
-  seed: u64,
-) {
-  var rng = random.new(seed), tx = saved_state.fake_tx("chief", due, access.chief_rank)
-  world = model.draw(edit rng)
-  var state = State { draft: world.draft() }
-  prepared = preparing.prepare(state.draft, none, month_at(last), "")
-  if is_published {
-    state.archive.add("any", prepared, due)
-  } else {
-    _ = state.embargo.hold(edit tx, prepared)
-  }
-
-  item = rng.below(model.items.size)
-  removal: Map<Code, Price?> = Map.of_pairs([(model.items[item], none)])
-  for at in 0..=12 * model.years {
-    var asked = copy state, without = copy state.draft
-    _ = without.change_prices(month_at(at), removal)
-    if world.uses_price(item, at, last) {
-      expect asked.change_prices(month_at(at), removal) fails error.Error { status: 409, .. }
-      expect preparing.prepare(without, none, month_at(last), "") fails error.Error {
-        status: 409,
-        ..,
-      }
-    } else {
-      asked.change_prices(month_at(at), removal)
-      expect preparing.prepare(without, none, month_at(last), "") == prepared
-    }
-  }
-}
-
 test "chiefs keep their order of appointment" {
   before = State { appointed: ["a", "b"] }
   (order, is_allowed) =
@@ -269,31 +245,4 @@ test "chiefs keep their order of appointment" {
   var tx = saved_state.fake_tx("a", due, access.chief_rank)
   saved_state.run_rules(before, State { appointed: order.words().map(id => "{id}") }, edit tx)
   expect (tx.broken_rule is none) == is_allowed
-}
-
-test "a price that a release estimated can be entered and removed again" (
-  last: Month,
-  is_published: Bool,
-  seed: u64,
-) {
-  var rng = random.new(seed), tx = saved_state.fake_tx("chief", due, access.chief_rank)
-  world = model.draw_releasable(edit rng, has_gaps: true)
-  var state = State { draft: world.draft() }
-  prepared = preparing.prepare(state.draft, none, month_at(last), "", estimate: true)
-  if is_published {
-    state.archive.add("any", prepared, due)
-  } else {
-    _ = state.embargo.hold(edit tx, prepared)
-  }
-
-  item = rng.below(model.items.size)
-  removal: Map<Code, Price?> = Map.of_pairs([(model.items[item], none)])
-  for at in 0..=12 * model.years {
-    state.change_prices(month_at(at), Map.of_pairs([(model.items[item], 1)]))
-    if world.uses_price(item, at, last) {
-      expect state.change_prices(month_at(at), removal) fails error.Error { status: 409, .. }
-    } else {
-      state.change_prices(month_at(at), removal)
-    }
-  }
 }

@@ -172,6 +172,12 @@ pub fn publish(chief: TestClient, month: Str, estimate: Bool? = none) -> Reply {
 
 pub fn count_published() -> Int { anonymous().get("/releases").int_at("releases.size") }
 
+// The `before`, `late_data`, `new_weights` and `after` of the revision at `path` in a reply.
+pub fn steps_at(reply: Reply, path: Str) -> Text {
+  steps = ["before", "late_data", "new_weights", "after"]
+  steps.map(step => reply.json_at("{path}.{step}")).join(" ")
+}
+
 data Numbered { number: Int? }
 data NumberedLog is Json { looks: List<Numbered> }
 
