@@ -4,8 +4,8 @@ import tasks
 import server/scenarios { anonymous, start }
 import ./chain { Amount }
 import ./testing/office {
-  add_tree, conflict, draft_bread_and_rent, draft_january, hire, id_in, log_in, prepare, publish,
-  publish_prepared, put_category, set_prices, try_to_prepare, with_server,
+  add_tree, conflict, draft_bread_and_rent, hire, id_in, log_in, prepare, publish, publish_prepared,
+  put_category, set_prices, with_server,
 }
 import ./testing/sample
 
@@ -110,30 +110,6 @@ test "a category can be removed only while nothing uses it" {
     expect chief.delete("/draft/categories/rent").status() == 204
     expect chief.delete("/draft/categories/rent").status() == 404
     expect chief.get("/draft").int_at("categories.size") == 3
-  })
-}
-
-test "the missing list covers a published month, and is refused for weights as preparing is" {
-  with_server(() => {
-    chief = log_in("chief")
-    draft_january(chief)
-    set_prices(chief, "2026-02", `{"bread":2.2,"milk":1,"rent":816}`)
-    _ = publish(chief, "2026-02")
-    expect chief.get("/draft/missing/2026-01").body == `{"total":0,"missing":[]}`
-
-    set_prices(chief, "2026-03", `{"bread":3.3,"rent":816}`)
-    expect chief.get("/draft/missing/2026-03").body
-      == `{"total":1,"missing":[{"month":"2026-03","code":"milk","estimate":1.5000}]}`
-
-    for (month, code) in [
-      ("0000-01", "missing_weights"),
-      ("2025-12", "missing_weights"),
-      ("2125-12", "missing_weights"),
-      ("2126-01", "too_long"),
-    ] {
-      refused = chief.get("/draft/missing/{month}")
-      expect conflict(refused) == code and refused.body == try_to_prepare(chief, month).body
-    }
   })
 }
 

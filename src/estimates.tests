@@ -1,3 +1,4 @@
+import error
 import random
 import ./chain { Amount }
 import ./draft
@@ -55,4 +56,20 @@ test "the list stops at 1,000 entries, and its total counts them all" {
   listed = preparing.list_missing(drafted, month_at(5))
   expect (listed.total, listed.missing.size) == (1_800, 1_000)
   expect listed.missing[999] == Missing { month: month_at(2), code: "item-099", estimate: none }
+}
+
+test "a refusal names the earliest month that can't be estimated, and its first code" (
+  last: Month,
+  seed: u64,
+) {
+  var rng = random.new(seed), refused: Text? = none
+  var world = model.draw(edit rng)
+  world.draw_gaps(edit rng)
+  world.estimate()
+  _ = preparing.prepare(world.draft(), none, month_at(last), "", estimate: true) catch refusal {
+    refused = error.field_of(refusal)
+  }
+
+  expect refused
+    == world.first_unestimated(last).map(((item, at)) => "prices.{month_at(at)}.{items[item]}")
 }

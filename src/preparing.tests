@@ -398,22 +398,6 @@ test "if no price has changed, no revision has late data" (first_month: Month, s
   }
 }
 
-test "a refusal names the earliest month that can't be estimated, and its first code" (
-  last: Month,
-  seed: u64,
-) {
-  var rng = random.new(seed), refused: Text? = none
-  var world = model.draw(edit rng)
-  world.draw_gaps(edit rng)
-  world.estimate()
-  _ = prepare(world.draft(), none, month_at(last), "", estimate: true) catch refusal {
-    refused = error.field_of(refusal)
-  }
-
-  expect refused
-    == world.first_unestimated(last).map(((item, at)) => "prices.{month_at(at)}.{items[item]}")
-}
-
 fn published_by(version: Version, world: Model, last: Int) -> Archive {
   var archive = Archive.new()
   archive.add("any", version.prepare(world, last), Moment.epoch())
