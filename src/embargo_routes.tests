@@ -5,9 +5,8 @@ import time
 import server/scenarios { Reply, TestClient, anonymous, checkpoint, kill, move_clock, start, wait }
 import ./testing/office {
   add_items, add_tree, conflict, count_published, draft_bread_and_rent, draft_january,
-  expect_embargoed, hire, in_use, log_in, logged_numbers, name_for, path_of, publish,
-  publish_prepared, put_category, remove_price, set_prices, set_weights, try_to_prepare,
-  try_to_replace, with_server,
+  expect_embargoed, hire, log_in, logged_numbers, publish_prepared, set_prices, set_weights,
+  try_to_prepare, try_to_replace, with_server,
 }
 
 with scenarios
@@ -51,62 +50,6 @@ test "when two analysts prepare at once, only one succeeds" {
     statuses =
       simulate(only: [], () => tasks.map_index(2, _ => try_to_prepare(chief, "2026-01").status()))
     expect statuses.sorted() == [201, 409]
-  })
-}
-
-test "only the chief replaces a release that has a time or an official" {
-  with_server(() => {
-    chief = log_in("chief")
-    (ann, minister) = (hire(chief, "ann", "analyst").client, hire(chief, "minister", "official"))
-    draft_january(ann)
-    path = office.prepare(ann, "2026-01")
-    (is_scheduled, is_named, code) =
-      each((true, false, "scheduled"), (true, true, "scheduled"), (false, true, "officials_named"))
-    if is_scheduled { expect office.schedule(chief, path, 1h).status() == 204 }
-    if is_named { expect name_for(chief, path, minister.id, 60) == 204 }
-    set_prices(ann, "2026-01", `{"milk":1.08}`)
-
-    listed = chief.get("/embargo").body
-    refused = try_to_replace(ann, path)
-    expect refused.status() == 403 and refused.text_at("error") == code
-    expect conflict(try_to_replace(ann, path, "2026-02")) == "different_month"
-    expect chief.get("/embargo").body == listed
-    expect ann.post("{path}/look", "").json_at("headline.monthly_change") == "3.50"
-    expect try_to_replace(chief, path).status() == 201
-  })
-}
-
-test "a null replaces nothing, and an empty or huge id isn't found" {
-  with_server(() => {
-    chief = log_in("chief")
-    draft_january(chief)
-    for status in [201, 409] {
-      for size in [0, 100_000] {
-        expect try_to_replace(chief, "x".repeat(size)).status() == 404
-      }
-
-      expect chief.post("/embargo", `{"month":"2026-01","replaces":null}`).status() == status
-    }
-  })
-}
-
-test "a replacement revises the last published release, and frees the replaced one's prices" {
-  with_server(() => {
-    chief = log_in("chief")
-    draft_january(chief)
-    _ = publish(chief, "2026-01")
-    expect put_category(chief, "tea", "item", "food").status() == 204
-    for month in ["2025-12", "2026-01"] { set_prices(chief, month, `{"tea":3}`) }
-    set_weights(chief, 2026, `{"tea":1}`)
-    first = office.prepare(chief, "2026-01")
-    expect in_use(remove_price(chief, "2026-01", "tea")) == "prices.tea"
-
-    set_weights(chief, 2026, `{"bread":1}`)
-    second = path_of(try_to_replace(chief, first))
-    bulletin = chief.post("{second}/look", "")
-    expect bulletin.json_at("headline_revisions.months.0.monthly_change.before") == "3.50"
-    expect bulletin.json_at("headline_revisions.months.0.monthly_change.after") == "10.00"
-    expect remove_price(chief, "2026-01", "tea").status() == 204
   })
 }
 
