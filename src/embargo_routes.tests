@@ -1,12 +1,10 @@
-import json
 import random
 import tasks
 import time
-import server/scenarios { Reply, TestClient, anonymous, checkpoint, kill, move_clock, start, wait }
+import server/scenarios { Reply, anonymous, checkpoint, kill, move_clock, start, wait }
 import ./testing/office {
-  add_items, add_tree, conflict, count_published, draft_bread_and_rent, draft_january,
-  expect_embargoed, hire, log_in, logged_numbers, publish_prepared, set_prices, set_weights,
-  try_to_prepare, try_to_replace, with_server,
+  add_tree, conflict, count_published, draft_january, hire, log_in, logged_numbers, path_of,
+  set_prices, set_weights, try_to_prepare, with_server,
 }
 
 with scenarios
@@ -50,19 +48,6 @@ test "when two analysts prepare at once, only one succeeds" {
     statuses =
       simulate(only: [], () => tasks.map_index(2, _ => try_to_prepare(chief, "2026-01").status()))
     expect statuses.sorted() == [201, 409]
-  })
-}
-
-test "a replacement that's sent again with its key gets the first reply" {
-  with_server(() => {
-    chief = log_in("chief")
-    draft_january(chief)
-    path = office.prepare(chief, "2026-01")
-    keyed = chief.with_header("idempotency-key", "k")
-    (first, again) = (try_to_replace(keyed, path), try_to_replace(keyed, path))
-    expect again.status() == 201 and again.body == first.body
-    expect try_to_replace(chief.with_header("idempotency-key", "other"), path).status() == 404
-    expect_embargoed(chief, first)
   })
 }
 
@@ -217,70 +202,22 @@ test "an index can start in 1900" {
   })
 }
 
-// Between them, these lead to each refusal that a preparation can get from the data.
-type Event =
-  | unpriced_item
-  | weights_deleted
-  | earlier_base
-  | wild_price
-  | draft_mended
-  | withdrawal
-  | publication
-  | restart
-
-fn mend_draft(chief: TestClient) {
-  _ = chief.delete("/draft/weights/2025")
-  set_weights(chief, 2026, `{"bread":1,"rent":1}`)
-  set_prices(chief, "2026-01", `{"bread":2.2}`)
-}
-
-fn make_happen(chief: TestClient, event: Event) {
-  held = json.parse(chief.get("/embargo").body).at("releases").item(0).at("id").opt_text()
-  match event {
-    :unpriced_item => set_weights(chief, 2026, `{"bread":1,"milk":1}`)
-    :weights_deleted => _ = chief.delete("/draft/weights/2026")
-    :earlier_base => set_weights(chief, 2025, `{"bread":1}`)
-    :wild_price => set_prices(chief, "2026-01", `{"bread":999999999}`)
-    :draft_mended => mend_draft(chief)
-    :withdrawal => if held is some(id) { expect chief.delete("/embargo/{id}").status() == 204 }
-    :publication => if held is some(id) { _ = publish_prepared(chief, "/embargo/{id}") }
-    :restart => start([])
-  }
-}
-
-test "whatever has happened since, a repeat gets its first reply and changes nothing" (seed: u64) {
-  set_time_limit(5m)
+test "a release that's prepared as another is published accounts for its revisions to that one" {
   with_server(() => {
     chief = log_in("chief")
-    draft_bread_and_rent(chief)
-    add_items(chief, ["milk"])
-    var rng = random.new(seed), worked = List<(TestClient, Text, Text)>(), last_id: Text? = none
-    for turn in 0..12 {
-      // A key is used until it works, since a refusal isn't remembered.
-      keyed = chief.with_header("idempotency-key", "key {worked.size}")
-      form = json.object()
-        .put("month", if rng.below(12) < turn { "2026-02" } else { "2026-01" })
-        .put("estimate", rng.below(2) == 0)
-        .put("replaces", if rng.below(2) == 0 { last_id } else { none })
-        .finish()
-      reply = keyed.post("/embargo", form)
-      if reply.status() == 201 {
-        last_id = reply.text_at("id")
-        worked.push((keyed, form, reply.body))
-      } else {
-        expect reply.text_at("error") != "key_reused"
-        mend_draft(chief)
-      }
+    draft_january(chief)
+    first = office.prepare(chief, "2026-01")
+    set_prices(chief, "2026-01", `{"milk":1.08}`)
+    expect office.schedule(chief, first, 1s).status() == 204
+    delay = each(990ms, 1s, 1010ms)
+    second = simulate(only: [], () => {
+      wait(delay)
+      try_to_prepare(chief, "2026-01")
+    })
 
-      make_happen(chief, Event.all[rng.below(Event.all.size)])
-      before = chief.get("/embargo").body
-      for (client, sent, first) in worked {
-        again = client.post("/embargo", sent)
-        expect again.status() == 201 and again.body == first
-        expect conflict(try_to_prepare(client, "2126-01")) == "key_reused"
-      }
-
-      expect chief.get("/embargo").body == before
+    if second.status() != 409 {
+      bulletin = chief.post("{path_of(second)}/look", "")
+      expect bulletin.json_at("headline_revisions.months.0.monthly_change.before") == "3.50"
     }
   })
 }

@@ -15,6 +15,7 @@ import ./accounts
 import ./archive
 import ./draft_routes
 import ./embargo_routes
+import ./hold
 import ./public_routes
 import ./secrecy
 import ./state { database }
@@ -34,13 +35,6 @@ fn add_routes(edit router: http.Router<Text>, is_on_hold: Bool) {
   if not is_on_hold { embargo_routes.add_publisher(edit router) }
 }
 
-// An empty value is refused too. It may be a script's slip, and publishing can't be undone.
-fn read_hold() -> Bool {
-  value = Env.get("HOLD_PUBLICATION") else return false
-  if value != "0" and value != "1" { fail settings.invalid("HOLD_PUBLICATION", "must be 0 or 1") }
-  value == "1"
-}
-
 fn sign_in(request: http.SignInRequest) -> auth.SignIn<Text> {
   members.identify_caller(request, database.members())
 }
@@ -49,7 +43,7 @@ fn main() {
   system.private_file_modes()  // so that this machine's other users can't read embargoed figures
   host = settings.host("HOST") else "127.0.0.1"
   port = settings.port("PORT") else 8080
-  is_on_hold = read_hold()
+  is_on_hold = hold.read_setting()
   http_config = http.Config {
     max_body: 131_072,  // A price or a weight for every category fits in this.
     staff_role: access.analyst_rank,
