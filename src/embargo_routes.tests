@@ -3,8 +3,8 @@ import tasks
 import time
 import server/scenarios { Reply, anonymous, checkpoint, kill, move_clock, start, wait }
 import ./testing/office {
-  add_tree, conflict, count_published, draft_january, hire, log_in, logged_numbers, path_of,
-  set_prices, set_weights, try_to_prepare, with_server,
+  add_tree, conflict, count_published, draft_january, hire, log_in, logged_numbers, set_prices,
+  set_weights, try_to_prepare, with_server,
 }
 
 with scenarios
@@ -199,25 +199,5 @@ test "an index can start in 1900" {
     for month in ["1899-12", "1900-01"] { set_prices(chief, month, `{"rent":8}`) }
     expect try_to_prepare(chief, "1900-01").status() == 201
     expect chief.patch("/draft/prices/1899-11", `{"prices":{"rent":8}}`).status() == 404
-  })
-}
-
-test "a release that's prepared as another is published accounts for its revisions to that one" {
-  with_server(() => {
-    chief = log_in("chief")
-    draft_january(chief)
-    first = office.prepare(chief, "2026-01")
-    set_prices(chief, "2026-01", `{"milk":1.08}`)
-    expect office.schedule(chief, first, 1s).status() == 204
-    delay = each(990ms, 1s, 1010ms)
-    second = simulate(only: [], () => {
-      wait(delay)
-      try_to_prepare(chief, "2026-01")
-    })
-
-    if second.status() != 409 {
-      bulletin = chief.post("{path_of(second)}/look", "")
-      expect bulletin.json_at("headline_revisions.months.0.monthly_change.before") == "3.50"
-    }
   })
 }

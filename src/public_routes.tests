@@ -2,7 +2,7 @@ import server/scenarios { anonymous, wait }
 import server/two_worlds
 import ./testing/office {
   Colleague, add_tree, conflict, draft_january, draft_rent, hire, log_in, name_for, prepare,
-  publish, put_category, schedule, set_prices, set_weights, try_to_prepare, with_server,
+  publish, schedule, set_prices, set_weights, try_to_prepare, with_server,
 }
 import ./testing/sample
 
@@ -108,47 +108,6 @@ test "a named official can't tell what the figures are until their time comes" {
   })
 }
 
-test "a release accounts for what late data and new weights each did to the last one" {
-  with_server(() => {
-    chief = log_in("chief")
-    draft_january(chief)
-    expect publish(chief, "2026-01").json_at("revised_categories") == "[]"
-
-    set_prices(chief, "2026-01", `{"milk":1.08}`)
-    set_weights(chief, 2026, `{"bread":1,"milk":0.5,"rent":3.5}`)
-    second = publish(chief, "2026-01")
-    expect second.json_at("headline_revisions.months.0.monthly_change")
-      == `{"kind":"changed","before":3.50,"late_data":1.00,"new_weights":-0.58,"after":3.92}`
-    milk = anonymous().get("/releases/2/categories/milk/revisions")
-    expect milk.json_at("months.0.monthly_change.late_data") == "8.00"
-    expect milk.json_at("years.0.weight.new_weights") == "-2.5000"
-
-    expect publish(chief, "2026-01").json_at("revised_categories") == "[]"
-    expect anonymous().get("/releases/2/categories/milk/revisions").body == milk.body
-  })
-}
-
-test "moving or dropping an item counts as new weights" {
-  with_server(() => {
-    chief = log_in("chief")
-    draft_january(chief)
-    _ = publish(chief, "2026-01")
-    expect put_category(chief, "milk", "item", "all").status() == 204
-    expect publish(chief, "2026-01").json_at("revised_categories") == `["food"]`
-    expect anonymous()
-        .get("/releases/2/categories/food/revisions")
-        .json_at("months.0.monthly_change")
-      == `{"kind":"changed","before":6.67,"late_data":0.00,"new_weights":3.33,"after":10.00}`
-
-    set_weights(chief, 2026, `{"bread":1,"rent":2.5}`)
-    expect publish(chief, "2026-01").int_at("categories.size") == 3
-    expect anonymous().get("/releases/3/categories/milk/revisions").json_at("months.1.index")
-      == `{"kind":"withdrawn","before":100.000000}`
-    expect publish(chief, "2026-01").json_at("revised_categories") == "[]"
-    expect anonymous().get("/releases/4/categories/milk").status() == 404
-  })
-}
-
 test "an item that's left out of a year's weights returns at the level at which it left" {
   with_server(() => {
     chief = log_in("chief")
@@ -166,26 +125,5 @@ test "an item that's left out of a year's weights returns at the level at which 
       expect history.json_at("months.12.index") == "150.000000"
       expect history.json_at("months.13") == `{"month":"2026-12","index":150.000000}`
     }
-  })
-}
-
-test "a correction accounts for a contribution that it changes, though the item's index stands" {
-  with_server(() => {
-    chief = log_in("chief")
-    add_tree(chief)
-    set_weights(chief, 2026, `{"milk":1,"rent":1}`)
-    for month in ["2025-12", "2026-01"] { set_prices(chief, month, `{"milk":1,"rent":800}`) }
-    set_prices(chief, "2026-02", `{"milk":1.1,"rent":800}`)
-    path = "monthly_contributions.1.parts.0"
-    expect publish(chief, "2026-02").json_at(path) == `{"code":"milk","contribution":5.00}`
-
-    for month in ["2026-01", "2026-02"] { set_prices(chief, month, `{"rent":1200}`) }
-    correction = publish(chief, "2026-02")
-    expect correction.json_at(path) == `{"code":"milk","contribution":4.00}`
-    expect correction.json_at("revised_categories") == `["all","food","milk","rent"]`
-    account = anonymous().get("/releases/2/categories/milk/revisions")
-    expect account.int_at("months.size") == 1 and account.text_at("months.0.month") == "2026-02"
-    expect account.json_at("months.0.monthly_contribution")
-      == `{"kind":"changed","before":5.00,"late_data":-1.00,"new_weights":0.00,"after":4.00}`
   })
 }

@@ -1,4 +1,3 @@
-import random
 import ./testing/sample { month_at, prices_of, weighting_of }
 
 test "a bulletin has the headline, each category and their contributions" {
@@ -27,55 +26,6 @@ test "an item that has left the basket still contributes to the annual change" {
   expect built.bulletin.categories.map(line => line.code) == ["bread", "food", "rent"]
   expect built.bulletin.annual_contributions[1].parts.map(part => part.contribution) == [0, 10]
   expect built.histories["milk"].figures.weights == [33.3333, none]
-}
-
-type Months = Int where 1 <= it <= 26
-type Cause = nothing | late_data | new_weights | both
-
-fn draw_rows(edit rng: random.Rng, count: Int, low: Int, high: Int) -> List<[Int; 3]> {
-  List.filled_by(count, _ => [
-    low + rng.below(high - low),
-    low + rng.below(high - low),
-    low + rng.below(high - low),
-  ])
-}
-
-// The second release adds a month, and corrects one earlier price, one year's weights, or both.
-test "every revised level is accounted for, under its true cause" (
-  months: Months,
-  cause: Cause,
-  seed: u64,
-) {
-  var rng = random.new(seed)
-  (old_years, new_years) = (months.ceil_div(12), (months + 1).ceil_div(12))
-  var weights = draw_rows(edit rng, new_years, 1, 99)
-  var prices = draw_rows(edit rng, months + 2, 70, 140)
-  first = build(weighting_of(weights[..old_years]), prices_of(prices), month_at(months), "")
-
-  if cause is :late_data | :both { prices[rng.below(months + 1)][rng.below(3)] += 9 }
-  between = build(first.weighting, prices_of(prices), month_at(months), "")
-  if cause is :new_weights | :both { weights[rng.below(old_years)][rng.below(3)] += 9 }
-  second = build(weighting_of(weights), prices_of(prices), month_at(months + 1), "", first)
-
-  expect second.bulletin.revised_categories.is_empty() == (cause is :nothing)
-  for code, history in second.histories {
-    account = history.account()
-    expect second.bulletin.revised_categories.has(code) == (account != Account {})
-    for at in 0..=months {
-      [before, middle, after] = [first, between, second].map(
-        built => built.histories[code].figures.series.levels[at] else panic("no gaps")
-      ) else panic("three releases")
-      listed = account.months.first_where(row => row.month == month_at(at))?.index
-      if listed is some(:changed(change)) {
-        expect change.late_data == middle - before and change.new_weights == after - middle
-        expect change.before == before and change.after == after
-        expect cause is :late_data | :both or change.late_data == 0
-        expect cause is :new_weights | :both or change.new_weights == 0
-      } else {
-        expect listed is none and before == middle and middle == after
-      }
-    }
-  }
 }
 
 test "two items that each add 0.125 points are both shown as 0.13" {

@@ -65,6 +65,44 @@ pub fn draw_releasable(edit rng: Rng, has_gaps: Bool) -> Model {
   world
 }
 
+// Every level is 100 until the last month, when each price moves by some eighths of a percent. So
+// ties are common, and whole numbers give the exact answer.
+pub fn draw_ties(edit rng: Rng, last: Int) -> Model {
+  var world = draw(edit rng)
+  world.weights = List.filled(years, items.map(_ => 1 + rng.below(2)))
+  world.prices = List.filled(last, items.map(_ => 800)) + [items.map(_ => 790 + rng.below(21))]
+  world
+}
+
+// What the analysts do between two releases.
+pub type Edit =
+  | late_price
+  | gaps_reported
+  | new_weights
+  | drop_or_add_item
+  | move_item
+  | next_month
+  | next_year
+
+pub type Edits = List<Edit> where it.size <= 3
+
+pub fn Model.apply(edit self, edit last: Int, change: Edit, edit rng: Rng) {
+  (item, year) = (rng.below(items.size), rng.below(year_of(last) + 1))
+  match change {
+    :late_price => @prices[rng.below(last + 1)][item] = draw_price(edit rng)
+    :gaps_reported => @gaps.retain(_ => rng.below(2) == 0)
+    :new_weights => @weights[year] = draw_weights(edit rng)
+    :drop_or_add_item => {
+      edit weights = @weights[year]
+      is_dropped = 0 < weights[item] < weights.sum()
+      weights[item] = if is_dropped { 0 } else { 1 + rng.below(99) }
+    }
+    :move_item => @parents[item] = draw_parent(edit rng)
+    :next_month => last = min(last + 1, 12 * years)
+    :next_year => last = min(last + 12, 12 * years)
+  }
+}
+
 pub fn Model.is_reported(self, item: Int, at: Int) -> Bool { not @gaps.has((item, at)) }
 
 pub fn year_of(at: Int) -> Int { (at - 1) / 12 }

@@ -1,4 +1,4 @@
-// Makes releases as earlier versions saved them, for preparing.tests. This has its own copy of
+// Makes releases as earlier versions saved them, for reruns.tests. This has its own copy of
 // their formulas, in millionths of a point, for a model whose prices are all reported.
 import ../categories { Code, headline }
 import ../chain { Level, Points }
