@@ -25,22 +25,6 @@ test "a prepared release keeps its figures while the draft moves on" {
   })
 }
 
-test "a release that can't be prepared says what's wrong" {
-  with_server(() => {
-    chief = log_in("chief")
-    draft_january(chief)
-    set_prices(chief, "2026-02", `{"bread":2.2,"rent":816}`)
-    expect try_to_prepare(chief, "2026-02").text_at("field") == "prices.2026-02.milk"
-    expect try_to_prepare(chief, "2027-01").text_at("field") == "weights.2027"
-    expect conflict(try_to_prepare(chief, "2025-12")) == "missing_weights"
-    expect conflict(try_to_prepare(chief, "2126-01")) == "too_long"
-
-    set_prices(chief, "2026-02", `{"milk":999999999}`)
-    expect conflict(try_to_prepare(chief, "2026-02")) == "out_of_range"
-    expect chief.get("/embargo").int_at("releases.size") == 0
-  })
-}
-
 test "when two analysts prepare at once, only one succeeds" {
   with_server(() => {
     chief = log_in("chief")
@@ -188,16 +172,5 @@ test "what's looked at and published under an id is what was prepared under it" 
 
     expect logged_numbers(chief) == looks.reversed()
       .map(((id, _)) => published.find_where(it => it.id == id).map(at => at + 1))
-  })
-}
-
-test "an index can start in 1900" {
-  with_server(() => {
-    chief = log_in("chief")
-    add_tree(chief)
-    set_weights(chief, 1900, `{"rent":1}`)
-    for month in ["1899-12", "1900-01"] { set_prices(chief, month, `{"rent":8}`) }
-    expect try_to_prepare(chief, "1900-01").status() == 201
-    expect chief.patch("/draft/prices/1899-11", `{"prices":{"rent":8}}`).status() == 404
   })
 }

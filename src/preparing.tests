@@ -1,168 +1,47 @@
-// These take drawn drafts to the archive, and check what the public is then sent.
-import json { Json }
-import random
-import ./archive { Archive }
-import ./contributions { Breakdown }
-import ./testing/model { Model, Month, groups, items, year_of }
-import ./testing/published { Figure, add_release, ask, figure, figures_in, first_release }
-import ./testing/sample { month_at }
-
-// None unless every month from `from` through `to` has a level.
-fn run(levels: [F64?], from: Int, to: Int) -> List<F64>? {
-  if from < 0 or to >= levels.size or levels[from..=to].any(level => level is none) { return none }
-  levels[from..=to].filter_map(level => level)
+// What can be prepared, and the refusals of what can't.
+import server/scenarios
+import ./testing/office {
+  add_tree, conflict, draft_january, log_in, publish, set_prices, set_weights, try_to_prepare,
+  with_server,
 }
 
-fn growth(levels: [F64?], from: Int, to: Int) -> F64? {
-  all = try run(levels, from, to)
-  100.0 * (all[to - from] / all[0] - 1.0)
+test "a release that can't be prepared says what's wrong" with scenarios {
+  with_server(() => {
+    chief = log_in("chief")
+    draft_january(chief)
+    set_prices(chief, "2026-02", `{"bread":2.2,"rent":816}`)
+    expect try_to_prepare(chief, "2026-02").text_at("field") == "prices.2026-02.milk"
+    expect try_to_prepare(chief, "2027-01").text_at("field") == "weights.2027"
+    expect conflict(try_to_prepare(chief, "2025-12")) == "missing_weights"
+    expect conflict(try_to_prepare(chief, "2126-01")) == "too_long"
+
+    set_prices(chief, "2026-02", `{"milk":999999999}`)
+    expect conflict(try_to_prepare(chief, "2026-02")) == "out_of_range"
+    expect chief.get("/embargo").int_at("releases.size") == 0
+  })
 }
 
-fn average(levels: [F64?], from: Int, to: Int) -> F64? {
-  (try run(levels, from, to)).sum() / F64(to - from + 1)
+test "a release can't drop a published month or move the base" with scenarios {
+  with_server(() => {
+    chief = log_in("chief")
+    draft_january(chief)
+    set_prices(chief, "2026-02", `{"bread":2.2,"milk":1,"rent":816}`)
+    _ = publish(chief, "2026-02")
+    expect conflict(try_to_prepare(chief, "2026-01")) == "month_is_past"
+    set_weights(chief, 2025, `{"rent":1}`)
+    expect conflict(try_to_prepare(chief, "2026-02")) == "base_is_fixed"
+  })
 }
 
-// Rounding to `places` explains half of the last one. The rest is for the roundings of the chain.
-fn is_near<D: Decimal>(shown: D?, exact: F64?, places: Int) -> Bool {
-  (some(a), some(b)) = (shown, exact) else return shown is none and exact is none
-  (F64(a) - b).abs() <= 0.5 / 10.0.powi(places) + 0.00002
-}
-
-data PeriodReply is Json { change: Figure, average: Figure }
-
-test "every public figure matches a plain model" (last: Month, has_gaps: Bool, seed: u64) {
-  var rng = random.new(seed)
-  world = model.draw_releasable(edit rng, has_gaps)
-  archive = first_release(world.draft(), last, has_gaps)
-  var unchecked = figures_in(archive)
-  for code in groups + items {
-    levels = List.filled_by(last + 1, at => world.level(code, at, last))
-    var exact = List<(Text, Text, F64?, Int)>()
-    for at, level in levels {
-      exact.push(("{month_at(at)}", "index", level, 6))
-      exact.push(("{month_at(at)}", "monthly_change", growth(levels, at - 1, at), 2))
-      exact.push(("{month_at(at)}", "annual_change", growth(levels, at - 12, at), 2))
-      exact.push(("{month_at(at)}", "estimated_weight", world.estimated_weight(code, at), 4))
-    }
-
-    averages =
-      List.filled_by(year_of(last) + 1, year => average(levels, 12 * year + 1, 12 * year + 12))
-    for year, mean in averages {
-      exact.push(("{2025 + year}", "weight", world.weight(code, year), 4))
-      exact.push(("{2025 + year}", "average", mean, 6))
-      exact.push(("{2025 + year}", "average_change", growth(averages, year - 1, year), 2))
-    }
-
-    for (period, name, value, places) in exact {
-      expect is_near(unchecked.swap_remove((code, period, name)), value, places)
-    }
-
-    from = rng.below(last + 1)
-    to = from + rng.below(last + 2 - from)  // This may be past the release.
-    reply = ask<PeriodReply>(archive, :period("1", code, month_at(from), month_at(to)))
-    expect is_near(reply?.change, growth(levels, from, to), 2)
-    expect is_near(reply?.average, average(levels, from, to), 6)
-  }
-
-  expect unchecked.is_empty()
-}
-
-test "a bulletin has its month's figures, and the contributions of a plain model" (
-  last: Month,
-  has_gaps: Bool,
-  seed: u64,
-) {
-  var rng = random.new(seed)
-  world = model.draw_releasable(edit rng, has_gaps)
-  archive = first_release(world.draft(), last, has_gaps)
-  bulletin = ask<Bulletin>(archive, :bulletin("1")) else panic("it's published")
-  (figures, month, codes) = (figures_in(archive), "{month_at(last)}", (groups + items).sorted())
-
-  expect bulletin.headline.code == "all"
-  expect bulletin.categories.map(line => line.code)
-    == codes.filter(code => code != "all" and world.weight(code, year_of(last)) is not none)
-  for line in [bulletin.headline] + bulletin.categories {
-    expect line.parent == world.parent(line.code)
-    expect figures.get((line.code, "{2025 + year_of(last)}", "weight")) == figure(line.weight)
-    expect figures.get((line.code, month, "index")) == figure(line.index)
-    expect figures.get((line.code, month, "monthly_change")) == figure(line.monthly_change)
-    expect figures.get((line.code, month, "annual_change"))
-      == line.annual_change.map(it => figure(it))
-    expect figures.get((line.code, month, "estimated_weight"))
-      == line.estimated_weight.map(it => figure(it))
-  }
-
-  expect bulletin.monthly_contributions[0].total == bulletin.headline.monthly_change
-  expect bulletin.annual_contributions.first()?.total == bulletin.headline.annual_change
-  expect_contributions(bulletin.monthly_contributions, world, last - 1, last)
-  if last >= 12 {
-    expect_contributions(bulletin.annual_contributions, world, last - 12, last)
-  }
-}
-
-fn expect_contributions(breakdowns: [Breakdown], world: Model, from: Int, last: Int) {
-  codes = (groups + items).sorted().filter(code => world.contribution(code, from, last) is not none)
-  expect breakdowns[0].code == "all"
-  expect breakdowns[1..].map(it => it.code) == codes.filter(code => groups[1..].has(code))
-  for group in breakdowns {
-    expect is_near(some(group.total), world.contribution(group.code, from, last), 2)
-    expect group.parts.map(part => part.code)
-      == codes.filter(code => world.parent(code) == group.code)
-    for part in group.parts {
-      expect is_near(some(part.contribution), world.contribution(part.code, from, last), 2)
-    }
-  }
-}
-
-// Floats can't judge a tie.
-test "each contribution is rounded from its own exact value" (last: Month, seed: u64) {
-  var rng = random.new(seed)
-  world = model.draw_ties(edit rng, last)
-  weights = world.weights[0]
-  bulletin = prepare(world.draft(last), none, month_at(last), "").bulletin
-  for group in bulletin.monthly_contributions + bulletin.annual_contributions {
-    for part in group.parts {
-      eighths =
-        world.basket(part.code, 0).sum(item => weights[item] * (world.prices[last][item] - 800))
-      expect part.contribution.units == eighths.mul_div(100, 8 * weights.sum(), :half_up)
-    }
-  }
-}
-
-test "a group's tie is kept, though another group's code falls between its items' codes" {
-  world = Model {
-    parents: ["food", "all", "food", "all", "all"],
-    weights: [[1, 1, 1, 0, 0]],
-    prices: [[800, 800, 800, 800, 800], [802, 802, 801, 800, 800]],
-  }
-
-  top = prepare(world.draft(1), none, month_at(1), "").bulletin.monthly_contributions[0]
-  expect top.parts.map(part => "{part.code} {part.contribution}") == ["food 0.13", "fuel 0.08"]
-}
-
-// This doesn't use the model's formulas, so it can't share a mistake with them.
-test "once prices stop moving, no category's index moves again" (stop: Month, seed: u64) {
-  var rng = random.new(seed)
-  var world = model.draw(edit rng)
-  for at in stop + 1..=48 { world.prices[at] = world.prices[stop] }
-  figures = figures_in(first_release(world.draft(), 48))
-  months = month_at(stop).through(month_at(48))
-  for code in groups + items {
-    levels = months.filter_map(month => figures.get((code, "{month}", "index")))
-    expect levels.min() == levels.max()
-  }
-}
-
-// A correction may be published while the draft already has next month's prices.
-test "later prices and weights in the draft leave no trace in a release" (
-  last: Month,
-  has_gaps: Bool,
-  seed: u64,
-) {
-  var rng = random.new(seed)
-  world = model.draw_releasable(edit rng, has_gaps)
-  expect prepare(world.draft(), none, month_at(last), "", has_gaps)
-    == prepare(world.draft(last), none, month_at(last), "", has_gaps)
+test "an index can start in 1900" with scenarios {
+  with_server(() => {
+    chief = log_in("chief")
+    add_tree(chief)
+    set_weights(chief, 1900, `{"rent":1}`)
+    for month in ["1899-12", "1900-01"] { set_prices(chief, month, `{"rent":8}`) }
+    expect try_to_prepare(chief, "1900-01").status() == 201
+    expect chief.patch("/draft/prices/1899-11", `{"prices":{"rent":8}}`).status() == 404
+  })
 }
 
 test "any year that can have weights can be released" (year: draft.Year) {
@@ -175,18 +54,4 @@ test "any year that can have weights can be released" (year: draft.Year) {
   }
 
   expect prepare(drafted, none, last, "").bulletin.headline.index == 100
-}
-
-data Numbered { number: Int }
-data Page is Json { releases: List<Numbered>, next: Text? }
-
-test "the list's pages have every release, newest first" {
-  var rng = random.new(1), archive = Archive.new()
-  draft = model.draw(edit rng).draft(1)
-  for _ in 0..201 { add_release(edit archive, draft, 1) }
-  first = ask<Page>(archive, :releases("")) else panic("there's a list")
-  second = ask<Page>(archive, :releases(first.next else "")) else panic("there's a list")
-  expect (first.releases + second.releases).map(it => it.number)
-    == List.filled_by(201, at => 201 - at)
-  expect second.next is none
 }

@@ -15,8 +15,6 @@ import ./testing/office {
 }
 import ./testing/sample { month_at }
 
-with scenarios
-
 // January's headline is 105. Milk also has prices on both sides of the months that January uses.
 fn draft_around_january(chief: TestClient) {
   add_items(chief, ["bread", "milk", "rent"])
@@ -28,7 +26,7 @@ fn draft_around_january(chief: TestClient) {
   }
 }
 
-test "an embargoed release keeps its prices until it's withdrawn" {
+test "an embargoed release keeps its prices until it's withdrawn" with scenarios {
   with_server(() => {
     chief = log_in("chief")
     draft_around_january(chief)
@@ -42,7 +40,8 @@ test "an embargoed release keeps its prices until it's withdrawn" {
   })
 }
 
-test "a published release keeps the prices from last December through its own month" {
+test "a published release keeps the prices from last December through its own month"
+    with scenarios {
   with_server(() => {
     chief = log_in("chief")
     draft_around_january(chief)
@@ -58,7 +57,8 @@ test "a published release keeps the prices from last December through its own mo
   })
 }
 
-test "a release keeps the prices of its own weights, until the next one has accounted for them" {
+test "a release keeps the prices of its own weights, until the next one has accounted for them"
+    with scenarios {
   with_server(() => {
     chief = log_in("chief")
     draft_around_january(chief)
@@ -82,7 +82,7 @@ test "a release keeps the prices of its own weights, until the next one has acco
   })
 }
 
-test "a refused removal names the first price by code, whichever release uses it" {
+test "a refused removal names the first price by code, whichever release uses it" with scenarios {
   with_server(() => {
     chief = log_in("chief")
     (published, held) = each(("bread", "milk"), ("milk", "bread"))
@@ -123,7 +123,7 @@ fn prepare_during(chief: TestClient, month: Str, changes: [Str]) -> (Reply, Repl
   (preparation, replies[0])
 }
 
-test "of a preparation and the removal of a price that it uses, just one succeeds" {
+test "of a preparation and the removal of a price that it uses, just one succeeds" with scenarios {
   with_server(() => {
     chief = log_in("chief")
     draft_january(chief)
@@ -140,7 +140,8 @@ test "of a preparation and the removal of a price that it uses, just one succeed
   })
 }
 
-test "no release is held with a price that was removed and replaced as it was prepared" {
+test "no release is held with a price that was removed and replaced as it was prepared"
+    with scenarios {
   with_server(() => {
     chief = log_in("chief")
     draft_january(chief)
@@ -156,7 +157,8 @@ test "no release is held with a price that was removed and replaced as it was pr
   })
 }
 
-test "a correction, an earlier removal or that of another price doesn't stop a preparation" {
+test "a correction, an earlier removal or that of another price doesn't stop a preparation"
+    with scenarios {
   with_server(() => {
     chief = log_in("chief")
     draft_january(chief)
