@@ -1,7 +1,7 @@
 // Invitations, roles and signing in. chiefs.tests has the rules about chiefs.
 import json
-import server/scenarios { anonymous }
-import ./testing/office { hire, invitation_by, join_by, put_category, with_server }
+import server/scenarios { TestClient, anonymous, wait }
+import ./testing/office { hire, invitation_by, join_by, put_category, try_to_log_in, with_server }
 
 with scenarios
 
@@ -32,6 +32,18 @@ test "an invitation works once, and not after a dismissal" {
   })
 }
 
+test "an invitation lasts a week, and can then be made again under the same name" {
+  with_server(() => {
+    chief = office.log_in("chief")
+    (ann, bo) = (invitation_by(chief, "ann", "analyst"), invitation_by(chief, "bo", "analyst"))
+    wait(167h)
+    expect join_by(ann) == 204
+    wait(2h)
+    expect join_by(bo) == 403
+    expect join_by(invitation_by(office.log_in("chief"), "bo", "analyst")) == 204
+  })
+}
+
 test "a dismissed analyst is locked out at once" {
   with_server(() => {
     chief = office.log_in("chief")
@@ -47,6 +59,31 @@ test "a password can be changed" {
     change = `{"old_password":"chief's password","new_password":"a better password"}`
     expect office.log_in("chief").post("/password", change).status() == 200
     login = anonymous().post("/login", `{"name":"chief","password":"a better password"}`)
+    expect login.status() == 200
+  })
+}
+
+fn draft_statuses(sessions: [TestClient]) -> List<Int> {
+  sessions.map(session => session.get("/draft").status())
+}
+
+test "signing out ends one session, and a new password ends them all" {
+  with_server(() => {
+    first = hire(office.log_in("chief"), "ann", "analyst").client
+    (second, third) = (office.log_in("ann"), office.log_in("ann"))
+    expect first.post("/logout", "").status() == 204
+    expect draft_statuses([first, second, third]) == [401, 200, 200]
+
+    wrong = `{"old_password":"not her password","new_password":"a better password"}`
+    expect second.post("/password", wrong).status() == 403
+    expect draft_statuses([second, third]) == [200, 200]
+
+    right = `{"old_password":"ann's password","new_password":"a better password"}`
+    changed = second.post("/password", right)
+    expect changed.status() == 200
+    expect draft_statuses([anonymous().with_login(changed), second, third]) == [200, 401, 401]
+    expect try_to_log_in("ann").status() == 401
+    login = anonymous().post("/login", `{"name":"ann","password":"a better password"}`)
     expect login.status() == 200
   })
 }

@@ -1,12 +1,14 @@
 // The account of what each release revises in the one before it, and why.
+import json
 import random
-import server/scenarios { anonymous, wait }
+import server/scenarios { anonymous, start, wait }
 import ./release { build }
 import ./revisions { Account }
 import ./testing/model { Edits, Model, Month, items }
 import ./testing/office {
-  add_tree, draft_january, log_in, path_of, prepare, publish, put_category, schedule, set_prices,
-  set_weights, try_to_prepare, with_server,
+  add_tree, draft_bread_and_rent, draft_january, log_in, path_of, prepare, publish,
+  publish_prepared, put_category, schedule, set_prices, set_weights, steps_at, try_to_prepare,
+  with_server,
 }
 import ./testing/published {
   Figure, Listed, add_release, ask, differences, fields, figures_to_compare, first_release,
@@ -31,6 +33,50 @@ test "a release accounts for what late data and new weights each did to the last
 
     expect publish(chief, "2026-01").json_at("revised_categories") == "[]"
     expect anonymous().get("/releases/2/categories/milk/revisions").body == milk.body
+  })
+}
+
+test "a late price and new weights are accounted for once, though the server restarts"
+    with scenarios {
+  with_server(() => {
+    chief = log_in("chief")
+    draft_bread_and_rent(chief)
+    set_prices(chief, "2026-01", `{"bread":null}`)
+    _ = publish(chief, "2026-01", estimate: true)
+    set_prices(chief, "2026-01", `{"bread":2.2}`)
+    set_weights(chief, 2026, `{"bread":3,"rent":1}`)
+    second = publish(chief, "2026-01")
+    expect steps_at(second, "headline_revisions.months.0.index")
+      == "101.000000 4.500000 2.250000 107.750000"
+
+    keyed = chief.with_header("idempotency-key", "feb")
+    prepared = try_to_prepare(keyed, "2026-02")
+    start([])
+    expect anonymous().get("/releases/2").body == second.body
+    expect try_to_prepare(keyed, "2026-02").body == prepared.body
+
+    third = publish_prepared(chief, path_of(prepared))
+    expect third.int_at("number") == 3 and third.json_at("headline.index") == "107.750000"
+    expect third.json_at("revised_categories") == "[]"
+    expect publish(chief, "2026-02").json_at("revised_categories") == "[]"
+  })
+}
+
+test "a new name isn't a revision, and a past release keeps the old one" with scenarios {
+  with_server(() => {
+    chief = log_in("chief")
+    draft_bread_and_rent(chief)
+    names = ["Bread", "Bread and rolls"]
+    for name in names {
+      form = json.object().put("name", name).put("kind", "item").put("parent", "all")
+      expect chief.put("/draft/categories/bread", form.finish()).status() == 204
+      expect publish(chief, "2026-01").json_at("revised_categories") == "[]"
+    }
+
+    for at, name in names {
+      expect anonymous().get("/releases/{at + 1}").text_at("categories.0.name") == name
+      expect anonymous().get("/releases/{at + 1}/categories/bread").text_at("name") == name
+    }
   })
 }
 

@@ -107,6 +107,7 @@ test "a category can be removed only while nothing uses it" {
       expect conflict(chief.delete("/draft/categories/{code}")) == "in_use"
     }
 
+    expect conflict(chief.delete("/draft/categories/all")) == "headline"
     expect chief.delete("/draft/categories/rent").status() == 204
     expect chief.delete("/draft/categories/rent").status() == 404
     expect chief.get("/draft").int_at("categories.size") == 3

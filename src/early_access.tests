@@ -77,6 +77,23 @@ test "only the chief names anyone, and only an official who has joined" {
   })
 }
 
+test "early access opens from a minute to a year before the time, which is shown in UTC" {
+  with_server(() => {
+    chief = log_in("chief")
+    minister = hire(chief, "minister", "official")
+    draft_january(chief)
+    path = prepare(chief, "2026-01")
+    time = `{"publish_at":"2099-02-17T09:30:00+01:00"}`
+    expect chief.put("{path}/schedule", time).status() == 204
+    for minutes in [0, 525_601] { expect name_for(chief, path, minister.id, minutes) == 400 }
+    expect name_for(chief, path, minister.id, 525_600) == 204
+
+    listed = chief.get("/embargo")
+    expect listed.text_at("releases.0.publish_at") == "2099-02-17T08:30:00.000Z"
+    expect listed.text_at("releases.0.officials.0.opens_at") == "2098-02-17T08:30:00.000Z"
+  })
+}
+
 test "every look is logged, even a repeat, and the log outlasts a withdrawal" {
   with_server(() => {
     chief = log_in("chief")

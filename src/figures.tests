@@ -1,12 +1,14 @@
 // The levels, rates, averages and contributions that the public is sent, from the draft on.
 import json { Json }
 import random
-import server/scenarios { anonymous }
+import server/scenarios { Reply, anonymous }
 import ./contributions { Breakdown }
 import ./preparing
 import ./release { Bulletin }
 import ./testing/model { Model, Month, groups, items, year_of }
-import ./testing/office { add_tree, log_in, publish, set_prices, set_weights, with_server }
+import ./testing/office {
+  add_items, add_tree, log_in, publish, set_prices, set_weights, with_server,
+}
 import ./testing/published { Figure, ask, figure, figures_in, first_release }
 import ./testing/sample { month_at }
 
@@ -29,6 +31,36 @@ test "an item that's left out of a year's weights returns at the level at which 
       expect history.json_at("months.13") == `{"month":"2026-12","index":150.000000}`
     }
   })
+}
+
+test "contributions across a December use each year's own weights" with scenarios {
+  with_server(() => {
+    chief = log_in("chief")
+    add_items(chief, ["bread", "rent"])
+    set_weights(chief, 2025, `{"bread":1,"rent":1}`)
+    set_weights(chief, 2026, `{"bread":3,"rent":1}`)
+    for at in 0..=1 {
+      set_prices(chief, "{month_at(at)}", `{"bread":2,"rent":800}`)
+    }
+
+    for at in 2..=12 {
+      set_prices(chief, "{month_at(at)}", `{"bread":2.2,"rent":800}`)
+    }
+
+    set_prices(chief, "2026-01", `{"bread":2.42,"rent":760}`)
+
+    bulletin = publish(chief, "2026-01")
+    expect bulletin.json_at("headline.index") == "111.562500"
+    expect breakdown_in(bulletin, "monthly") == "6.25 = bread 7.50, rent -1.25, remainder 0.00"
+    expect breakdown_in(bulletin, "annual") == "11.56 = bread 12.88, rent -1.31, remainder -0.01"
+  })
+}
+
+fn breakdown_in(bulletin: Reply, span: Str) -> Text {
+  top = json.decode<Breakdown>(bulletin.json_at("{span}_contributions.0"))
+  expect bulletin.json_at("headline.{span}_change") == "{top.total}"
+  parts = top.parts.map(part => "{part.code} {part.contribution}")
+  "{top.total} = {parts.join(", ")}, remainder {top.rounding_remainder}"
 }
 
 // None unless every month from `from` through `to` has a level.

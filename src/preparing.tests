@@ -33,6 +33,15 @@ test "a release can't drop a published month or move the base" with scenarios {
   })
 }
 
+test "a note has at most 10,000 bytes" with scenarios {
+  with_server(() => {
+    chief = log_in("chief")
+    draft_january(chief)
+    expect try_to_prepare(chief, "2026-01", note: "x".repeat(10_001)).status() == 400
+    expect try_to_prepare(chief, "2026-01", note: "x".repeat(10_000)).status() == 201
+  })
+}
+
 test "an index can start in 1900" with scenarios {
   with_server(() => {
     chief = log_in("chief")

@@ -3,7 +3,7 @@
 import json
 import random
 import tasks
-import server/scenarios { TestClient, set_disk_fault, start }
+import server/scenarios { TestClient, set_disk_fault, start, wait }
 import ./testing/office {
   add_items, conflict, draft_bread_and_rent, draft_january, expect_embargoed, hire, log_in,
   missing_price, path_of, prepare, publish, publish_prepared, set_prices, set_weights,
@@ -45,6 +45,24 @@ test "a repeated preparation gets its first reply, though the draft and the rele
     expect missing_price(try_to_prepare(mar, "2026-03")) == "prices.2026-03.bread"
     set_prices(ann, "2026-03", `{"bread":2.2,"rent":808}`)
     expect try_to_prepare(mar, "2026-03").status() == 201
+  })
+}
+
+test "a key is one person's, and lasts a day" {
+  with_server(() => {
+    chief = log_in("chief")
+    ann = hire(chief, "ann", "analyst").client.with_header("idempotency-key", "jan")
+    draft_bread_and_rent(chief)
+    first = try_to_prepare(ann, "2026-01")
+    expect first.status() == 201
+    expect conflict(try_to_prepare(chief.with_header("idempotency-key", "jan"), "2026-01"))
+      == "already_prepared"
+
+    wait(23h)
+    again = try_to_prepare(ann, "2026-01")
+    expect again.status() == 201 and again.body == first.body
+    wait(2h)
+    expect conflict(try_to_prepare(ann, "2026-01")) == "already_prepared"
   })
 }
 
