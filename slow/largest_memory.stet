@@ -4,7 +4,7 @@ import exec
 import json
 import time { YearMonth }
 import web
-import /test/largest { for_items, item_code, prepare, publish_held, send }
+import /test/largest { for_items, item_code, prepare, publish_prepared, send }
 
 // There are 1,000 items, all reported, or else the deepest tree with a different item late each
 // month. That took the most memory of the mixes tried: the draft is all but full, and every item
@@ -51,18 +51,18 @@ fn run(folder: Setting, shape: Shape) {
     set_prices(chief, shape, month, 1_000)
   }
 
-  publish_held(chief, prepare(chief, shape.is_estimated, none, month: 11), 3s)
+  publish_prepared(chief, prepare(chief, shape.is_estimated, none, month: 11), 3s)
   set_prices(chief, shape, base, 1_001)
-  held = prepare(chief, shape.is_estimated, none)
+  embargoed = prepare(chief, shape.is_estimated, none)
 
   _ = exec.stop(server, :term, 30s)
   server = largest.start(folder)
-  publish_held(chief, held, 3s)
+  publish_prepared(chief, embargoed, 3s)
 
   // A correction that's replaced has two revising releases in memory at once.
   set_prices(chief, shape, base, 1_002)
   first_try = prepare(chief, shape.is_estimated, none)
-  publish_held(chief, prepare(chief, shape.is_estimated, first_try), 3s)
+  publish_prepared(chief, prepare(chief, shape.is_estimated, first_try), 3s)
   largest.check(exec.stop(server, :term, 30s) is :exited(0), "the server stops cleanly")
 }
 

@@ -5,7 +5,7 @@ import ./categories { Code }
 
 pub type Points = Decimal(6)
 
-// Levels are published just as they're held, so that anyone can reproduce a rate from them.
+// Levels are published just as they're stored, so that anyone can reproduce a rate from them.
 pub type Level = Points where 0.01 <= it <= 1_000_000_000
 
 pub type Amount = Decimal(4)
@@ -88,34 +88,33 @@ pub fn Basket.level(self, link: Level, month: Int) -> Level {
 }
 
 // Splits the index's move since month `first` among the items. It gives them their last prices one
-// at a time, and each one's share is the step that the rounded index then takes. So the shares add
+// at a time, and each one's move is the step that the rounded index then takes. So the moves add
 // up exactly, and those of any run of items are off by less than a millionth of a point in all.
-pub fn Basket.shares(self, link: Level, first: Int) -> List<Points> {
+pub fn Basket.moves(self, link: Level, first: Int) -> List<Points> {
   require 0 <= first <= @months
   claim if succeeds {
     result.size == @items.size
-      and result.sum(share => share.units)
-        == mean(link, @items, @months) - mean(link, @items, first)
+      and result.sum(move => move.units) == mean(link, @items, @months) - mean(link, @items, first)
   }
 
   total_weight = @total_weight()
-  var shares = List<Points>(), weighted = @weighted(link, first)
+  var moves = List<Points>(), weighted = @weighted(link, first)
   for at, item in @items {
     invariant weighted
       == @items.sum(it => it.weight.units * moved(link, it, first))
         - @items[..at].sum(it => it.weight.units * moved(link, it, first))
         + @items[..at].sum(it => it.weight.units * moved(link, it, @months))
-    invariant shares.size == at
-      and shares.sum(share => share.units)
+    invariant moves.size == at
+      and moves.sum(move => move.units)
         == nearest(weighted, total_weight) - mean(link, @items, first)
 
     before = divide(weighted, total_weight)
     weighted += i128(item.weight.units)
       * (item.level(link, @months).units - item.level(link, first).units)
-    shares.push(Points.units(Int(divide(weighted, total_weight) - before)))
+    moves.push(Points.units(Int(divide(weighted, total_weight) - before)))
   }
 
-  shares
+  moves
 }
 
 pub spec fn prices_stand_still(basket: Basket, month: Int) -> Bool {
@@ -149,8 +148,9 @@ pub spec fn follows(levels: [Level?], december: Int, basket: Basket) -> Bool {
     }
 }
 
-// Whether a series has the same level on both sides of each gap.
-pub spec fn resumes_after_gaps(levels: [Level?]) -> Bool {
+// Whether a series has the same level on both sides of each *absence*, which is time out of the
+// basket.
+pub spec fn resumes_after_absences(levels: [Level?]) -> Bool {
   every back in 0..levels.size {
     every left in 0..back - 1 {
       if levels[left] is not none
@@ -195,7 +195,7 @@ pub fn add_year(edit levels: List<Level?>, basket: Basket) {
     }
   }
 
-  claim if succeeds and resumes_after_gaps(old levels) { resumes_after_gaps(levels) }
+  claim if succeeds and resumes_after_absences(old levels) { resumes_after_absences(levels) }
 
   link = link_of(levels)
   levels[levels.size - 1] = link

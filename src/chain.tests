@@ -38,11 +38,11 @@ test "a price that takes the index out of range is refused" {
   expect joined(1_000_000_000, [item("a", 1, [0.0001, 1_000_000_000_000])]) fails OutOfRange { .. }
 }
 
-test "the shares of a move add up, though each is a third" {
+test "the items' moves add up, though each is a third" {
   basket = Basket {
     items: [item("a", 1, [1, 2]), item("b", 1, [1, 2]), item("c", 1, [1, 2])],
     months: 1,
   }
 
-  expect basket.shares(100, 0) == [33.333333, 33.333334, 33.333333]
+  expect basket.moves(100, 0) == [33.333333, 33.333334, 33.333333]
 }

@@ -23,7 +23,7 @@ spec fn keeps_figures(before: Map<Code, History>, after: Map<Code, History>) -> 
 // Whether a history has the baseline that its account needs, or else has nothing to account for.
 spec fn is_compared(history: History, published: Vintage, rerun: Series) -> Bool {
   if history.baseline is some(baseline) {
-    identical(baseline.published, published) and identical(baseline.with_old_weights, rerun)
+    identical(baseline.published, published) and identical(baseline.rerun, rerun)
   } else {
     revisions.is_unrevised(published, rerun, history.figures)
   }
@@ -53,30 +53,30 @@ pub fn add_baselines(
   proved require every _, history in histories { history.baseline is none }
   claim keeps_figures(old histories, histories)
   claim if succeeds {
-    reruns.series_of(previous, prices) returns again and account_for(histories, previous, again)
+    reruns.series_of(previous, prices) returns rerun and account_for(histories, previous, rerun)
   }
 
   nothing = histories[headline].figures.blanked()
   rerun = reruns.series_of(previous, prices)
   monthly = revised_contributions(bulletin, previous, prices, rerun, :monthly)
   annual = revised_contributions(bulletin, previous, prices, rerun, :annual)
-  for code, with_old_weights in rerun {
+  for code, series in rerun {
     invariant keeps_figures(old histories, histories)
     invariant every other, history in histories {
       if _rest.has(other) { history.baseline is none }
     }
 
-    invariant every other, series in rerun {
+    invariant every other, own in rerun {
       _rest.has(other)
         or (histories.get(other) is some(history)
           and previous.histories.get(other) is some(was)
-          and is_compared(history, was.figures, series))
+          and is_compared(history, was.figures, own))
     }
 
     was = previous.histories[code]
     baseline = Baseline {
       published: was.figures,
-      with_old_weights,
+      rerun: series,
       monthly_contribution: monthly.get(code),
       annual_contribution: annual.get(code),
     }

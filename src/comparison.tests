@@ -168,7 +168,7 @@ test "every revised level is accounted for, under its true cause" (
   first = build(weighting_of(weights[..old_years]), prices_of(prices), month_at(months), "")
 
   if cause is :late_data | :both { prices[rng.below(months + 1)][rng.below(3)] += 9 }
-  between = build(first.weighting, prices_of(prices), month_at(months), "")
+  rerun = build(first.weighting, prices_of(prices), month_at(months), "")
   if cause is :new_weights | :both { weights[rng.below(old_years)][rng.below(3)] += 9 }
   second = build(weighting_of(weights), prices_of(prices), month_at(months + 1), "", first)
 
@@ -177,17 +177,18 @@ test "every revised level is accounted for, under its true cause" (
     account = history.account()
     expect second.bulletin.revised_categories.has(code) == (account != Account {})
     for at in 0..=months {
-      [before, middle, after] = [first, between, second].map(
-        built => built.histories[code].figures.series.levels[at] else panic("no gaps")
+      [before, rerun_level, after] = [first, rerun, second].map(
+        built => built.histories[code].figures.series.levels[at] else panic("no item leaves")
       ) else panic("three releases")
       listed = account.months.first_where(row => row.month == month_at(at))?.index
       if listed is some(:changed(change)) {
-        expect change.late_data == middle - before and change.new_weights == after - middle
+        expect change.late_data == rerun_level - before
+          and change.new_weights == after - rerun_level
         expect change.before == before and change.after == after
         expect cause is :late_data | :both or change.late_data == 0
         expect cause is :new_weights | :both or change.new_weights == 0
       } else {
-        expect listed is none and before == middle and middle == after
+        expect listed is none and before == rerun_level and rerun_level == after
       }
     }
   }

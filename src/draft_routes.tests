@@ -138,15 +138,15 @@ test "the weights behind a release can be read back after they're deleted or ove
 
     // Only a published release counts, and only the years that it used.
     for year in [2026, 2027] { office.set_weights(ann, year, `{"bread":3,"rent":2}`) }
-    held = prepare(ann, "2026-02")
+    embargoed = prepare(ann, "2026-02")
     expect ann.get("/draft/weights/2026?release=latest").body == first
-    unknown = ["3", "0", "-1", "abc", "", "9".repeat(30), id_in(held)]
+    unknown = ["3", "0", "-1", "abc", "", "9".repeat(30), id_in(embargoed)]
     for path in unknown.map(it => "2026?release={it}") + ["2025?release=2", "2027?release=2"] {
       refused = ann.get("/draft/weights/{path}")
       expect refused.status() == 404 and refused.text_at("error") == "not_found"
     }
 
-    _ = publish_prepared(chief, held)
+    _ = publish_prepared(chief, embargoed)
     expect ann.get("/draft/weights/2026?release=3").json_at("weights")
       == `{"bread":3.0000,"rent":2.0000}`
     expect ann.get("/draft/weights/2026?release=1").body == first

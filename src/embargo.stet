@@ -55,7 +55,7 @@ pub Embargo is store.Tables
 pub fn Embargo.new() -> Embargo { Embargo {} }
 
 // Returns the release's id. There's one at a time, since each revises the one before it.
-pub fn Embargo.hold(edit self, edit tx: Tx, take release: Release) -> Text {
+pub fn Embargo.add(edit self, edit tx: Tx, take release: Release) -> Text {
   if @pending.size() > 0 {
     fail error.conflict("another release is under embargo", code: "already_prepared")
   }
@@ -100,7 +100,7 @@ pub fn Embargo.replace(edit self, edit tx: Tx, old_id: Str, take release: Releas
   // The office is left with neither two releases nor none.
   claim @pending.count_in(:all) == old @pending.count_in(:all)
 
-  // The new figures are held on the old terms.
+  // The new figures are embargoed on the old terms.
   claim if succeeds {
     identical(@figures.row(result), some(old release))
       and was is some(row)
@@ -164,7 +164,7 @@ pub fn Embargo.remove_official(edit self, id: Str, official: Str) {
 
 pub spec fn Embargo.uses_price(self, item: Code, month: YearMonth) -> Bool {
   any id: Text {
-    @figures.row(id) is some(held) and held.uses_price(item, month)
+    @figures.row(id) is some(release) and release.uses_price(item, month)
   }
 }
 
@@ -176,7 +176,7 @@ pub fn Embargo.prices_in_use(self, items: [Code], month: YearMonth) -> List<Code
 
   ids = @figures.all().keys()
   items.filter(
-    item => ids.any(id => @figures.read(id, held => held.uses_price(item, month)) == true)
+    item => ids.any(id => @figures.read(id, release => release.uses_price(item, month)) == true)
   )
 }
 
@@ -207,9 +207,9 @@ pub fn Embargo.look(edit self, tx: Tx, id: Str) -> Bulletin {
     succeeds
   }
 
-  // A look shows the figures that are held under its id.
+  // A look shows the figures that are embargoed under its id.
   claim if succeeds {
-    @figures.row(id) is some(held) and identical(result, held.bulletin)
+    @figures.row(id) is some(release) and identical(result, release.bulletin)
   }
 
   claim if succeeds {
@@ -246,18 +246,18 @@ pub fn Embargo.keeps_figures_of(self, before: Embargo) -> Bool {
   })
 }
 
-// Whether each release that's new in `after` has the figures that are held here under its id: all
+// Whether each release that's new in `after` has the figures that are stored here under its id: all
 // of them, and no others.
 pub fn Embargo.is_source_of(self, before: Archive, after: Archive) -> Bool {
   Archive { editions, bulletins, weightings, histories } = after  // A new table has to be listed.
   editions.all_changes(before.editions, (number, _, now) => {
     now is some(edition)
-      and @figures.read(edition.id, held => after.has_all_of(number, held)) == true
+      and @figures.read(edition.id, release => after.has_all_of(number, release)) == true
   })
     and bulletins.all_changes(before.bulletins, (number, _, _) => editions.has(number))
     and weightings.all_changes(before.weightings, (number, _, _) => editions.has(number))
     and histories.all_changes(before.histories, ((number, code), _, _) => {
       editions.get(number) is some(edition)
-        and @figures.read(edition.id, held => held.histories.has(code)) == true
+        and @figures.read(edition.id, release => release.histories.has(code)) == true
     })
 }

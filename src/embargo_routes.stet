@@ -84,7 +84,7 @@ data Preparation is Json {
   replaces: Text? = none,
 }
 
-fn require_held(state: State, id: Str, month: YearMonth) {
+fn require_embargoed(state: State, id: Str, month: YearMonth) {
   if error.found(state.embargo.pending.get(id)).month != month {
     fail error.conflict("that release is for another month", code: "different_month")
   }
@@ -106,7 +106,7 @@ fn first_reply(caller: Analyst, request: Request) -> Response? {
 fn prepare(caller: Analyst, request: Request, form: Preparation) -> Response {
   if first_reply(caller, request) is some(reply) { return reply }
   (release, follows, removals) = database.read(request, state => {
-    if form.replaces is some(old_id) { require_held(state, old_id, form.month) }
+    if form.replaces is some(old_id) { require_embargoed(state, old_id, form.month) }
     prepared =
       preparing.prepare(state.draft, state.archive.latest(), form.month, form.note, form.estimate)
     (prepared, state.archive.latest_number(), state.draft.removals_so_far())
@@ -126,7 +126,7 @@ fn prepare(caller: Analyst, request: Request, form: Preparation) -> Response {
 
     id = match form.replaces {
       some(old_id) => state.embargo.replace(edit tx, old_id, release)
-      none => state.embargo.hold(edit tx, release)
+      none => state.embargo.add(edit tx, release)
     }
 
     http.json_of(201, status_of(tx.members, id, error.found(state.embargo.pending.get(id))))

@@ -38,7 +38,13 @@ test "when two analysts prepare at once, only one succeeds" {
 // A plain model of a release under embargo. Its time is set 150 s ahead, and the official gets the
 // last 60 s of that. Time passes a minute at a time, so no step falls on a boundary. While
 // publication is on hold, a release stays past its time.
-data Held { id: Text, note: Text, rent: Int, seconds_left: Int? = none, is_named: Bool = false }
+data Embargoed {
+  id: Text,
+  note: Text,
+  rent: Int,
+  seconds_left: Int? = none,
+  is_named: Bool = false,
+}
 
 type Step =
   | reprice
@@ -55,9 +61,9 @@ type Step =
 
 const usual_steps: List<Step> = [:prepare, :schedule, :name, :look, :look, :pass_time, :pass_time]
 
-fn expect_figures(bulletin: Reply, held: Held) {
-  expect bulletin.text_at("note") == held.note
-  expect bulletin.json_at("headline.index") == "{held.rent}.000000"
+fn expect_figures(bulletin: Reply, embargoed: Embargoed) {
+  expect bulletin.text_at("note") == embargoed.note
+  expect bulletin.json_at("headline.index") == "{embargoed.rent}.000000"
 }
 
 test "what's looked at and published under an id is what was prepared under it" (seed: u64) {
@@ -69,15 +75,15 @@ test "what's looked at and published under an id is what was prepared under it" 
     set_weights(chief, 2026, `{"rent":1}`)
     for month in ["2025-12", "2026-01"] { set_prices(chief, month, `{"rent":100}`) }
 
-    var rng = random.new(seed), rent = 100, held: Held? = none, due = Moment.epoch()
-    var published = List<Held>(), looks = List<(Text, Text)>(), is_on_hold = false
+    var rng = random.new(seed), rent = 100, embargoed: Embargoed? = none, due = Moment.epoch()
+    var published = List<Embargoed>(), looks = List<(Text, Text)>(), is_on_hold = false
     steps = usual_steps + Step.all
     for turn in 0..50 {
-      id = held?.id else "none"
-      (by_chief, left) = (rng.below(2) == 0, held?.seconds_left)
+      id = embargoed?.id else "none"
+      (by_chief, left) = (rng.below(2) == 0, embargoed?.seconds_left)
       (staff, rank) = if by_chief { (chief, "chief") } else { (ann, "analyst") }
       (found, terms) =
-        (if held is none { 404 } else { 204 }, "/embargo/{id}/officials/{minister.id}")
+        (if embargoed is none { 404 } else { 204 }, "/embargo/{id}/officials/{minister.id}")
       match steps[rng.below(steps.size)] {
         :reprice => {
           rent += 1
@@ -85,53 +91,56 @@ test "what's looked at and published under an id is what was prepared under it" 
         }
         :prepare => {
           reply = try_to_prepare(staff, "2026-01", note: "turn {turn}")
-          expect reply.status() == if held is none { 201 } else { 409 }
-          if held is none {
-            held = Held { id: reply.text_at("id"), note: "turn {turn}", rent }
+          expect reply.status() == if embargoed is none { 201 } else { 409 }
+          if embargoed is none {
+            embargoed = Embargoed { id: reply.text_at("id"), note: "turn {turn}", rent }
           }
         }
         :replace => {
           reply = try_to_prepare(staff, "2026-01", note: "turn {turn}", replaces: "/embargo/{id}")
-          may = by_chief or (left is none and held?.is_named != true)
-          expect reply.status() == if held is none { 404 } else if may { 201 } else { 403 }
-          if may and held is some(was) {
+          may = by_chief or (left is none and embargoed?.is_named != true)
+          expect reply.status() == if embargoed is none { 404 } else if may { 201 } else { 403 }
+          if may and embargoed is some(was) {
             expect staff.post("/embargo/{id}/look", "").status() == 404
-            held = Held { ..was, id: reply.text_at("id"), note: "turn {turn}", rent }
+            embargoed = Embargoed { ..was, id: reply.text_at("id"), note: "turn {turn}", rent }
           }
         }
         :withdraw => {
           may = by_chief or left is none
           expect staff.delete("/embargo/{id}").status() == if may { found } else { 403 }
-          if may { held = none }
+          if may { embargoed = none }
         }
         :schedule => {
           due = Moment.from_ms(checkpoint().at) + 150s
           expect office.schedule(chief, "/embargo/{id}", 150s).status() == found
-          if edit held is some(release) { release.seconds_left = 150 }
+          if edit embargoed is some(release) { release.seconds_left = 150 }
         }
         :name => {
           expect chief.put(terms, `{"minutes_before":1}`).status() == found
-          if edit held is some(release) { release.is_named = true }
+          if edit embargoed is some(release) { release.is_named = true }
         }
         :unname => {
-          expect chief.delete(terms).status() == if held?.is_named == true { 204 } else { 404 }
-          if edit held is some(release) { release.is_named = false }
+          expect chief.delete(terms).status() == if embargoed?.is_named == true { 204 } else { 404 }
+          if edit embargoed is some(release) { release.is_named = false }
         }
         :look => for (client, role) in [(staff, rank), (minister.client, "official")] {
           reply = client.post("/embargo/{id}/look", "")
           is_open = left is some(seconds) and seconds <= 60
-          if held is some(release) and (role != "official" or (release.is_named and is_open)) {
+          if embargoed is some(release) and (role != "official" or (release.is_named and is_open)) {
             expect_figures(reply, release)
             looks.push((id, role))
           } else {
-            expect reply.status() == if held?.is_named == true { 403 } else { 404 }
+            expect reply.status() == if embargoed?.is_named == true { 403 } else { 404 }
           }
         }
         :pass_time => {
           wait(60s)
-          if edit held is some(release) { release.seconds_left = left.map(seconds => seconds - 60) }
+          if edit embargoed is some(release) {
+            release.seconds_left = left.map(seconds => seconds - 60)
+          }
+
           if left == 30 and not is_on_hold {
-            published.push(held.take() else panic("it had a time"))
+            published.push(embargoed.take() else panic("it had a time"))
             stamp = time.parse(anonymous().get("/releases/latest").text_at("published_at"))
             expect stamp is some(at) and 0s <= at - due < 1s
           }
@@ -142,13 +151,13 @@ test "what's looked at and published under an id is what was prepared under it" 
           is_on_hold = false
           if left is some(seconds) and seconds < 0 {
             wait(1s)
-            published.push(held.take() else panic("it had a time"))
+            published.push(embargoed.take() else panic("it had a time"))
           }
         }
         :restart_on_hold => {
           kill()
           move_clock(180s)
-          if edit held is some(release) {
+          if edit embargoed is some(release) {
             release.seconds_left = left.map(seconds => seconds - 180)
           }
 

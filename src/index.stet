@@ -8,7 +8,8 @@ import ./contributions { Breakdown, Move }
 import ./rates
 import ./series { Series }
 
-// Some items, and for each month from the base on, whether that item's price was missing.
+// A *gap* is a price that's needed and wasn't reported. This has some items, and for each month
+// from the base on, whether that item has one.
 pub type Gaps = Map<Code, List<Bool>>
 
 // All that goes into an index apart from its prices. `years` has the weights of each year from
@@ -81,7 +82,7 @@ pub fn Weighting.is_rooted(self) -> Bool {
   @years.all(weights => weights.all((item, _) => categories.is_under_headline(@tree, item)))
 }
 
-// Whether a series has no gaps, and follows the whole basket of each year before `end`.
+// Whether a series has no absences, and follows the whole basket of each year before `end`.
 pub spec fn Weighting.is_chained(
   self,
   prices: Prices,
@@ -127,7 +128,7 @@ pub spec fn Weighting.prices_stand_still(self, prices: Prices, code: Code, at: I
 // Whether a category's level moves only in months when one of its prices does, and never by leaving
 // the basket and returning.
 pub spec fn Weighting.has_no_jump(self, prices: Prices, code: Code, levels: [Level?]) -> Bool {
-  chain.resumes_after_gaps(levels) and every at in 1..levels.size {
+  chain.resumes_after_absences(levels) and every at in 1..levels.size {
     if levels[at - 1] is not none
         and levels[at] is not none
         and @prices_stand_still(prices, code, at) {
@@ -137,7 +138,7 @@ pub spec fn Weighting.has_no_jump(self, prices: Prices, code: Code, levels: [Lev
 }
 
 // Every item of one year, with its prices up to `last`. Each group's items are together, so that
-// `Basket.shares` is as exact for a group as for an item.
+// `Basket.moves` is as exact for a group as for an item.
 fn Weighting.basket(self, prices: Prices, year: time.Year, last: YearMonth) -> Basket {
   require year >= @first_year
   claim if succeeds {
@@ -333,9 +334,9 @@ fn moves_in(basket: Basket, link: Level, first: Int) -> List<Move> {
         == chain.mean(link, basket.items, basket.months) - chain.mean(link, basket.items, first)
   }
 
-  shares = basket.shares(link, first)
+  points = basket.moves(link, first)
   var moves = List<Move>()
-  for at, item in basket.items { moves.push(Move { code: item.code, points: shares[at] }) }
+  for at, item in basket.items { moves.push(Move { code: item.code, points: points[at] }) }
 
   moves
 }
@@ -381,5 +382,5 @@ pub fn Weighting.explain(
 }
 
 fn level_in(levels: [Level?], at: Int) -> Level {
-  levels[at] else panic("the headline has no gaps")
+  levels[at] else panic("the headline is never out of the basket")
 }

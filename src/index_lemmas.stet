@@ -38,7 +38,7 @@ spec fn is_extended(before: [Level?], after: [Level?], own: Basket?, months: Int
   december = before.size - 1
   december >= 0
     and (if own is some(basket) { chain.follows(after, december, basket) })
-    and (if chain.resumes_after_gaps(before) { chain.resumes_after_gaps(after) })
+    and (if chain.resumes_after_absences(before) { chain.resumes_after_absences(after) })
     and months > 0
     and after.size == before.size + months
     and (every at in 0..before.size {

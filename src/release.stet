@@ -157,8 +157,8 @@ pub fn build(
   // With the same prices, its rerun has the very same levels, which leaves no late data.
   claim if succeeds {
     result.prices_from(reported) returns used
-      and reruns.series_of(result, used) returns again
-      and every code, series in again {
+      and reruns.series_of(result, used) returns rerun
+      and every code, series in rerun {
         result.histories.get(code) is some(history) and identical(history.figures.series, series)
       }
   }

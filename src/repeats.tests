@@ -124,15 +124,15 @@ fn mend_draft(chief: TestClient) {
 }
 
 fn make_happen(chief: TestClient, event: Event) {
-  held = json.parse(chief.get("/embargo").body).at("releases").item(0).at("id").opt_text()
+  embargoed = json.parse(chief.get("/embargo").body).at("releases").item(0).at("id").opt_text()
   match event {
     :unpriced_item => set_weights(chief, 2026, `{"bread":1,"milk":1}`)
     :weights_deleted => _ = chief.delete("/draft/weights/2026")
     :earlier_base => set_weights(chief, 2025, `{"bread":1}`)
     :wild_price => set_prices(chief, "2026-01", `{"bread":999999999}`)
     :draft_mended => mend_draft(chief)
-    :withdrawal => if held is some(id) { expect chief.delete("/embargo/{id}").status() == 204 }
-    :publication => if held is some(id) { _ = publish_prepared(chief, "/embargo/{id}") }
+    :withdrawal => if embargoed is some(id) { expect chief.delete("/embargo/{id}").status() == 204 }
+    :publication => if embargoed is some(id) { _ = publish_prepared(chief, "/embargo/{id}") }
     :restart => start([])
   }
 }

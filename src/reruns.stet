@@ -23,12 +23,12 @@ type Formulas = current | older | older_restarting
 fn formulas_of(published: Release) -> Formulas {
   if published.weighting.version == current_version { return :current }
   has_restart =
-    published.histories.any((_, history) => jumps_across_a_gap(history.figures.series.levels))
+    published.histories.any((_, history) => jumps_across_an_absence(history.figures.series.levels))
   if has_restart { :older_restarting } else { :older }
 }
 
-fn jumps_across_a_gap(levels: [Level?]) -> Bool {
-  claim result == not chain.resumes_after_gaps(levels)
+fn jumps_across_an_absence(levels: [Level?]) -> Bool {
+  claim result == not chain.resumes_after_absences(levels)
 
   for back in 1..levels.size {
     if levels[back - 1] is not none or levels[back] is none { continue }

@@ -1,9 +1,8 @@
 // The account of how a release changes the figures of the one before it, and why.
 //
-// Each figure is worked out three times: as it was published, with today's prices and the weights
-// and formulas of that time, and as it is now. The first step is due to late data, and the second
-// goes under new weights. All three are rounded as they're displayed, so the steps leave no
-// remainder.
+// Each figure is worked out three times: as it was published, in the rerun that reruns.stet
+// describes, and as it is now. The first step is due to late data, and the second goes under new
+// weights. All three are rounded as they're displayed, so the steps leave no remainder.
 import json { Json }
 import time { YearMonth }
 import server/store
@@ -36,31 +35,31 @@ spec fn is_true_of<D: Decimal>(listed: Revision<D>?, published: D?, rerun: D?, n
     some(:withdrawn(gone)) => published == some(gone.before) and now is none
     some(:changed(change)) => published == some(change.before)
       and now == some(change.after)
-      and rerun is some(between)
-      and change.late_data.units == between.units - change.before.units
-      and change.new_weights.units == change.after.units - between.units
+      and rerun is some(rerun_figure)
+      and change.late_data.units == rerun_figure.units - change.before.units
+      and change.new_weights.units == change.after.units - rerun_figure.units
   }
 }
 
 // Returns none if there's nothing to account for. Two causes that cancel out are still reported.
-pub fn revision<D: Decimal>(published: D?, with_old_weights: D?, now: D?) -> Revision<D>? {
-  require (published is none) == (with_old_weights is none)
-  claim is_true_of(result, published, with_old_weights, now)
-  claim (result is none)
-    == (published is none or (with_old_weights == published and now == published))
+pub fn revision<D: Decimal>(published: D?, rerun: D?, now: D?) -> Revision<D>? {
+  require (published is none) == (rerun is none)
+  claim is_true_of(result, published, rerun, now)
+  claim (result is none) == (published is none or (rerun == published and now == published))
   claim if result is some(:changed(change)) {
     published == some(change.before)
       and now == some(change.after)
-      and (change.late_data.units == 0) == (with_old_weights == published)
-      and (change.new_weights.units == 0) == (with_old_weights == now)
+      and (change.late_data.units == 0) == (rerun == published)
+      and (change.new_weights.units == 0) == (rerun == now)
   }
 
   claim if result is some(:withdrawn(gone)) { published == some(gone.before) and now is none }
 
-  (before, between) = (try published, try with_old_weights)
+  (before, rerun_figure) = (try published, try rerun)
   after = now else return :withdrawn(Withdrawal { before })
-  if before == between and between == after { return none }
-  :changed(Change { before, late_data: between - before, new_weights: after - between, after })
+  if before == rerun_figure and rerun_figure == after { return none }
+  (late_data, new_weights) = (rerun_figure - before, after - rerun_figure)
+  :changed(Change { before, late_data, new_weights, after })
 }
 
 // Compares three explanations of one change in the headline.
@@ -110,10 +109,12 @@ pub fn Vintage.blanked(self) -> Vintage {
 // correction, which repeats that month, revises them.
 pub data Baseline {
   published: Vintage,
-  with_old_weights: Series,
+  rerun: Series,
   monthly_contribution: Revision<Percent>? = none,
   annual_contribution: Revision<Percent>? = none,
 }
+
+pub Baseline is store.Row { rerun as "with_old_weights" }  // Saved data has the older name.
 
 // Whether every level that was published is the same in the rerun, and now.
 pub spec fn is_unrevised(published: Vintage, rerun: Series, now: Vintage) -> Bool {
@@ -126,13 +127,11 @@ pub spec fn is_unrevised(published: Vintage, rerun: Series, now: Vintage) -> Boo
 // Whether the account has anything in it. Rates and averages come from levels, so they needn't be
 // compared.
 pub fn Baseline.is_revised_by(self, now: Vintage) -> Bool {
-  claim result or is_unrevised(@published, @with_old_weights, now)
+  claim result or is_unrevised(@published, @rerun, now)
 
   if @monthly_contribution is not none or @annual_contribution is not none { return true }
   for at, level in @published.series.levels {
-    if revision<Points>(level, @with_old_weights.levels[at], now.series.levels[at]) is not none {
-      return true
-    }
+    if revision<Points>(level, @rerun.levels[at], now.series.levels[at]) is not none { return true }
   }
 
   @published.series.years().any(year => @weight_revision(now, year) is not none)
@@ -143,11 +142,11 @@ fn Baseline.weight_revision(self, now: Vintage, year: Int) -> Revision<Share>? {
 }
 
 fn Baseline.compare<D: Decimal>(self, now: Vintage, figure: fn(Series) -> D?) -> Revision<D>? {
-  revision(figure(@published.series), figure(@with_old_weights), figure(now.series))
+  revision(figure(@published.series), figure(@rerun), figure(now.series))
 }
 
 spec fn Baseline.is_true_month(self, now: Series, row: MonthRevisions) -> Bool {
-  (was, rerun, month) = (@published.series, @with_old_weights, row.month)
+  (was, rerun, month) = (@published.series, @rerun, row.month)
   is_true_of<Points>(row.index, was.level(month), rerun.level(month), now.level(month))
     and is_true_of(
       row.monthly_change,
@@ -164,7 +163,7 @@ spec fn Baseline.is_true_month(self, now: Series, row: MonthRevisions) -> Bool {
 }
 
 spec fn Baseline.is_true_year(self, now: Vintage, year: time.Year, row: YearRevisions) -> Bool {
-  (was, rerun) = (@published.series, @with_old_weights)
+  (was, rerun) = (@published.series, @rerun)
   row.year == year
     and is_true_of(row.weight, @published.weight(year), @published.weight(year), now.weight(year))
     and is_true_of<Points>(

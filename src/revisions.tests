@@ -5,8 +5,8 @@ fn vintage(take levels: List<Level?>, weight: Share? = 50) -> Vintage {
   Vintage { series: Series { base: month_at(0), levels }, weights: [weight] }
 }
 
-fn baseline(take published: List<Level?>, take with_old_weights: List<Level?>) -> Baseline {
-  Baseline { published: vintage(published), with_old_weights: vintage(with_old_weights).series }
+fn baseline(take published: List<Level?>, take rerun: List<Level?>) -> Baseline {
+  Baseline { published: vintage(published), rerun: vintage(rerun).series }
 }
 
 fn steps<D: Decimal>(found: Revision<D>?) -> (D, D)? {
@@ -48,8 +48,8 @@ test "a figure that's gone is reported as withdrawn" {
 
 test "a category counts as revised just when its account has something in it" {
   published: Level? = each(none, 100)
-  between: Level? = if published is none { none } else { each(100, 101) }
+  rerun: Level? = if published is none { none } else { each(100, 101) }
   now = vintage([100, each(none, 100, 101), 100], each(none, 50, 60))
-  compared = baseline([100, published], [100, between])
+  compared = baseline([100, published], [100, rerun])
   expect compared.is_revised_by(now) == (compared.account(now) != Account {})
 }

@@ -32,7 +32,7 @@ spec fn Series.covers(self, from: YearMonth, to: YearMonth) -> Bool {
 }
 
 // The levels from one month through another, or none if any is missing. A category's prices aren't
-// followed while it's out of the basket, so nothing is measured across a gap.
+// followed while it's out of the basket, so nothing is measured across an absence.
 fn Series.run(self, from: YearMonth, to: YearMonth) -> List<Level>? {
   claim (result is not none) == @covers(from, to)
   claim if result is some(levels) { levels.size > 0 }

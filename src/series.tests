@@ -35,7 +35,7 @@ test "an average is rounded to the nearest millionth" {
   expect series.average(month("2024-12"), month("2025-02")) == 100.666667
 }
 
-test "nothing is measured across a gap" {
+test "nothing is measured across an absence" {
   var series = rising(24)
   for at in 13..24 { series.levels[at] = none }
   expect series.annual_change(month("2026-12")) is none

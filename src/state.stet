@@ -146,9 +146,10 @@ pub State is saved_state.Stored {
     kept_past_is_fixed = tx.keeps_rule("a published release never changes", past_is_fixed)
     proved require kept_past_is_fixed
 
-    as_held = before.embargo.is_source_of(before.archive, archive)
-    kept_as_held = tx.keeps_rule("what's published is what was held under its id", as_held)
-    proved require kept_as_held
+    as_embargoed = before.embargo.is_source_of(before.archive, archive)
+    kept_as_embargoed =
+      tx.keeps_rule("what's published is what was embargoed under its id", as_embargoed)
+    proved require kept_as_embargoed
 
     log_is_fixed = embargo.log.all_old_rows(before.embargo.log, _ => false)
     kept_log_is_fixed = tx.keeps_rule("the access log only grows", log_is_fixed)

@@ -27,7 +27,7 @@ fn forged(forgery: Forgery) -> Release {
 
 // A draft, one published release, and another that's due at `due` and has been looked at. Also
 // returns the second one's id, which is always the same.
-fn state_with(take published: Release, take held: Release) -> (State, Text) {
+fn state_with(take published: Release, take embargoed: Release) -> (State, Text) {
   var state = State {}, chief = saved_state.fake_tx("chief", Moment.epoch(), access.chief_rank)
   for item in ["milk", "rent"] { state.draft.set_category(item, "Any", :item, "all") }
   state.draft.set_weights(2025, Map.of_pairs([("rent", 1)]))
@@ -36,7 +36,7 @@ fn state_with(take published: Release, take held: Release) -> (State, Text) {
   }
 
   state.archive.add("first", published, Moment.epoch())
-  id = state.embargo.hold(edit chief, held)
+  id = state.embargo.add(edit chief, embargoed)
   state.embargo.schedule(chief, id, due)
   _ = state.embargo.look(chief, id)
   (state, id)
@@ -48,7 +48,7 @@ pub fn state_with_one(take draft: Draft, take release: Release, is_published: Bo
   if is_published {
     state.archive.add("any", release, due)
   } else {
-    _ = state.embargo.hold(edit chief, release)
+    _ = state.embargo.add(edit chief, release)
   }
 
   state
@@ -84,11 +84,11 @@ test "only analysts edit the draft" {
 }
 
 test "a price that a release uses isn't removed" {
-  (published, held, empties_month) = (each(0, 1), each(0, 1), each(false, true))
+  (published, embargoed, empties_month) = (each(0, 1), each(0, 1), each(false, true))
   prices = prices_of([[1, 1, 1], [2, 1, 1]])
   var before = state_with(
     release.build(weighting_of([[1, 1, published]]), prices, month_at(1), ""),
-    release.build(weighting_of([[1, 1, held]]), prices, month_at(1), ""),
+    release.build(weighting_of([[1, 1, embargoed]]), prices, month_at(1), ""),
   ).0
   if not empties_month {
     before.change_prices(month_at(0), Map.of_pairs([("milk", 1)]))
@@ -98,7 +98,11 @@ test "a price that a release uses isn't removed" {
   _ = after.draft.change_prices(month_at(0), Map.of_pairs([("rent", none)]))
   saved_state.run_rules(before, after, edit tx)
   expect tx.broken_rule.map(rule => "{rule.text()}")
-    == if published + held == 0 { none } else { some("a price that a release uses isn't removed") }
+    == if published + embargoed == 0 {
+      none
+    } else {
+      some("a price that a release uses isn't removed")
+    }
 }
 
 test "prepared figures are never edited" {
@@ -128,7 +132,7 @@ test "an analyst can't prepare a release that already has a time or an official"
   terms = each(0..3)
   broken = broken_by(:analyst, due, (state, tx, due_id) => {
     state.publish(edit tx, due_id)
-    id = state.embargo.hold(edit tx, january())
+    id = state.embargo.add(edit tx, january())
     if terms == 1 { state.embargo.schedule(tx, id, due + 1s) }
     if terms == 2 { state.embargo.name_official(id, "minister", 5) }
   })
@@ -155,8 +159,8 @@ test "the rules refuse an analyst's replacement of a scheduled release, even if 
 }
 
 test "a release that has been replaced is never published" {
-  (held, id) = state_with(january(), january())
-  var before = held, tx = saved_state.fake_tx("chief", due, access.chief_rank)
+  (state, id) = state_with(january(), january())
+  var before = state, tx = saved_state.fake_tx("chief", due, access.chief_rank)
   _ = before.embargo.replace(edit tx, id, january())
 
   var after = copy before
@@ -202,14 +206,14 @@ test "a release can't be backdated" {
   expect broken == "a published release never changes"
 }
 
-test "what's published is what was held under its id" {
+test "what's published is what was embargoed under its id" {
   fake = forged(each(Forgery.all))
   broken = broken_by(:chief, due, (state, tx, id) => {
     _ = state.embargo.lift(id, tx.now)
     state.archive.add(id, fake, tx.now)
   })
 
-  expect broken == "what's published is what was held under its id"
+  expect broken == "what's published is what was embargoed under its id"
 }
 
 test "the access log only grows" {
@@ -220,7 +224,7 @@ test "the access log only grows" {
 test "a look can't be put down to someone else" {
   broken = broken_by(:chief, due, (state, tx, _) => {
     state.embargo = Embargo.new()
-    id = state.embargo.hold(edit tx, january())
+    id = state.embargo.add(edit tx, january())
     _ = state.embargo.look(tx, id)
   })
 

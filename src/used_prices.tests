@@ -85,11 +85,11 @@ test "a release keeps the prices of its own weights, until the next one has acco
 test "a refused removal names the first price by code, whichever release uses it" with scenarios {
   with_server(() => {
     chief = log_in("chief")
-    (published, held) = each(("bread", "milk"), ("milk", "bread"))
+    (published, embargoed) = each(("bread", "milk"), ("milk", "bread"))
     draft_january(chief)
     set_weights(chief, 2026, "\{\"{published}\":1}")
     _ = publish(chief, "2026-01")
-    set_weights(chief, 2026, "\{\"{held}\":1}")
+    set_weights(chief, 2026, "\{\"{embargoed}\":1}")
     path = prepare(chief, "2026-01")
     set_weights(chief, 2026, `{"rent":1}`)
 
@@ -103,7 +103,7 @@ test "a refused removal names the first price by code, whichever release uses it
 
     expect remove_price(chief, "2026-01", "rent").status() == 204
     expect chief.delete(path).status() == 204
-    expect remove_price(chief, "2026-01", held).status() == 204
+    expect remove_price(chief, "2026-01", embargoed).status() == 204
     set_prices(chief, "2026-01", "\{\"{published}\":3}")
   })
 }
@@ -140,7 +140,7 @@ test "of a preparation and the removal of a price that it uses, just one succeed
   })
 }
 
-test "no release is held with a price that was removed and replaced as it was prepared"
+test "no release is embargoed with a price that was removed and replaced as it was prepared"
     with scenarios {
   with_server(() => {
     chief = log_in("chief")

@@ -132,10 +132,10 @@ fn publish(api: web.Client, estimate: Bool, replaces: Bool) {
   if replaces { id = prepare(api, estimate, replaces: id) }
   _ = api.request("/embargo/{id}/look", web.Request { method: "POST" })
   check_prices_stay(api)
-  publish_held(api, id, 60s)
+  publish_prepared(api, id, 60s)
 }
 
-pub fn publish_held(api: web.Client, id: Str, most_delay: Duration) {
+pub fn publish_prepared(api: web.Client, id: Str, most_delay: Duration) {
   publish_at = Clock.now() + 3s
   _ = send(
     api,

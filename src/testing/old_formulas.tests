@@ -10,7 +10,7 @@ import ./model { Model, items, year_of }
 import ./sample { month_at }
 
 // A version that `restarts` gave a returning category 100. One that `splits_levels` took an item's
-// move to be the difference between its shares of two levels, which can round a tie either way.
+// move to be the difference between its parts of two levels, which can round a tie either way.
 // They're listed oldest first, and the last differs from today's only in saving no version.
 pub table Version | restarts: Bool | splits_levels: Bool {
   restarting      | true           | true
@@ -54,12 +54,12 @@ fn split_levels(world: Model, made: Release, last: Int, months: Int) -> List<Bre
   for year in from / 12..=year_of(last) {
     (basket, link) = (world.basket(headline, year), levels[12 * year])
     for count, item in basket {
-      shares = [max(from, 12 * year), min(last, 12 * year + 12)].map(at => {
+      parts = [max(from, 12 * year), min(last, 12 * year + 12)].map(at => {
         running_total(world, basket, count + 1, link, year, at)
           - running_total(world, basket, count, link, year, at)
       })
 
-      moves.push(Move { code: items[item], points: Points.units(shares[1] - shares[0]) })
+      moves.push(Move { code: items[item], points: Points.units(parts[1] - parts[0]) })
     }
   }
 

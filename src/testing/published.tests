@@ -117,11 +117,11 @@ pub fn differences(
 ) -> Map<(Code, Text, Text), Listed> {
   var found = Map<(Code, Text, Text), Listed>()
   for key, before in earlier {
-    between = rerun[key]
+    rerun_figure = rerun[key]
     match later.get(key) {
       none => found[key] = Listed { kind: "withdrawn", before }
-      some(after) => if before != between or between != after {
-        (late_data, new_weights) = (between - before, after - between)
+      some(after) => if before != rerun_figure or rerun_figure != after {
+        (late_data, new_weights) = (rerun_figure - before, after - rerun_figure)
         found[key] = Listed { kind: "changed", before, late_data, new_weights, after }
       }
     }
