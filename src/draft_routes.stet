@@ -20,11 +20,10 @@ pub fn add_routes(edit router: http.Router<Text>) {
   router.write("DELETE /draft/weights/:year", remove_weights)
   router.read("GET /draft/prices/:month", prices_in)
   router.write("PATCH /draft/prices/:month", change_prices)
-
-  // This estimates as much as preparing a release does.
-  router.with(http.Options { cpu: 30s, memory: 1 << 30, time_limit: 120s }, group => {
-    group.read("GET /draft/missing/:month", list_missing)
-  })
+  router.with(
+    preparing.route_limits,
+    group => group.read("GET /draft/missing/:month", list_missing),
+  )
 }
 
 data CategoryLine { code: Code, name: Name, kind: Kind, parent: Code? }

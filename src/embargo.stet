@@ -54,21 +54,39 @@ pub Embargo is store.Tables
 
 pub fn Embargo.new() -> Embargo { Embargo {} }
 
+// Stores a release under a new id, and returns that.
+fn Embargo.insert(
+  edit self,
+  edit tx: Tx,
+  take release: Release,
+  publish_at: Moment?,
+  take officials: Map<Text, Minutes>,
+) -> Text {
+  id = tx.new_id()
+  @pending.insert(id, Pending {
+    month: release.bulletin.month,
+    prepared_by: tx.user_id,
+    prepared_at: tx.now,
+    publish_at,
+    officials,
+  })
+
+  @figures.insert(id, release)
+  id
+}
+
+fn Embargo.remove(edit self, id: Str) {
+  @pending.remove(id)
+  @figures.remove(id)
+}
+
 // Returns the release's id. There's one at a time, since each revises the one before it.
 pub fn Embargo.add(edit self, edit tx: Tx, take release: Release) -> Text {
   if @pending.size() > 0 {
     fail error.conflict("another release is under embargo", code: "already_prepared")
   }
 
-  id = tx.new_id()
-  @pending.insert(id, Pending {
-    month: release.bulletin.month,
-    prepared_by: tx.user_id,
-    prepared_at: tx.now,
-  })
-
-  @figures.insert(id, release)
-  id
+  @insert(edit tx, release, publish_at: none, officials: Map())
 }
 
 pub fn Embargo.withdraw(edit self, tx: Tx, id: Str) {
@@ -77,12 +95,38 @@ pub fn Embargo.withdraw(edit self, tx: Tx, id: Str) {
     fail error.forbidden("only the chief can withdraw a scheduled release", code: "scheduled")
   }
 
-  @pending.remove(id)
-  @figures.remove(id)
+  @remove(id)
 }
 
-// Puts `release` in place of the one that it was prepared to replace, and returns its new id. Only
-// the chief may pass on a time or an official, since those were set for the old figures.
+// A replacement is checked twice, by this function and the next. This check comes before its
+// figures are worked out, and so before any refusal about the draft.
+pub fn Embargo.check_before_preparing(self, old_id: Str, month: YearMonth) {
+  if error.found(@pending.get(old_id)).month != month {
+    fail error.conflict("that release is for another month", code: "different_month")
+  }
+}
+
+// This check comes last, since the old release may have left or been given terms meanwhile. Only
+// the chief may pass on a time or an official, which were set for the old figures. Returns what's
+// replaced.
+fn Embargo.check_before_replacing(self, tx: Tx, old_id: Str) -> Pending {
+  replaced = @pending.get(old_id)
+    else fail error.conflict("that release left the embargo meanwhile", code: "overtaken")
+
+  if tx.role < access.chief_rank {
+    if replaced.publish_at is not none {
+      fail error.forbidden("only the chief can replace a scheduled release", code: "scheduled")
+    }
+
+    if not replaced.officials.is_empty() {
+      fail error.forbidden("only the chief can pass on early access", code: "officials_named")
+    }
+  }
+
+  replaced
+}
+
+// Puts `release` in place of the one that it was prepared to replace, and returns its new id.
 pub fn Embargo.replace(edit self, edit tx: Tx, old_id: Str, take release: Release) -> Text {
   spec was = (old @pending).row(old_id)
   claim succeeds
@@ -111,31 +155,9 @@ pub fn Embargo.replace(edit self, edit tx: Tx, old_id: Str, take release: Releas
       and now.prepared_at == tx.now
   }
 
-  replaced = @pending.get(old_id)
-    else fail error.conflict("that release left the embargo meanwhile", code: "overtaken")
-
-  if tx.role < access.chief_rank {
-    if replaced.publish_at is not none {
-      fail error.forbidden("only the chief can replace a scheduled release", code: "scheduled")
-    }
-
-    if not replaced.officials.is_empty() {
-      fail error.forbidden("only the chief can pass on early access", code: "officials_named")
-    }
-  }
-
-  id = tx.new_id()
-  @pending.insert(id, Pending {
-    month: release.bulletin.month,
-    prepared_by: tx.user_id,
-    prepared_at: tx.now,
-    publish_at: replaced.publish_at,
-    officials: replaced.officials,
-  })
-
-  @figures.insert(id, release)
-  @pending.remove(old_id)
-  @figures.remove(old_id)
+  replaced = @check_before_replacing(tx, old_id)
+  id = @insert(edit tx, release, replaced.publish_at, replaced.officials)
+  @remove(old_id)
   id
 }
 
@@ -184,8 +206,7 @@ pub fn Embargo.prices_in_use(self, items: [Code], month: YearMonth) -> List<Code
 pub fn Embargo.lift(edit self, id: Str, now: Moment) -> Release? {
   if now < try @pending.get(id)?.publish_at { return none }
   release = @figures.get(id) else panic("a pending release has figures")
-  @pending.remove(id)
-  @figures.remove(id)
+  @remove(id)
   release
 }
 

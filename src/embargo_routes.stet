@@ -8,9 +8,10 @@ import server/members { Members }
 import server/rules
 import server/verbs { Verbs }
 import ./access { Analyst, Chief, Role }
+import ./draft { Removals }
 import ./embargo { Minutes, Pending }
 import ./preparing
-import ./release { Note }
+import ./release { Note, Release }
 import ./state { State, database }
 
 pub fn add_routes(edit router: http.Router<Text>) {
@@ -21,11 +22,7 @@ pub fn add_routes(edit router: http.Router<Text>) {
   router.write("DELETE /embargo/:id/officials/:person", remove_official)
   router.write("POST /embargo/:id/look", look)
   router.read("GET /access-log", access_log)
-
-  // This works out every month of every category.
-  router.with(http.Options { cpu: 30s, memory: 1 << 30, time_limit: 120s }, group => {
-    group.write("POST /embargo", prepare)
-  })
+  router.with(preparing.route_limits, group => group.write("POST /embargo", prepare))
 }
 
 // Starts the job that publishes each release when it's due. Nothing else publishes one.
@@ -84,16 +81,32 @@ data Preparation is Json {
   replaces: Text? = none,
 }
 
-fn require_embargoed(state: State, id: Str, month: YearMonth) {
-  if error.found(state.embargo.pending.get(id)).month != month {
-    fail error.conflict("that release is for another month", code: "different_month")
+// A repeat is answered first, since by now the work may be refused, or run out of memory. The
+// figures are worked out before the write, so that other writers don't wait.
+fn prepare(caller: Analyst, request: Request, form: Preparation) -> Response {
+  if reply_to_repeat(caller, request) is some(reply) { return reply }
+  prepared = database.read(request, state => work_out(state, form)) catch refusal {
+    // The request that this one repeats may have been saved meanwhile.
+    return reply_to_repeat(caller, request) else fail refusal
   }
+
+  database.write(request, caller, (state, tx) => {
+    prepared.require_not_overtaken(state)
+    id = match form.replaces {
+      some(old_id) => state.embargo.replace(edit tx, old_id, prepared.release)
+      none => state.embargo.add(edit tx, prepared.release)
+    }
+
+    http.json_of(201, status_of(tx.members, id, error.found(state.embargo.pending.get(id))))
+  })
 }
 
 // Returns none unless the request is a repeat. Only a write can tell, so this makes an empty one.
-fn first_reply(caller: Analyst, request: Request) -> Response? {
+fn reply_to_repeat(caller: Analyst, request: Request) -> Response? {
   _ = try request.header("idempotency-key")
   reply = database.write(request, caller, (_, tx) => {
+    // This 404 is never sent. The store lets a request write again only after it has rolled back
+    // and refused, and that also leaves the key unused.
     tx.rollback()
     http.empty(404)
   })
@@ -101,36 +114,28 @@ fn first_reply(caller: Analyst, request: Request) -> Response? {
   if reply.is_repeat { reply } else { none }
 }
 
-// The figures are worked out first, from the draft at one moment, so that other writers don't wait.
-// A repeat is answered before that, since by now the work may be refused, or run out of memory.
-fn prepare(caller: Analyst, request: Request, form: Preparation) -> Response {
-  if first_reply(caller, request) is some(reply) { return reply }
-  (release, follows, removals) = database.read(request, state => {
-    if form.replaces is some(old_id) { require_embargoed(state, old_id, form.month) }
-    prepared =
-      preparing.prepare(state.draft, state.archive.latest(), form.month, form.note, form.estimate)
-    (prepared, state.archive.latest_number(), state.draft.removals_so_far())
-  }) catch refusal {
-    // The request that this one repeats may have been saved meanwhile.
-    return first_reply(caller, request) else fail refusal
+// A release that isn't saved yet, with how things stood at the moment that it was worked out from.
+data Prepared { release: Release, latest_number: Int, removals: Removals }
+
+fn work_out(state: State, form: Preparation) -> Prepared {
+  Preparation { month, note, estimate, replaces } = form
+  if replaces is some(old_id) { state.embargo.check_before_preparing(old_id, month) }
+  Prepared {
+    release: preparing.prepare(state.draft, state.archive.latest(), month, note, estimate),
+    latest_number: state.archive.latest_number(),
+    removals: state.draft.removals_so_far(),
+  }
+}
+
+// Its account has to be against the latest release, and the draft has to keep its prices.
+fn Prepared.require_not_overtaken(self, state: State) {
+  if state.archive.latest_number() != @latest_number {
+    fail error.conflict("a release was published meanwhile, so try again", code: "overtaken")
   }
 
-  database.write(request, caller, (state, tx) => {
-    if state.archive.latest_number() != follows {
-      fail error.conflict("a release was published meanwhile, so try again", code: "overtaken")
-    }
-
-    if state.draft.has_removed_price_of(release, removals) {
-      fail error.conflict("a price that it uses was removed meanwhile", code: "overtaken")
-    }
-
-    id = match form.replaces {
-      some(old_id) => state.embargo.replace(edit tx, old_id, release)
-      none => state.embargo.add(edit tx, release)
-    }
-
-    http.json_of(201, status_of(tx.members, id, error.found(state.embargo.pending.get(id))))
-  })
+  if state.draft.has_removed_price_of(@release, @removals) {
+    fail error.conflict("a price that it uses was removed meanwhile", code: "overtaken")
+  }
 }
 
 fn withdraw(caller: Analyst, request: Request, id: Str) -> Response {

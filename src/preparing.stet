@@ -2,6 +2,7 @@
 import error
 import json { Json }
 import time { YearMonth }
+import server/http
 import ./categories { Category, Code }
 import ./chain { Price, Weight }
 import ./comparison
@@ -13,6 +14,10 @@ import ./reruns
 
 pub const max_years = 100
 const max_listed = 1_000
+
+// For the routes that call `prepare` and `list_missing`, which go through every month of every
+// item.
+pub const route_limits = http.Options { cpu: 30s, memory: 1 << 30, time_limit: 120s }
 
 pub fn prepare(
   draft: Draft,
