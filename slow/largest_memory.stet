@@ -1,17 +1,17 @@
 // Prepares and publishes the largest index from a draft that has prices for all 300 years.
-// largest_memory.sh runs this, and gives it the server's memory limit.
-import exec
+// Run it with run.sh, which gives the server its memory limit.
 import json
 import time { YearMonth }
 import web
-import /test/largest { for_items, item_code, prepare, publish_prepared, send }
+import /test/helpers/built_server { connect, prepare, publish_prepared, send, start, stop }
+import /test/helpers/largest_tree { add_category, add_tree, for_items, item_code }
 
 // There are 1,000 items, all reported, or else the deepest tree with a different item late each
 // month. That took the most memory of the mixes tried: the draft is all but full, and every item
 // has estimates.
-table Shape | items: Int    | is_estimated: Bool | last_weights: Int {
-  flat      | 1_000         | false              | 2026
-  deep      | largest.items | true               | 2199
+table Shape | items: Int         | is_estimated: Bool | last_weights: Int {
+  flat      | 1_000              | false              | 2026
+  deep      | largest_tree.items | true               | 2199
 }
 
 const base = YearMonth { year: 1926, month: 12 }
@@ -37,13 +37,11 @@ fn set_prices(api: web.Client, shape: Shape, month: YearMonth, offset: Int) {
 }
 
 fn run(folder: Setting, shape: Shape) {
-  var server = largest.start(folder)
-  (_, chief) = largest.connect()
+  var server = start(folder)
+  (_, chief) = connect()
   match shape {
-    :flat => for number in 0..shape.items {
-      largest.add_category(chief, item_code(number), "item", "all")
-    }
-    :deep => largest.add_tree(chief)
+    :flat => for number in 0..shape.items { add_category(chief, item_code(number), "item", "all") }
+    :deep => add_tree(chief)
   }
 
   set_weights(chief, shape)
@@ -51,19 +49,19 @@ fn run(folder: Setting, shape: Shape) {
     set_prices(chief, shape, month, 1_000)
   }
 
-  publish_prepared(chief, prepare(chief, shape.is_estimated, none, month: 11), 3s)
+  publish_prepared(chief, prepare(chief, "2026-11", shape.is_estimated), 3s)
   set_prices(chief, shape, base, 1_001)
-  embargoed = prepare(chief, shape.is_estimated, none)
+  embargoed = prepare(chief, "2026-12", shape.is_estimated)
 
-  _ = exec.stop(server, :term, 30s)
-  server = largest.start(folder)
+  stop(server)
+  server = start(folder)
   publish_prepared(chief, embargoed, 3s)
 
   // A correction that's replaced has two revising releases in memory at once.
   set_prices(chief, shape, base, 1_002)
-  first_try = prepare(chief, shape.is_estimated, none)
-  publish_prepared(chief, prepare(chief, shape.is_estimated, first_try), 3s)
-  largest.check(exec.stop(server, :term, 30s) is :exited(0), "the server stops cleanly")
+  first_try = prepare(chief, "2026-12", shape.is_estimated)
+  publish_prepared(chief, prepare(chief, "2026-12", shape.is_estimated, replaces: first_try), 3s)
+  stop(server)
 }
 
 fn main() {

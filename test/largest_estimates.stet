@@ -1,7 +1,8 @@
 // Runs the largest index with the most estimates. Replacing its releases too would take about a
-// minute, so that's left to slow/largest_estimates.sh.
-import ./largest
+// minute, so that's left to slow/largest_replacements.stet.
+import ./helpers/largest_index { Plan }
+import ./helpers/largest_tree { items }
 
 fn main() {
-  largest.run("most-estimates", late: largest.items - 1, replaces: false)
+  largest_index.run("most-estimates", Plan { late_items: items - 1, replaces: false })
 }
